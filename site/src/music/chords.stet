@@ -1,0 +1,116 @@
+// Reads chord symbols as they're written on a chart, such as "F#m7b5" or "C/E".
+import ./pitches { PitchClass, class_of }
+
+// `tones` has every note of the chord, including the bass note of a slash chord.
+pub data Chord { name: Text, root: PitchClass, bass: PitchClass, tones: List<PitchClass> }
+
+pub fn Chord.has(self, pitch: Int) -> Bool { @tones.has(class_of(pitch)) }
+
+pub fn parse_chord(symbol: Str) -> Chord? {
+  plain = symbol.replace("♯", "#").replace("♭", "b").replace("6/9", "69")
+  (upper, under_slash) = plain.cut('/')
+  (root, suffix) = try split_note(upper)
+  intervals = try parse_suffix(suffix.replace("(", "").replace(")", ""))
+  var chord = Chord {
+    name: capitalized(upper),
+    root,
+    bass: root,
+    tones: intervals.map(interval => class_of(root + interval)),
+  }
+
+  if under_slash is some(bass_name) {
+    (bass, rest) = try split_note(bass_name)
+    if not rest.is_empty() { return none }
+    chord.name += "/{capitalized(bass_name)}"
+    chord.bass = bass
+    if not chord.has(bass) { chord.tones.push(bass) }
+  }
+
+  chord
+}
+
+// The text has to begin with a note's letter.
+fn capitalized(text: Str) -> Text { "{text[..1].upper_ascii()}{text[1..]}" }
+
+// Returns the note that the text begins with, and what follows it.
+fn split_note(text: Str) -> (PitchClass, Str)? {
+  natural = try natural_note(try text.bytes.first())
+  rest = text[1..]
+  if rest.strip_prefix("#") is some(suffix) { return (class_of(natural + 1), suffix) }
+  if rest.strip_prefix("b") is some(suffix) { return (class_of(natural - 1), suffix) }
+  (natural, rest)
+}
+
+table natural_note(letter: u8) -> PitchClass? {
+  'C' or 'c' => 0
+  'D' or 'd' => 2
+  'E' or 'e' => 4
+  'F' or 'f' => 5
+  'G' or 'g' => 7
+  'A' or 'a' => 9
+  'B' or 'b' => 11
+  else       => none
+}
+
+// An ending that changes one note of a chord. Its numbers are semitones above the root.
+table Alteration | ending: Str | adds: Int | removes: List<Int> {
+  sus2           | "sus2"      | 2         | [3, 4]
+  sus4           | "sus4"      | 5         | [3, 4]
+  sus            | "sus"       | 5         | [3, 4]
+  add2           | "add2"      | 2         | []
+  add4           | "add4"      | 5         | []
+  add9           | "add9"      | 2         | []
+  add11          | "add11"     | 5         | []
+  flat5          | "b5"        | 6         | [7]
+  sharp5         | "#5"        | 8         | [7]
+  flat9          | "b9"        | 1         | [2]
+  sharp9         | "#9"        | 3         | [2]
+  sharp11        | "#11"       | 6         | [5]
+  flat13         | "b13"       | 8         | [9]
+}
+
+// A suffix is a quality such as "m7", and then any number of alterations.
+fn parse_suffix(suffix: Str) -> List<Int>? {
+  var quality = suffix, alterations = List<Alteration>()
+  while Alteration.all.first_where(it => quality.ends_with(it.ending)) is some(alteration) {
+    alterations.insert(0, alteration)
+    quality = quality[..quality.size - alteration.ending.size]
+  }
+
+  var intervals = try intervals_of(quality)
+  for alteration in alterations {
+    intervals.retain(it => it != alteration.adds and not alteration.removes.has(it))
+    intervals.push(alteration.adds)
+  }
+
+  intervals
+}
+
+table intervals_of(quality: Str) -> List<Int>? {
+  "" or "maj" or "M"                      => [0, 4, 7]
+  "m" or "min" or "-"                     => [0, 3, 7]
+  "5"                                     => [0, 7]
+  "2"                                     => [0, 4, 7, 2]
+  "dim" or "°" or "o"                     => [0, 3, 6]
+  "aug" or "+"                            => [0, 4, 8]
+  "6"                                     => [0, 4, 7, 9]
+  "m6" or "min6" or "-6"                  => [0, 3, 7, 9]
+  "69"                                    => [0, 4, 7, 9, 2]
+  "m69"                                   => [0, 3, 7, 9, 2]
+  "7"                                     => [0, 4, 7, 10]
+  "maj7" or "Maj7" or "M7" or "Δ" or "Δ7" => [0, 4, 7, 11]
+  "m7" or "min7" or "-7"                  => [0, 3, 7, 10]
+  "mmaj7" or "mMaj7" or "mM7"             => [0, 3, 7, 11]
+  "ø" or "ø7"                             => [0, 3, 6, 10]
+  "dim7" or "°7" or "o7"                  => [0, 3, 6, 9]
+  "aug7" or "+7"                          => [0, 4, 8, 10]
+  "9"                                     => [0, 4, 7, 10, 2]
+  "maj9" or "Maj9" or "M9"                => [0, 4, 7, 11, 2]
+  "m9" or "min9" or "-9"                  => [0, 3, 7, 10, 2]
+  "11"                                    => [0, 7, 10, 2, 5]
+  "m11" or "min11" or "-11"               => [0, 3, 7, 10, 2, 5]
+  "13"                                    => [0, 4, 7, 10, 2, 9]
+  "maj13" or "Maj13" or "M13"             => [0, 4, 7, 11, 2, 9]
+  "m13" or "min13" or "-13"               => [0, 3, 7, 10, 2, 9]
+  else                                    => none
+}
