@@ -1,0 +1,107 @@
+// Reads a line of chords, such as "Am F C G" or "Am | F G | C / / E7 | %".
+import ./chords { Chord, parse_chord }
+
+pub const beats_per_bar = 4
+
+// Every loop is scored again at each keystroke, so a chart is one section of a song.
+pub const max_bars = 32
+
+// `beats` has the chord that sounds on each beat, in whole bars of 4/4.
+pub data Chart { beats: List<Chord> }
+  where 0 < beats.size <= max_bars * beats_per_bar and beats.size % beats_per_bar == 0
+
+pub fn Chart.bars(self) -> Int { @beats.size / beats_per_bar }
+
+// The chords go round again once they run out.
+pub fn Chart.chord_on(self, beat: Int) -> read Chord { @beats[beat.floor_mod(@beats.size)] }
+
+// A chord that's struck on `beat`, and held for `beats`.
+pub data Change { beat: Int, beats: Int, chord: Chord }
+
+// Returns the chords of the first `bars` bars. Each bar strikes its first chord afresh.
+pub fn Chart.changes(self, bars: Int) -> List<Change> {
+  var changes = List<Change>()
+  for beat in 0..bars * beats_per_bar {
+    chord = @chord_on(beat)
+    if beat % beats_per_bar > 0 and chord == @chord_on(beat - 1) {
+      changes[changes.size - 1].beats += 1
+    } else {
+      changes.push(Change { beat, beats: 1, chord })
+    }
+  }
+
+  changes
+}
+
+pub type ChartError = empty | not_a_chord(Text) | crowded_bar(Int) | nothing_to_repeat | too_long
+
+pub fn ChartError.advice(self) -> Text {
+  match self {
+    :empty => "Type some chords, such as Am F C G."
+    :not_a_chord(word) => "Can’t read “{word}” as a chord."
+    :crowded_bar(number) => "Bar {number} has more than four chords."
+    :nothing_to_repeat => "Begin with a chord, since % and / repeat what came before."
+    :too_long => "That’s more than {max_bars} bars, so enter one section at a time."
+  }
+}
+
+pub fn parse_chart(text: Str) -> Chart {
+  var beats = List<Chord>()
+  for index, words in split_bars(text) {
+    if index == max_bars { fail ChartError.too_long }
+    if words.size > beats_per_bar { fail ChartError.crowded_bar(index + 1) }
+    add_bar(edit beats, words)
+  }
+
+  if beats.is_empty() { fail ChartError.empty }
+  Chart { beats }
+}
+
+// Returns the words of each bar. Without bar lines, each word is a bar.
+fn split_bars(text: Str) -> List<List<Text>> {
+  if not text.has('|') { return words_in(text).map(word => [word]) }
+  text.split('|').list().map(bar => words_in(bar)).filter(words => not words.is_empty())
+}
+
+// People also separate chords with commas and dashes, but the dash in "C-7" means minor.
+fn words_in(text: Str) -> List<Text> {
+  var spaced: Text = text
+  for separator in [",", "–", "—", "\u{a0}"] { spaced = spaced.replace(separator, " ") }
+  for letter in "ABCDEFG".chars { spaced = spaced.replace("-{letter}", " {letter}") }
+
+  var words = List<Text>()
+  for word in spaced.words() {
+    if word != "-" { words.push(word) }
+  }
+
+  words
+}
+
+fn add_bar(edit beats: List<Chord>, words: [Text]) {
+  if words is ["%"] {
+    if beats.is_empty() { fail ChartError.nothing_to_repeat }
+    for _ in 0..beats_per_bar { beats.push(beats[beats.size - beats_per_bar]) }
+    return
+  }
+
+  for index, length in chord_lengths(words.size) {
+    chord = read_word(words[index], beats)
+    for _ in 0..length { beats.push(chord) }
+  }
+}
+
+fn read_word(word: Str, beats_before: [Chord]) -> Chord {
+  if word == "/" {
+    return beats_before.last() else fail ChartError.nothing_to_repeat
+  }
+
+  parse_chord(word) else fail ChartError.not_a_chord(word)
+}
+
+// How a bar's four beats are shared among its chords.
+table chord_lengths(chord_count: Int) -> List<Int> {
+  1    => [4]
+  2    => [2, 2]
+  3    => [2, 1, 1]
+  else => [1, 1, 1, 1]
+}

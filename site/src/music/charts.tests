@@ -1,0 +1,42 @@
+fn beats_of(text: Str) -> Text { parse_chart(text).beats.map(chord => chord.name).join(" ") }
+
+test "without bar lines, each chord has a bar" {
+  typed = each("Am F", " am   f ", "Am, F", "Am - F", "Am-F", "Am–F", "Am\u{a0}F", "| Am || F |")
+  expect beats_of(typed) == "Am Am Am Am F F F F"
+}
+
+test "a dash inside a chord means minor" {
+  expect beats_of("C-7 F-") == "C-7 C-7 C-7 C-7 F- F- F- F-"
+}
+
+test "chords between bar lines share the bar" {
+  expect beats_of("C G | C F G | C D E F") == "C C G G C C F G C D E F"
+}
+
+test "a slash holds a chord, and a percent sign repeats a bar" {
+  expect beats_of("C / / G/B | % | / F") == "C C C G/B C C C G/B G/B G/B F F"
+}
+
+test "mistakes are named" {
+  expect parse_chart(each("", " | | ")) fails :empty
+  expect parse_chart("C Hm G") fails :not_a_chord("Hm")
+  expect parse_chart("C | C D E F G") fails :crowded_bar(2)
+  expect parse_chart(each("% C", "/ C |")) fails :nothing_to_repeat
+  expect parse_chart("C ".repeat(32)).bars() == 32
+  expect parse_chart("C ".repeat(33)) fails :too_long
+}
+
+test "changes hold a chord to the end of its bar, and go round again" {
+  changes = parse_chart("C | C / / G").changes(3)
+  expect changes.map(it => "{it.chord.name} {it.beat}+{it.beats}")
+    == ["C 0+4", "C 4+3", "G 7+1", "C 8+4"]
+}
+
+test "any text is either a chart or a mistake with advice" (text: Text) {
+  chart = parse_chart(text) catch mistake {
+    expect not mistake.advice().is_empty()
+    return
+  }
+
+  expect chart.bars() >= 1
+}

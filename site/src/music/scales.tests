@@ -1,0 +1,16 @@
+fn key_of(text: Str) -> Text { likely_scale(charts.parse_chart(text)).name() }
+
+test "the key is the one that a musician would name" {
+  expect key_of("Am F C G") == "A minor"
+  expect key_of("C G Am F") == "C major"
+  expect key_of("Dm7 G7 Cmaj7 %") == "C major"
+  expect key_of("Am G F E7") == "A minor"
+  expect key_of("Cm7 F7 Bb") == "B♭ major"
+  expect key_of("F#m") == "F♯ minor"
+}
+
+test "degrees run on into the next octave and the last" {
+  scale = Scale { tonic: 9, mode: :minor }
+  expect [-1, 0, 2, 7, 9].map(degree => scale.pitch_at(degree)) == [7, 9, 12, 21, 24]
+  expect scale.shifted(4).name() == "C♯ minor"
+}

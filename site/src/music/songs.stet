@@ -1,0 +1,22 @@
+// The song on the desk, which is a tempo and a chart.
+import ./charts { Chart }
+import ./scales { Scale }
+
+pub type Bpm = Decimal(2)
+pub type Tempo = Bpm where 30 <= it <= 300
+
+pub const tempo_advice = "Enter a tempo from 30 to 300."
+
+pub fn parse_tempo(text: Str) -> Tempo? { Tempo.of(try Bpm.read(text.trim().replace(",", "."))) }
+
+// Writes a tempo with no more decimals than it needs.
+pub fn tempo_text(tempo: Tempo) -> Text {
+  text = "{tempo}"
+  text.strip_suffix(".00") else text.strip_suffix("0") else text
+}
+
+pub type Song { pub readonly tempo: Tempo, pub readonly chart: Chart, pub readonly scale: Scale }
+
+pub fn Song.new(tempo: Tempo, chart: Chart) -> Song {
+  Song { tempo, chart, scale: scales.likely_scale(chart) }
+}
