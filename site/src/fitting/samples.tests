@@ -1,0 +1,28 @@
+// Small songs and loops, for tests whose answers are worked out by hand.
+import ../music/charts
+import ../music/patterns { Instrument, Pattern, WrittenNote }
+import ../music/songs { Song, Tempo }
+
+pub fn song_of(chords: Str, tempo: Tempo = 100) -> Song { Song(tempo, charts.parse_chart(chords)) }
+
+// A loop whose notes follow each other, and each last for `steps` sixteenths.
+pub fn line_of(
+  pitches: [Int],
+  steps: Int = 8,
+  instrument: Instrument = :bass,
+  tempo: Int = 100,
+) -> Pattern {
+  Pattern {
+    id: 0,
+    name: "Sample",
+    instrument,
+    tempo,
+    scale: none,
+    bars: (pitches.size * steps).ceil_div(16),
+    notes: List.filled_by(pitches.size, i => WrittenNote {
+      step: i * steps,
+      steps,
+      pitch: pitches[i],
+    }),
+  }
+}
