@@ -1,0 +1,119 @@
+// Judges an arranged loop against the song's chords.
+import ./arranging { Note, Part, ticks_per_beat }
+import ../music/charts { Chart }
+import ../music/chords { Chord }
+import ../music/patterns { Instrument }
+import ../music/songs { Song }
+
+// The strong beats are the first and the third of each bar.
+pub const strong_beats_per_bar = 2
+pub const ticks_per_strong_beat = 2 * ticks_per_beat
+
+// How a note sits on a chord, from best to worst.
+pub table Verdict | label: Str {
+  rest            | "rest"
+  in_chord        | "in the chord"
+  tension         | "tension"
+  clash           | "clash"
+}
+
+// A note outside the chord clashes if it's a semitone from one of the chord's, in any octave. In
+// the bass it always clashes, since it turns the chord into another.
+pub fn judge(pitch: Int, chord: Chord, instrument: Instrument) -> Verdict {
+  claim if chord.has(pitch) or instrument == :drums { result != :clash }
+
+  if instrument == :drums { return :rest }
+  if chord.has(pitch) { return :in_chord }
+  if instrument == :bass or chord.has(pitch - 1) or chord.has(pitch + 1) {
+    :clash
+  } else {
+    :tension
+  }
+}
+
+// `strong_beat` counts only the strong beats, from 0.
+pub fn judge_on(strong_beat: Int, note: Note, instrument: Instrument, chart: Chart) -> Verdict {
+  judge(note.pitch, chart.chord_on(strong_beat * 2), instrument)
+}
+
+// Gives each strong beat the worst verdict of the notes that sound on it, even if they were struck
+// earlier.
+fn judge_strong_beats(part: Part, chart: Chart) -> List<Verdict> {
+  claim result.size == part.bars * strong_beats_per_bar
+  claim every beat in 0..result.size {
+    (result[beat] == :clash) == has_clash(part.notes, beat, part.instrument, chart)
+  }
+
+  var verdicts = List.filled(part.bars * strong_beats_per_bar, Verdict.rest)
+  for note in part.notes {
+    for beat in note.start.ceil_div(ticks_per_strong_beat)..note.end.ceil_div(
+      ticks_per_strong_beat
+    ) {
+      verdict = judge_on(beat, note, part.instrument, chart)
+      if Int(verdict) > Int(verdicts[beat]) { verdicts[beat] = verdict }
+    }
+  }
+
+  verdicts
+}
+
+spec fn has_clash(notes: [Note], strong_beat: Int, instrument: Instrument, chart: Chart) -> Bool {
+  any note in notes {
+    note.start <= strong_beat * ticks_per_strong_beat < note.end
+      and judge_on(strong_beat, note, instrument, chart) == :clash
+  }
+}
+
+// The points that a version loses, out of 100.
+pub data Penalties { clashes: Int, off_chord: Int, off_key: Int, stretch: Int, shift: Int }
+
+// The percentages are of all the time that notes sound for, on strong beats or not.
+pub data Score {
+  strong_beats: List<Verdict>,
+  clashes: Int,
+  percent_off_chord: Int,
+  percent_off_key: Int,
+  penalties: Penalties,
+}
+
+pub fn Score.points(self) -> Int {
+  Penalties { clashes, off_chord, off_key, stretch, shift } = @penalties
+  max(0, 100 - clashes - off_chord - off_key - stretch - shift)
+}
+
+pub fn score_part(part: Part, song: Song, stretch_in_tenths: Int, shift: Int) -> Score {
+  claim result.strong_beats == judge_strong_beats(part, song.chart)
+  claim result.clashes == result.strong_beats.count(verdict => verdict == :clash)
+
+  strong_beats = judge_strong_beats(part, song.chart)
+  clashes = strong_beats.count(verdict => verdict == :clash)
+  (percent_off_chord, percent_off_key) = straying(part, song)
+  penalties = Penalties {
+    clashes: (100 * clashes).ceil_div(strong_beats.size),
+    off_chord: percent_off_chord.ceil_div(4),
+    off_key: percent_off_key.ceil_div(2),
+    stretch: stretch_in_tenths.abs().ceil_div(20),
+    shift: shift.abs(),
+  }
+
+  Score { strong_beats, clashes, percent_off_chord, percent_off_key, penalties }
+}
+
+// Returns the percentage of the notes' time that's outside the chord, and the percentage that's
+// outside the song's key as well. Both are rounded up, so that 0 means none.
+fn straying(part: Part, song: Song) -> (Int, Int) {
+  if part.instrument == :drums { return (0, 0) }
+
+  var total = 0, off_chord = 0, off_key = 0
+  for note in part.notes {
+    for beat in note.start / ticks_per_beat..note.end.ceil_div(ticks_per_beat) {
+      ticks = min(note.end, (beat + 1) * ticks_per_beat) - max(note.start, beat * ticks_per_beat)
+      total += ticks
+      if song.chart.chord_on(beat).has(note.pitch) { continue }
+      off_chord += ticks
+      if not song.scale.has(note.pitch) { off_key += ticks }
+    }
+  }
+
+  ((100 * off_chord).ceil_div(total), (100 * off_key).ceil_div(total))
+}

@@ -1,0 +1,64 @@
+import ./samples { line_of, song_of }
+import ./versions { Version }
+import ../music/patterns { Pattern, WrittenNote }
+import ../music/pitches
+
+fn scored(pattern: Pattern, chords: Str, stretch_in_tenths: Int = 0, shift: Int = 0) -> Score {
+  song = song_of(chords)
+  part = arranging.arrange(pattern, Version { feel: :normal, shift }, song.chart)
+  score_part(part, song, stretch_in_tenths, shift)
+}
+
+fn notes_over_c(instrument: Instrument, verdict: Verdict) -> Text {
+  song = song_of("C")
+  found = List
+    .filled_by(12, i => 60 + i)
+    .filter(it => judge(it, song.chart.beats[0], instrument) == verdict)
+  found.map(pitch => pitches.name_of(pitch)).join(" ")
+}
+
+test "each of the twelve notes is judged against a chord" {
+  expect notes_over_c(:lead, :in_chord) == "C E G"
+  expect notes_over_c(:lead, :tension) == "D A B♭"
+  expect notes_over_c(:lead, :clash) == "C♯ E♭ F F♯ A♭ B"
+  expect notes_over_c(:bass, :clash) == "C♯ D E♭ F F♯ A♭ A B♭ B"
+}
+
+test "only beats one and three can clash" {
+  expect scored(line_of([36, 37, 40, 37], steps: 4), "C").strong_beats == [:in_chord, :in_chord]
+  expect scored(line_of([36, 40, 37, 40], steps: 4), "C").strong_beats == [:in_chord, :clash]
+}
+
+test "a held note is judged against each chord that it's held into" {
+  score = scored(line_of([36], steps: 32), "C G | F")
+  expect score.strong_beats == [:in_chord, :clash, :in_chord, :in_chord]
+  expect score.clashes == 1
+}
+
+test "a note that ends on a strong beat doesn't sound on it" {
+  expect scored(line_of([36]), "C G |").strong_beats == [:in_chord, :rest]
+}
+
+test "a beat counts once, by its worst note" {
+  notes = [61, 66, 62, 60].map(pitch => WrittenNote { step: 0, steps: 4, pitch })
+  expect scored(Pattern { ..line_of([60], instrument: :keys), notes }, "C").clashes == 1
+}
+
+test "the points are 100 less each penalty" {
+  // Once shifted, this is C C D C C F♯ C C. The D is on beat three, and the F♯ is out of the key.
+  score = scored(
+    line_of([38, 38, 40, 38, 38, 44, 38, 38], steps: 4),
+    "C C",
+    stretch_in_tenths: -55,
+    shift: -2,
+  )
+  expect (score.clashes, score.percent_off_chord, score.percent_off_key) == (1, 25, 13)
+  expect score.penalties
+    == Penalties { clashes: 25, off_chord: 7, off_key: 7, stretch: 3, shift: 2 }
+  expect score.points() == 56
+  expect scored(line_of([37, 37]), "C").points() == 0
+}
+
+test "drums lose points only for their stretch" {
+  expect scored(line_of([38, 42], instrument: :drums), "C", stretch_in_tenths: 40).points() == 98
+}
