@@ -1,4 +1,6 @@
 // Small songs and loops, for tests whose answers are worked out by hand.
+import ./fits { Brief }
+import ./versions { Limits, ShiftLimit, StretchLimit }
 import ../music/charts
 import ../music/patterns { Instrument, Pattern, WrittenNote }
 import ../music/songs { Song, Tempo }
@@ -25,4 +27,13 @@ pub fn line_of(
       pitch: pitches[i],
     }),
   }
+}
+
+pub fn brief_for(
+  chords: Str,
+  tempo: Tempo = 100,
+  stretch: StretchLimit = 10,
+  shift: ShiftLimit = 6,
+) -> Brief {
+  Brief { song: Frozen.of(song_of(chords, tempo: tempo)), limits: Limits { stretch, shift } }
 }

@@ -18,6 +18,16 @@ pub const max_stretch = 50
 // Six semitones either way reach every key.
 pub const max_shift = 6
 
+pub const shifts = List.filled_by(2 * max_shift + 1, i => i - max_shift)
+
+pub fn every_version() -> List<Version> {
+  claim every version: Version {
+    if version.shift.abs() <= max_shift { result.has(version) }
+  }
+
+  Feel.all.flat_map(feel => shifts.map(shift => Version { feel, shift }))
+}
+
 pub type StretchLimit = Int where 0 <= it <= max_stretch
 pub type ShiftLimit = Int where 0 <= it <= max_shift
 

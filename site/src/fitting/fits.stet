@@ -1,0 +1,74 @@
+// Tries every version of a loop that the limits allow, and picks the best.
+import ./arranging { Part, arrange, is_shifted }
+import ./scoring { Score, score_part }
+import ./versions { Limits, Version, every_version, keeps_to, stretch_in_tenths }
+import ../music/patterns { Pattern }
+import ../music/songs { Song }
+
+// What the engineer has asked for.
+pub data Brief { song: Frozen<Song>, limits: Limits }
+
+pub spec fn Brief.permits(self, pattern: Pattern, version: Version) -> Bool {
+  keeps_to(@limits, pattern, @song.tempo, version)
+}
+
+// One version of a loop, with its notes and their score. Every result is one of these, and only
+// this file can make or change one.
+pub type Fit {
+  pub readonly brief: Brief,
+  pub readonly pattern: Frozen<Pattern>,
+  pub readonly version: Version,
+  pub readonly part: Part,
+  pub readonly score: Score,
+}
+  claim @brief.permits(@pattern.value, @version)
+  claim is_shifted(@part.notes, @pattern.value, @version.shift)
+  // Whatever the version says, a kick drum never turns into a snare.
+  claim if @pattern.instrument == :drums { is_shifted(@part.notes, @pattern.value, 0) }
+  claim @part == arrange(@pattern.value, @version, @brief.song.chart)
+  claim @score == score_of(@part, @pattern.value, @version, @brief.song.value)
+
+pub fn Fit.stretch_in_tenths(self) -> Int {
+  stretch_in_tenths(@pattern.value, @brief.song.tempo, @version.feel)
+}
+
+fn score_of(part: Part, pattern: Pattern, version: Version, song: Song) -> Score {
+  score_part(part, song, stretch_in_tenths(pattern, song.tempo, version.feel), version.shift)
+}
+
+pub fn try_version(pattern: Frozen<Pattern>, version: Version, brief: Brief) -> Fit? {
+  claim (result is not none) == brief.permits(pattern.value, version)
+  claim if result is some(fit) { fit.is_for(pattern, brief) and fit.version == version }
+
+  if not brief.limits.allow(pattern.value, brief.song.tempo, version) { return none }
+  part = arrange(pattern.value, version, brief.song.chart)
+  score = score_of(part, pattern.value, version, brief.song.value)
+  Fit { brief, pattern, version, part, score }
+}
+
+pub spec fn Fit.is_for(self, pattern: Frozen<Pattern>, brief: Brief) -> Bool {
+  @pattern == pattern and @brief == brief
+}
+
+pub fn try_every_version(pattern: Frozen<Pattern>, brief: Brief) -> List<Fit> {
+  claim every fit in result { fit.is_for(pattern, brief) }
+  claim every version: Version {
+    if brief.permits(pattern.value, version) {
+      any fit in result { fit.version == version }
+    }
+  }
+
+  every_version().filter_map(version => try_version(pattern, version, brief))
+}
+
+// The best version has the fewest clashes, and then the most points.
+pub fn best_fit(pattern: Frozen<Pattern>, brief: Brief) -> Fit? {
+  claim (result is none) == every version: Version { not brief.permits(pattern.value, version) }
+  claim if result is some(best) {
+    best.is_for(pattern, brief) and every other in try_every_version(pattern, brief) {
+      best.score.clashes <= other.score.clashes
+    }
+  }
+
+  try_every_version(pattern, brief).min_by(fit => (fit.score.clashes, -fit.score.points()))
+}

@@ -1,0 +1,39 @@
+import ./samples { brief_for, line_of }
+
+fn best_version(pattern: Pattern, brief: Brief) -> Version? {
+  best_fit(Frozen.of(pattern), brief)?.version
+}
+
+// The roots of Gm, E♭, B♭ and F, with a bar for each.
+const roots = line_of([43, 39, 46, 41], steps: 16)
+
+test "a loop is shifted into the song's key, if the limit lets it get there" {
+  expect best_version(roots, brief_for("Am F C G", shift: 2)) == Version { feel: :normal, shift: 2 }
+  expect best_version(roots, brief_for("Em C G D", shift: 3))
+    == Version { feel: :normal, shift: -3 }
+  expect best_fit(Frozen.of(roots), brief_for("Am F C G", shift: 1))?.score.clashes == 8
+}
+
+test "half and double time reach tempos that stretching can't" {
+  expect best_version(roots, brief_for("Gm", tempo: 195))?.feel == :half
+  expect best_version(roots, brief_for("Gm", tempo: 52))?.feel == :double
+  expect best_version(roots, brief_for("Gm", tempo: 140)) is none
+}
+
+test "when two feels are in reach, the chords decide" {
+  expect best_version(roots, brief_for("Gm Eb Bb F", tempo: 140, stretch: 50))?.feel == :normal
+  expect best_version(roots, brief_for("Gm % Eb % Bb % F %", tempo: 120, stretch: 50))?.feel
+    == :half
+}
+
+test "of the versions with no clash, the least shifted wins" {
+  // F is a semitone above E, two below G and five above C.
+  expect best_version(line_of([41]), brief_for("C"))?.shift == -1
+}
+
+test "drums are tried unshifted only" {
+  drums = Frozen.of(line_of([36, 38], instrument: :drums))
+  expect try_every_version(drums, brief_for("F#"))
+      .map(fit => fit.part.notes.map(note => note.pitch))
+    == [[36, 38]]
+}
