@@ -1,0 +1,30 @@
+.song {
+  display: grid;
+  grid-template-columns: 9.5rem minmax(0, 1fr) 11.5rem 11.5rem;
+  gap: 0.75rem 1.5rem;
+  align-items: start;
+}
+
+.control { display: grid; grid-template: 1.25rem 2.6rem auto / minmax(0, 1fr); gap: 0.25rem; align-items: center }
+.caption { display: flex; justify-content: space-between; align-items: baseline; gap: 0.5rem }
+.examples { display: flex; gap: 0.6rem; align-items: baseline; font-size: 0.78rem; color: var(--muted-foreground) }
+.examples button { font-size: inherit }
+
+label { font: var(--engraved); letter-spacing: 0.08em; text-transform: uppercase; color: var(--muted-foreground) }
+output { font: 600 0.95rem var(--digits); color: var(--primary-text); white-space: nowrap }
+small { font-size: 0.75rem; line-height: 1.3 }
+small:not(.danger) { color: var(--muted-foreground) }
+small b { color: var(--foreground); font-weight: 500 }
+input { width: 100% }
+
+.readout {
+  height: 2.6rem;
+  font: 600 1.2rem var(--digits);
+  color: var(--primary-text);
+  background: var(--well);
+}
+
+@media (max-width: 960px) {
+  .song { grid-template-columns: repeat(2, minmax(0, 1fr)) }
+  .tempo, .chords { grid-column: 1 / -1 }
+}

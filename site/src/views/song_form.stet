@@ -1,0 +1,105 @@
+// The strip along the top, where the song and the limits are entered.
+import ../fitting/versions { Limits, max_shift, max_stretch }
+import ../music/songs { tempo_text }
+import ../state/desk { Example }
+
+pub view SongForm() {
+  <section class="song" aria-label="Your song">
+    <TempoField/>
+    <ChordsField/>
+    <LimitSliders/>
+  </section>
+}
+
+view TempoField() {
+  <div class="control tempo">
+    <label for="tempo">"Tempo"</label>
+    <input
+      id="tempo"
+      class="readout"
+      inputmode="decimal"
+      autocomplete="off"
+      aria-describedby="tempo-hint"
+      aria-invalid={desk.tempo_advice is not none}
+      value={desk.tempo_text}
+      on.input={desk.type_tempo(value)}
+    />
+    <small id="tempo-hint" aria-live="polite" class.danger={desk.tempo_advice is not none}>
+      if desk.tempo_advice is some(advice) {
+        "{advice} Still using {tempo_text(desk.tempo)}."
+      } else {
+        "BPM, in 4/4"
+      }
+    </small>
+  </div>
+}
+
+view ChordsField() {
+  song = desk.brief.song
+
+  <div class="control chords">
+    <div class="caption">
+      <label for="chords">"Chords"</label>
+      <div class="examples" role="group" aria-label="Example songs">
+        "Try"
+        for example in Example.all {
+          <button class="link" on.click={desk.load(example)}>{example.label}</button>
+        }
+      </div>
+    </div>
+    <input
+      id="chords"
+      class="readout"
+      autocomplete="off"
+      autocapitalize="off"
+      spellcheck="false"
+      aria-describedby="chords-hint"
+      aria-invalid={desk.chords_advice is not none}
+      value={desk.chords_text}
+      on.input={desk.type_chords(value)}
+    />
+    <small id="chords-hint" aria-live="polite" class.danger={desk.chords_advice is not none}>
+      if desk.chords_advice is some(advice) {
+        "{advice} Still using the last chords."
+      } else {
+        <b>"{song.chart.bars().with_noun("bar", "bars")}, likely in {song.scale.name()}."</b>
+        " To split bars, use bar lines: Am | F G | C"
+      }
+    </small>
+  </div>
+}
+
+view LimitSliders() {
+  limits = desk.limits
+
+  <div class="control">
+    <div class="caption">
+      <label for="stretch">"Stretch limit"</label>
+      <output for="stretch">"±{limits.stretch}%"</output>
+    </div>
+    <input
+      id="stretch"
+      type="range"
+      min="0"
+      max={max_stretch}
+      value={limits.stretch}
+      on.input={desk.set_limits(Limits { ..desk.limits, stretch: value })}
+    />
+    <small>"Half and double time are free"</small>
+  </div>
+  <div class="control">
+    <div class="caption">
+      <label for="shift">"Pitch limit"</label>
+      <output for="shift">"±{limits.shift} st"</output>
+    </div>
+    <input
+      id="shift"
+      type="range"
+      min="0"
+      max={max_shift}
+      value={limits.shift}
+      on.input={desk.set_limits(Limits { ..desk.limits, shift: value })}
+    />
+    <small>"Six semitones reach any key"</small>
+  </div>
+}

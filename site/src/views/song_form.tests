@@ -1,0 +1,28 @@
+import test_tabs { css, open_tab }
+
+with test_tabs
+
+test "the form says how it has read the chords" {
+  tab = open_tab("/")
+  expect tab.texts(css("#chords-hint b")) == ["4 bars, likely in A minor."]
+  tab.type("Chords", "D A | G")
+  expect tab.texts(css("#chords-hint b")) == ["2 bars, likely in D major."]
+}
+
+test "a mistake gets advice, which goes once it's mended" {
+  tab = open_tab("/")
+  tab.type("Chords", "Am H")
+  tab.type("Tempo", "960")
+  expect tab.is_visible("Can’t read “H” as a chord. Still using the last chords.")
+  expect tab.is_visible("Enter a tempo from 30 to 300. Still using 96.")
+  expect tab.count(css("[aria-invalid=true]")) == 2
+  tab.click(each(Example.all).label)
+  expect tab.count(css("[aria-invalid=true]")) == 0
+}
+
+test "the limits show what they're set to" {
+  tab = open_tab("/")
+  tab.type("Stretch limit", "15")
+  tab.type("Pitch limit", "1")
+  expect tab.texts(css(".song output")) == ["±15%", "±1 st"]
+}
