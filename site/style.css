@@ -16,6 +16,11 @@
   --clash: #ff6b7d;
 }
 
+.is-rest { --verdict: #4a5060 }
+.is-in_chord { --verdict: var(--in-chord) }
+.is-tension { --verdict: var(--tension) }
+.is-clash { --verdict: var(--clash) }
+
 /* On a wide screen the page fills the window, and the results and the audition scroll by themselves. */
 .app {
   display: grid;
@@ -37,7 +42,11 @@ h1 { display: flex; gap: 0.6rem; align-items: center; margin: 0; font-size: 1.6r
 h1 svg { width: 2.1rem; height: 2.1rem; color: var(--primary-text) }
 h1 small { display: block; font-size: 0.85rem; font-weight: 500; letter-spacing: 0; color: var(--muted-foreground) }
 
+main { display: grid; grid-template: minmax(0, 1fr) / minmax(46rem, 1fr) minmax(0, 1fr); max-width: none; padding: 0 }
+.browser { display: grid; grid-template: auto minmax(0, 1fr) / minmax(0, 1fr); align-items: start; gap: 0.75rem; padding: 0.9rem 1.25rem }
+
 @media (max-width: 1150px) {
+  main { display: block }
   .app { display: block; height: auto }
   .desk { grid-template-columns: minmax(0, 1fr) }
 }

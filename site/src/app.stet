@@ -1,5 +1,6 @@
 // A loop browser that ranks loops by how well they fit a song's chords and tempo.
 import icons { Icon }
+import ./views/loop_browser { LoopBrowser }
 import ./views/song_form { SongForm }
 
 view Page() {
@@ -10,5 +11,8 @@ view Page() {
       </h1>
       <SongForm/>
     </header>
+    <main>
+      <LoopBrowser/>
+    </main>
   </div>
 }

@@ -48,5 +48,10 @@ pub spec fn is_shifted(notes: [Note], pattern: Pattern, semitones: Int) -> Bool 
 
 // How many times a bar something is struck, rounded up. The notes of a chord count as one hit.
 pub fn Part.hits_per_bar(self) -> Int {
-  Set.of(@notes.map(note => note.start)).size.ceil_div(@bars)
+  var hits = 0
+  for index, note in @notes {
+    if index == 0 or note.start != @notes[index - 1].start { hits += 1 }
+  }
+
+  hits.ceil_div(@bars)
 }

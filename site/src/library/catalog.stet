@@ -6,7 +6,7 @@ import ./styles { Groove, Style }
 import ../music/patterns { Pattern }
 
 const seed = 1
-const loops_per_style = 12
+const loops_per_style = 20
 
 const moods: List<Text> = [
   "Amber", "Attic", "Basement", "Bramble", "Canyon", "Cedar", "Chrome", "Cobalt", "Copper", "Dusty",

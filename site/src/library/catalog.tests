@@ -1,9 +1,9 @@
 import ../fitting/fits { best_fit }
 import ../fitting/samples { brief_for }
 
-test "the library has 480 loops, each with its own name, and its place as its id" {
+test "the library has 800 loops, each with its own name, and its place as its id" {
   library = generate()
-  expect Set.of(library.map(pattern => pattern.name)).size == 480
+  expect Set.of(library.map(pattern => pattern.name)).size == 800
   for index, pattern in library { expect pattern.id == index }
 }
 

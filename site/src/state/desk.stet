@@ -12,6 +12,8 @@ pub table Example | label: Str | tempo: Str | chords: Str {
   blues           | "Blues"    | "108"      | "E7 % % % A7 % E7 % B7 A7 E7 B7"
 }
 
+expect Example.all.all(it => parse_tempo(it.tempo) is not none and advice_on(it.chords) is none)
+
 pub var tempo_text: Text = Example.pop.tempo
 pub var chords_text: Text = Example.pop.chords
 

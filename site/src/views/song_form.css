@@ -12,7 +12,7 @@
 
 label { font: var(--engraved); letter-spacing: 0.08em; text-transform: uppercase; color: var(--muted-foreground) }
 output { font: 600 0.95rem var(--digits); color: var(--primary-text); white-space: nowrap }
-small { font-size: 0.75rem; line-height: 1.3 }
+small { font-size: 0.75rem; line-height: 1.3; align-self: start; margin: 0 }
 small:not(.danger) { color: var(--muted-foreground) }
 small b { color: var(--foreground); font-weight: 500 }
 input { width: 100% }

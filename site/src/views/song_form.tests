@@ -16,7 +16,7 @@ test "a mistake gets advice, which goes once it's mended" {
   expect tab.is_visible("Can’t read “H” as a chord. Still using the last chords.")
   expect tab.is_visible("Enter a tempo from 30 to 300. Still using 96.")
   expect tab.count(css("[aria-invalid=true]")) == 2
-  tab.click(each(Example.all).label)
+  tab.click("Blues")
   expect tab.count(css("[aria-invalid=true]")) == 0
 }
 

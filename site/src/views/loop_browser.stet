@@ -1,0 +1,24 @@
+// The results, and the filters that narrow them.
+import ./filter_bar { FilterBar }
+import ./result_table { ResultTable }
+import ../fitting/narrowing { Filter }
+import ../state/results
+
+pub view LoopBrowser() {
+  var filter = Filter { instrument: :bass }
+  live shown = results.found.filter(fit => @filter.passes(fit))
+
+  <section class="browser" aria-label="Results" tabindex="-1">
+    <FilterBar filter={edit @filter}/>
+    if results.found.is_empty() {
+      <p class="empty">"No loop reaches this tempo within the stretch limit. Raise it a little."</p>
+    } else if @shown.is_empty() {
+      <div class="empty">
+        <p>"No loop within your limits passes these filters."</p>
+        <button on.click={@filter = Filter {}}>"Clear the filters"</button>
+      </div>
+    } else {
+      <ResultTable fits={@shown}/>
+    }
+  </section>
+}

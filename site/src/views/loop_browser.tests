@@ -1,0 +1,39 @@
+import test_tabs { css, open_tab }
+import ../library/catalog
+
+with test_tabs
+
+test "with both limits at zero, only loops at the song's tempo, or half or twice it, are left" {
+  tab = open_tab("/")
+  tab.click("All")
+  tab.type("Tempo", "180")
+  tab.type("Stretch limit", "0")
+  tab.type("Pitch limit", "0")
+  expect Set.of(tab.texts(css("td .stretch"))) == Set.of(["0.0%"])
+  expect Set.of(tab.texts(css("td .shift"))) == Set.of(["0 st"])
+  count = catalog.generate().count(pattern => pattern.tempo is 90 | 180)
+  expect tab.texts(css(".count")) == ["{count} of 800 loops"]
+
+  tab.type("Tempo", "180.25")
+  expect tab.is_visible("No loop reaches this tempo within the stretch limit. Raise it a little.")
+}
+
+test "the filters narrow the results, and can be cleared when they leave nothing" {
+  tab = open_tab("/")
+  tab.click("Pad")
+  origins = tab.texts(css("td .origin"))
+  expect origins.all(origin => origin.starts_with("Pad"))
+  expect tab.texts(css(".filters [aria-pressed=true]")) == ["Pad {origins.size}"]
+  expect tab.texts(css("td .clashes")).any(text => text != "No clashes")
+
+  tab.click("Clash-free")
+  expect Set.of(tab.texts(css("td .clashes"))) == Set.of(["No clashes"])
+
+  tab.type("Least busy", "8")
+  tab.click("Clear the filters")
+  expect tab.value("Least busy") == "1" and not tab.is_checked("Clash-free")
+
+  tab.type("Least busy", "7")
+  tab.type("Most busy", "8")
+  expect Set.of(tab.texts(css("td .hits"))) == Set.of(["7", "8"])
+}

@@ -1,0 +1,18 @@
+.results { min-height: 0; max-height: 100% }
+
+.cell { display: grid; gap: 0.1rem; line-height: 1.2; white-space: nowrap }
+b { font-weight: 600 }
+small { font-size: 0.72rem; color: var(--muted-foreground) }
+.feel { color: var(--primary-text) }
+.points { font: 700 1.15rem var(--digits) }
+.points.clean { color: var(--in-chord) }
+
+/* Each bar has a pair of lamps, for its two strong beats. */
+.lamps { display: flex; justify-self: end; width: 6.6rem; height: 0.65rem; margin-block: 0.2rem }
+.lamps i { flex: 1; background: var(--verdict); scale: 0.85 1 }
+.lamps i:nth-of-type(odd) { border-radius: 3px 0 0 3px; transform-origin: 80% }
+.lamps i:nth-of-type(even) { border-radius: 0 3px 3px 0; transform-origin: 20% }
+
+@media (max-width: 1150px) {
+  .results { max-height: 70dvh }
+}

@@ -1,0 +1,76 @@
+// The table of loops that fit.
+import fields
+import extra/data_table { column }
+import ./wording { clashes_text, origin_text, shifted_key, signed, stretch_text }
+import ../fitting/fits { Fit }
+
+// What the table sorts by. A stretch or a shift sorts by its size, whichever way it goes.
+pub data Row { id: Int, name: Text, clashes: Int, points: Int, stretch: Int, shift: Int, hits: Int }
+pub Row is fields.Fields
+
+fn row_of(fit: Fit) -> Row {
+  Row {
+    id: fit.pattern.id,
+    name: fit.pattern.name,
+    clashes: fit.score.clashes,
+    points: fit.score.points(),
+    stretch: fit.stretch_in_tenths().abs(),
+    shift: fit.version.shift.abs(),
+    hits: fit.part.hits_per_bar(),
+  }
+}
+
+const columns = [
+  column("name", "Loop", width: 200),
+  column("points", "Fit", width: 60, cell_class: "card-top"),
+  column("clashes", "Strong beats", width: 130),
+  column("stretch", "Stretch", width: 92),
+  column("shift", "Pitch", width: 90),
+  column("hits", "Hits", width: 64, cell_class: "wide-only"),
+]
+
+pub view ResultTable(fits: [Fit]) {
+  live rows = fits.map(fit => row_of(fit))
+  live table =
+    data_table.table(@rows, row => "{row.id}", columns, default_sort: "-points", is_paged: false)
+
+  <data_table.Table table={@table} label="Loops that fit" class="results">
+    view cell(row, field) {
+      if fits.first_where(it => it.pattern.id == row.id) is some(fit) {
+        <Cell fit={fit} field={field}/>
+      }
+    }
+  </data_table.Table>
+}
+
+view Cell(fit: Fit, field: Str) {
+  <div class="cell">
+    match field {
+      "name" => {
+        <b>{fit.pattern.name}</b>
+        <small class="origin">{origin_text(fit.pattern.value)}</small>
+      }
+      "points" => <b class="points" class.clean={fit.score.clashes == 0}>"{fit.score.points()}"</b>
+      "clashes" => <StrongBeats fit={fit}/>
+      "stretch" => {
+        <span class="stretch">{stretch_text(fit.stretch_in_tenths())}</span>
+        if fit.version.feel != :normal { <small class="feel">{fit.version.feel.label}</small> }
+      }
+      "shift" => {
+        <span class="shift">"{signed(fit.version.shift)} st"</span>
+        <small>{shifted_key(fit)}</small>
+      }
+      else => {
+        <span class="hits">"{fit.part.hits_per_bar()}"</span>
+        <small>"a bar"</small>
+      }
+    }
+  </div>
+}
+
+view StrongBeats(fit: Fit) {
+  <span class="lamps" aria-hidden="true">
+    for beat, verdict in fit.score.strong_beats key beat { <i class="is-{verdict.name}"></i> }
+  </span>
+  <small class="clashes">{clashes_text(fit.score.clashes)}</small>
+}

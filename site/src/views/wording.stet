@@ -1,0 +1,32 @@
+// How a version and its score are put into words.
+import ../fitting/fits { Fit }
+import ../music/patterns { Pattern }
+
+fn sign_of(number: Int) -> Str {
+  if number > 0 { "+" } else if number < 0 { "−" } else { "" }
+}
+
+pub fn stretch_text(tenths: Int) -> Text {
+  "{sign_of(tenths)}{tenths.abs() / 10}.{tenths.abs() % 10}%"
+}
+
+pub fn signed(number: Int) -> Text { "{sign_of(number)}{number.abs()}" }
+
+pub fn clashes_text(clashes: Int) -> Text {
+  if clashes == 0 { "No clashes" } else { clashes.with_noun("clash", "clashes") }
+}
+
+// The key that the loop ends up in.
+pub fn shifted_key(fit: Fit) -> Text {
+  scale = fit.pattern.scale else return "never shifted"
+  if fit.version.shift == 0 { return "as written" }
+  "to {scale.shifted(fit.version.shift).name()}"
+}
+
+pub fn origin_text(pattern: Pattern) -> Text {
+  var parts: List<Text> = [pattern.instrument.label, "{pattern.tempo} BPM"]
+  if pattern.scale is some(scale) { parts.push(scale.name()) }
+  parts.join(" · ")
+}
+
+expect stretch_text(-5) == "−0.5%" and stretch_text(123) == "+12.3%" and stretch_text(0) == "0.0%"
