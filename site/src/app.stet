@@ -1,5 +1,7 @@
 // A loop browser that ranks loops by how well they fit a song's chords and tempo.
 import icons { Icon }
+import widgets/tooltips
+import ./views/audition_panel { AuditionPanel }
 import ./views/loop_browser { LoopBrowser }
 import ./views/song_form { SongForm }
 
@@ -13,6 +15,8 @@ view Page() {
     </header>
     <main>
       <LoopBrowser/>
+      <AuditionPanel/>
     </main>
+    <tooltips.Tooltips/>
   </div>
 }

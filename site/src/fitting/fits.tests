@@ -26,9 +26,10 @@ test "when two feels are in reach, the chords decide" {
     == :half
 }
 
-test "of the versions with no clash, the least shifted wins" {
+test "of the versions with no clash, the least shifted wins, but a bass goes to the root" {
   // F is a semitone above E, two below G and five above C.
-  expect best_version(line_of([41]), brief_for("C"))?.shift == -1
+  expect best_version(line_of([41], instrument: :lead), brief_for("C"))?.shift == -1
+  expect best_version(line_of([41]), brief_for("C"))?.shift == -5
 }
 
 test "drums are tried unshifted only" {

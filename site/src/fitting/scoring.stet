@@ -1,8 +1,9 @@
 // Judges an arranged loop against the song's chords.
 import ./arranging { Note, Part, ticks_per_beat }
-import ../music/charts { Chart }
+import ../music/charts { Chart, beats_per_bar }
 import ../music/chords { Chord }
 import ../music/patterns { Instrument }
+import ../music/pitches { class_of }
 import ../music/songs { Song }
 
 // The strong beats are the first and the third of each bar.
@@ -65,20 +66,27 @@ spec fn has_clash(notes: [Note], strong_beat: Int, instrument: Instrument, chart
 }
 
 // The points that a version loses, out of 100.
-pub data Penalties { clashes: Int, off_chord: Int, off_key: Int, stretch: Int, shift: Int }
+pub data Penalties {
+  clashes: Int,
+  off_chord: Int,
+  off_key: Int,
+  roots: Int,
+  stretch: Int,
+  shift: Int,
+}
 
-// The percentages are of all the time that notes sound for, on strong beats or not.
 pub data Score {
   strong_beats: List<Verdict>,
   clashes: Int,
   percent_off_chord: Int,
   percent_off_key: Int,
+  percent_roots_missed: Int,
   penalties: Penalties,
 }
 
 pub fn Score.points(self) -> Int {
-  Penalties { clashes, off_chord, off_key, stretch, shift } = @penalties
-  max(0, 100 - clashes - off_chord - off_key - stretch - shift)
+  Penalties { clashes, off_chord, off_key, roots, stretch, shift } = @penalties
+  max(0, 100 - clashes - off_chord - off_key - roots - stretch - shift)
 }
 
 pub fn score_part(part: Part, song: Song, stretch_in_tenths: Int, shift: Int) -> Score {
@@ -88,15 +96,24 @@ pub fn score_part(part: Part, song: Song, stretch_in_tenths: Int, shift: Int) ->
   strong_beats = judge_strong_beats(part, song.chart)
   clashes = strong_beats.count(verdict => verdict == :clash)
   (percent_off_chord, percent_off_key) = straying(part, song)
+  percent_roots_missed = roots_missed(part, song)
   penalties = Penalties {
     clashes: (100 * clashes).ceil_div(strong_beats.size),
     off_chord: percent_off_chord.ceil_div(4),
     off_key: percent_off_key.ceil_div(2),
+    roots: percent_roots_missed.ceil_div(5),
     stretch: stretch_in_tenths.abs().ceil_div(20),
     shift: shift.abs(),
   }
 
-  Score { strong_beats, clashes, percent_off_chord, percent_off_key, penalties }
+  Score {
+    strong_beats,
+    clashes,
+    percent_off_chord,
+    percent_off_key,
+    percent_roots_missed,
+    penalties,
+  }
 }
 
 // Returns the percentage of the notes' time that's outside the chord, and the percentage that's
@@ -116,4 +133,26 @@ fn straying(part: Part, song: Song) -> (Int, Int) {
   }
 
   ((100 * off_chord).ceil_div(total), (100 * off_key).ceil_div(total))
+}
+
+// A bass line can avoid every clash and still not follow the song, as by sitting on one note. This
+// is the percentage of the chords under which it never plays the root, or a slash chord's bass
+// note.
+fn roots_missed(part: Part, song: Song) -> Int {
+  if part.instrument != :bass { return 0 }
+
+  var has_root = List.filled(part.bars * beats_per_bar, false)
+  for note in part.notes {
+    for beat in note.start / ticks_per_beat..note.end.ceil_div(ticks_per_beat) {
+      if class_of(note.pitch) == song.chart.chord_on(beat).bass { has_root[beat] = true }
+    }
+  }
+
+  var chords = 0, missed = 0
+  for round in has_root.chunks(song.chart.beats.size) {
+    chords += song.changes.size
+    missed += song.changes.count(it => not round[it.beat..it.beat + it.beats].has(true))
+  }
+
+  (100 * missed).ceil_div(chords)
 }

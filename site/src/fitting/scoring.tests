@@ -54,11 +54,19 @@ test "the points are 100 less each penalty" {
   )
   expect (score.clashes, score.percent_off_chord, score.percent_off_key) == (1, 25, 13)
   expect score.penalties
-    == Penalties { clashes: 25, off_chord: 7, off_key: 7, stretch: 3, shift: 2 }
+    == Penalties { clashes: 25, off_chord: 7, off_key: 7, roots: 0, stretch: 3, shift: 2 }
   expect score.points() == 56
   expect scored(line_of([37, 37]), "C").points() == 0
 }
 
 test "drums lose points only for their stretch" {
   expect scored(line_of([38, 42], instrument: :drums), "C", stretch_in_tenths: 40).points() == 98
+}
+
+test "a bass line loses points for each chord whose root it never plays" {
+  pedal = line_of([36], steps: 16)
+  expect scored(pedal, "C Am F F/C").percent_roots_missed == 50
+  expect scored(pedal, "C Am F F/C").points() == 90
+  expect scored(Pattern { ..pedal, instrument: :pad }, "C Am F F/C").points() == 100
+  expect scored(line_of([36, 40, 43], steps: 16), "C").percent_roots_missed == 67
 }

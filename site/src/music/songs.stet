@@ -1,5 +1,5 @@
 // The song on the desk, which is a tempo and a chart.
-import ./charts { Chart }
+import ./charts { Change, Chart }
 import ./scales { Scale }
 
 pub type Bpm = Decimal(2)
@@ -15,8 +15,15 @@ pub fn tempo_text(tempo: Tempo) -> Text {
   text.strip_suffix(".00") else text.strip_suffix("0") else text
 }
 
-pub type Song { pub readonly tempo: Tempo, pub readonly chart: Chart, pub readonly scale: Scale }
+// `changes` and `scale` follow from the chart. They're kept, since every version's score reads
+// them.
+pub type Song {
+  pub readonly tempo: Tempo,
+  pub readonly chart: Chart,
+  pub readonly changes: List<Change>,
+  pub readonly scale: Scale,
+}
 
 pub fn Song.new(tempo: Tempo, chart: Chart) -> Song {
-  Song { tempo, chart, scale: scales.likely_scale(chart) }
+  Song { tempo, chart, changes: chart.changes(chart.bars()), scale: scales.likely_scale(chart) }
 }

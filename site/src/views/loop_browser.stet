@@ -3,10 +3,18 @@ import ./filter_bar { FilterBar }
 import ./result_table { ResultTable }
 import ../fitting/narrowing { Filter }
 import ../state/results
+import ../state/selection
 
 pub view LoopBrowser() {
   var filter = Filter { instrument: :bass }
   live shown = results.found.filter(fit => @filter.passes(fit))
+  live best_id = @shown.first()?.pattern.id
+
+  task suggest_best {
+    restart on @best_id
+
+    selection.suggest(@best_id)
+  }
 
   <section class="browser" aria-label="Results" tabindex="-1">
     <FilterBar filter={edit @filter}/>

@@ -1,7 +1,8 @@
 .results { min-height: 0; max-height: 100% }
 
 .cell { display: grid; gap: 0.1rem; line-height: 1.2; white-space: nowrap }
-b { font-weight: 600 }
+.row-link { font-weight: 600; text-align: start }
+.row-link[aria-current="true"] { color: var(--primary-text) }
 small { font-size: 0.72rem; color: var(--muted-foreground) }
 .feel { color: var(--primary-text) }
 .points { font: 700 1.15rem var(--digits) }

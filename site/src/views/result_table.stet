@@ -3,6 +3,7 @@ import fields
 import extra/data_table { column }
 import ./wording { clashes_text, origin_text, shifted_key, signed, stretch_text }
 import ../fitting/fits { Fit }
+import ../state/selection
 
 // What the table sorts by. A stretch or a shift sorts by its size, whichever way it goes.
 pub data Row { id: Int, name: Text, clashes: Int, points: Int, stretch: Int, shift: Int, hits: Int }
@@ -47,7 +48,13 @@ view Cell(fit: Fit, field: Str) {
   <div class="cell">
     match field {
       "name" => {
-        <b>{fit.pattern.name}</b>
+        <button
+          class="plain row-link"
+          aria-current={selection.current_id == fit.pattern.id}
+          on.click={selection.choose(fit.pattern.id)}
+        >
+          {fit.pattern.name}
+        </button>
         <small class="origin">{origin_text(fit.pattern.value)}</small>
       }
       "points" => <b class="points" class.clean={fit.score.clashes == 0}>"{fit.score.points()}"</b>

@@ -23,6 +23,13 @@ pub fn shifted_key(fit: Fit) -> Text {
   "to {scale.shifted(fit.version.shift).name()}"
 }
 
+pub fn version_text(fit: Fit) -> Text {
+  var parts: List<Text> = [stretch_text(fit.stretch_in_tenths())]
+  if fit.version.feel != :normal { parts.insert(0, fit.version.feel.label) }
+  if fit.pattern.instrument != :drums { parts.push("{signed(fit.version.shift)} st") }
+  parts.join(" · ")
+}
+
 pub fn origin_text(pattern: Pattern) -> Text {
   var parts: List<Text> = [pattern.instrument.label, "{pattern.tempo} BPM"]
   if pattern.scale is some(scale) { parts.push(scale.name()) }

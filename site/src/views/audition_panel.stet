@@ -1,0 +1,40 @@
+// Everything about the loop that's open.
+import ./piano_roll { PianoRoll }
+import ./wording { clashes_text, origin_text, version_text }
+import ../fitting/fits { Fit }
+import ../state/selection
+
+pub view AuditionPanel() {
+  <section class="audition" aria-label="Audition">
+    if selection.current is some(fit) {
+      <Heading fit={fit}/>
+      <PianoRoll fit={fit}/>
+    } else {
+      <p class="empty">"Once there’s a result, it’s drawn here over your chords."</p>
+    }
+  </section>
+}
+
+view Heading(fit: Fit) {
+  <header>
+    <Dial points={fit.score.points()} is_clean={fit.score.clashes == 0}/>
+    <hgroup>
+      <h2>{fit.pattern.name}</h2>
+      <p>"{origin_text(fit.pattern.value)} → " <b>{version_text(fit)}</b></p>
+    </hgroup>
+  </header>
+}
+
+view Dial(points: Int, is_clean: Bool) {
+  <svg
+    class="dial"
+    class.clean={is_clean}
+    viewBox="0 0 40 40"
+    role="img"
+    aria-label="Fit: {points} out of 100"
+  >
+    <circle cx="20" cy="20" r="18"/>
+    <circle class="arc" cx="20" cy="20" r="18" pathLength="100" stroke-dasharray="{points} 100"/>
+    <text x="20" y="25">"{points}"</text>
+  </svg>
+}

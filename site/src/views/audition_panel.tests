@@ -1,0 +1,44 @@
+import test_tabs { css, open_tab }
+
+with test_tabs
+
+test "the best bass line is open from the start, and its row and its roll agree" {
+  // Tundra Pump is eighth notes on the roots of Bm, G, D and A, two bars each, at 190. So in double
+  // time it's played at 192. Six of its 64 notes are passing, which costs 3 points, its stretch
+  // costs 1, and its shift 2.
+  tab = open_tab("/")
+  expect tab.texts(css("tr:has([aria-current=true]) .cell > :not(.lamps)")) == [
+    "Tundra Pump", "Bass · 190 BPM · B minor", "94", "No clashes", "+1.1%", "Double time", "−2 st",
+    "to A minor", "16", "a bar",
+  ]
+  expect tab.texts(css("hgroup p")) == ["Bass · 190 BPM · B minor → Double time · +1.1% · −2 st"]
+  expect tab.attribute(css(".dial"), "aria-label") == "Fit: 94 out of 100"
+  expect tab.texts(css(".roll .names b")) == ["Am", "F", "C", "G"]
+  expect tab.texts(css(".verdicts span"))
+    == ["● A", "● A", "● F", "● F", "● C", "● C", "● G", "● G"]
+  expect tab.count(css(".note")) == 64 and tab.count(css(".note.is-rest")) == 6
+
+  // The one passing note of the last bar is an F, on the eighth sixteenth, in row 14 of 15.
+  passing = css(".bar:last-child .note.is-rest")
+  expect tab.attribute(passing, "x") == "43.75%" and tab.attribute(passing, "width") == "6.25%"
+  expect tab.attribute(passing, "y") == "{1300.0 / 15.0}%"
+}
+
+test "a chosen loop is scored again when the chords change" {
+  tab = open_tab("/")
+  tab.click("Tundra Pump")
+  tab.type("Chords", "Am | F | C | G D")
+  expect tab.texts(css("h2")) == ["Tundra Pump"]
+  expect tab.texts(css(".verdicts .is-clash")) == ["✕ G"]
+  expect tab.texts(css("tr:has([aria-current=true]) .clashes")) == ["1 clash"]
+  expect tab.count(css("tr:has([aria-current=true]) .lamps :last-child.is-clash")) == 1
+}
+
+test "a chosen loop gives way while it's outside the limits" {
+  tab = open_tab("/")
+  tab.click("Juniper Octaves")
+  tab.type("Stretch limit", "4")
+  expect tab.texts(css("h2")) == ["Tundra Pump"]
+  tab.type("Stretch limit", "5")
+  expect tab.texts(css("h2")) == ["Juniper Octaves"]
+}

@@ -1,0 +1,35 @@
+.roll { --height: clamp(8rem, 100dvh - 41rem, 20rem); --names: 1.7rem; margin: 0 }
+.roll.long { --height: 5.5rem }
+
+.bars { display: grid; grid-template-columns: auto repeat(4, minmax(0, 1fr)); gap: 0.6rem 3px }
+.bar { background: var(--well); border-radius: 6px; overflow: hidden }
+
+.labels { display: grid; grid-auto-rows: minmax(0, 1fr); align-items: center; height: var(--height); margin: var(--names) 0.2rem 0 0 }
+.labels span { font-size: 0.65rem; line-height: 0; color: var(--muted-foreground) }
+
+.names { display: flex; height: var(--names); background: #ffffff12 }
+.names b { padding-left: 0.4rem; font-size: 0.85rem; line-height: var(--names); overflow: hidden; text-overflow: ellipsis; white-space: nowrap }
+.names b + b { border-left: 1px solid var(--line) }
+
+svg { display: block; width: 100%; height: var(--height) }
+.lane { fill: #5fd6a416 }
+.beat { fill: #ffffff0c }
+.beat.strong { fill: #ffffff2b }
+.note { fill: var(--verdict); stroke: var(--well); stroke-width: 0.75 }
+.note.is-rest { fill: #8a93a8 }
+.drums .note { fill: #c9a2ff }
+
+.verdicts { display: grid; grid-template-columns: repeat(2, minmax(0, 1fr)) }
+.verdicts span {
+  padding: 0.25rem 0.3rem;
+  font-size: 0.72rem;
+  font-weight: 600;
+  color: var(--verdict);
+  background: color-mix(in srgb, var(--verdict) 14%, transparent);
+  overflow: hidden;
+  text-overflow: ellipsis;
+  white-space: nowrap;
+}
+
+figcaption { display: flex; flex-wrap: wrap; gap: 0.1rem 0.9rem; margin-top: 0.45rem; font-size: 0.75rem; color: var(--muted-foreground) }
+figcaption b { color: var(--verdict) }

@@ -1,0 +1,81 @@
+// Works out what the piano roll shows in each bar.
+import ../fitting/arranging { Note, Part, ticks_per_bar, ticks_per_beat }
+import ../fitting/fits { Fit }
+import ../fitting/scoring { Verdict, judge_on, strong_beats_per_bar, ticks_per_strong_beat }
+import ../music/charts { Change, Chart, beats_per_bar }
+import ../music/patterns { Drum, Instrument, drum_at }
+import ../music/pitches { class_of, name_of }
+
+// The part of a note that's in one bar, in ticks from the start of that bar.
+pub data Mark { start: Int, end: Int, pitch: Int, verdict: Verdict }
+
+// `number` is 1 or 3, and `notes` names what sounds on it.
+pub data StrongBeat { number: Int, verdict: Verdict, notes: Text }
+
+pub data Bar {
+  key index: Int,
+  changes: List<Change>,
+  marks: List<Mark>,
+  strong_beats: List<StrongBeat>,
+}
+
+pub fn bars_of(fit: Fit) -> List<Bar> {
+  changes = fit.brief.song.chart.changes(fit.part.bars)
+  List.filled_by(fit.part.bars, index => Bar {
+    index,
+    changes: changes.filter(change => change.beat / beats_per_bar == index),
+    marks: marks_in(index, fit),
+    strong_beats: List.filled_by(strong_beats_per_bar, half => strong_beat(index, half, fit)),
+  })
+}
+
+fn marks_in(bar: Int, fit: Fit) -> List<Mark> {
+  (from, to) = (bar * ticks_per_bar, (bar + 1) * ticks_per_bar)
+  fit.part.notes.filter(note => note.start < to and note.end > from).map(note => {
+    piece = Note { ..note, start: max(note.start, from), end: min(note.end, to) }
+    verdict = shade(piece, fit.part.instrument, fit.brief.song.chart)
+    Mark { start: piece.start - from, end: piece.end - from, pitch: note.pitch, verdict }
+  })
+}
+
+// A note is shaded by its worst strong beat. One that has none is either in its chord or passing,
+// and a passing note is shaded as a rest is.
+fn shade(note: Note, instrument: Instrument, chart: Chart) -> Verdict {
+  if instrument == :drums { return :rest }
+
+  is_in_chord = chart.chord_on(note.start / ticks_per_beat).has(note.pitch)
+  var worst = if is_in_chord { Verdict.in_chord } else { Verdict.rest }
+  for beat in note.start.ceil_div(ticks_per_strong_beat)..note.end.ceil_div(ticks_per_strong_beat) {
+    verdict = judge_on(beat, note, instrument, chart)
+    if Int(verdict) > Int(worst) { worst = verdict }
+  }
+
+  worst
+}
+
+fn strong_beat(bar: Int, half: Int, fit: Fit) -> StrongBeat {
+  index = bar * strong_beats_per_bar + half
+  sounding = fit.part.notes.filter(note => note.start <= index * ticks_per_strong_beat < note.end)
+  StrongBeat {
+    number: 1 + 2 * half,
+    verdict: fit.score.strong_beats[index],
+    notes: sounding.map(note => name_of(note.pitch)).join(" "),
+  }
+}
+
+pub data Lane { pitch: Int, label: Text }
+
+// Returns the roll's rows, from the top. There's always an octave of them, so that one is a C.
+pub fn lanes_of(part: Part) -> List<Lane> {
+  if part.instrument == :drums {
+    return Drum.all.reversed().map(drum => Lane { pitch: drum.pitch, label: drum.label })
+  }
+
+  played = part.notes.map(note => note.pitch).sorted()
+  (lowest, highest) = (played[0], played[played.size - 1])
+  margin = max(1, (13 - (highest - lowest)) / 2)
+  List.filled_by(highest - lowest + 1 + 2 * margin, row => {
+    pitch = highest + margin - row
+    Lane { pitch, label: if class_of(pitch) == 0 { "C{pitch / 12 - 1}" } else { "" } }
+  })
+}

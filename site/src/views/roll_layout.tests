@@ -1,0 +1,20 @@
+import ../fitting/samples { brief_for, line_of }
+
+test "a held note is split at the bar line, and each piece is shaded by its own chords" {
+  pattern = Frozen.of(line_of([36], steps: 28))
+  fit = fits.best_fit(pattern, brief_for("C | F G", shift: 0)) else panic("it needs no stretch")
+  bars = bars_of(fit)
+  expect bars.map(bar => bar.marks) == [
+    [Mark { start: 0, end: 32, pitch: 36, verdict: :in_chord }],
+    [Mark { start: 0, end: 24, pitch: 36, verdict: :clash }],
+  ]
+  expect bars[1].changes.map(change => change.chord.name) == ["F", "G"]
+  expect bars[1].strong_beats[1] == StrongBeat { number: 3, verdict: :clash, notes: "C" }
+  expect lanes_of(fit.part).size == 13 and lanes_of(fit.part)[6] == Lane { pitch: 36, label: "C2" }
+}
+
+test "a wrong note between the strong beats is only passing" {
+  pattern = Frozen.of(line_of([36, 37, 38, 43], steps: 4))
+  fit = fits.best_fit(pattern, brief_for("C", shift: 0)) else panic("it needs no stretch")
+  expect bars_of(fit)[0].marks.map(mark => mark.verdict) == [:in_chord, :rest, :clash, :in_chord]
+}
