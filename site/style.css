@@ -45,6 +45,21 @@ h1 small { display: block; font-size: 0.85rem; font-weight: 500; letter-spacing:
 main { display: grid; grid-template: minmax(0, 1fr) / minmax(46rem, 1fr) minmax(0, 1fr); max-width: none; padding: 0 }
 .browser { display: grid; grid-template: auto minmax(0, 1fr) / minmax(0, 1fr); align-items: start; gap: 0.75rem; padding: 0.9rem 1.25rem }
 
+.dock {
+  position: sticky;
+  bottom: 0;
+  z-index: 5;
+  display: flex;
+  flex-wrap: wrap;
+  gap: 0.5rem 1.5rem;
+  align-items: center;
+  padding: 0.6rem 1.25rem;
+  background: linear-gradient(#1e222b, var(--panel));
+  border-top: 1px solid var(--line);
+}
+
+.toasts { --toasts-inset: auto 1rem 5rem auto }
+
 @media (max-width: 1150px) {
   main { display: block }
   .app { display: block; height: auto }

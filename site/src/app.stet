@@ -1,9 +1,11 @@
 // A loop browser that ranks loops by how well they fit a song's chords and tempo.
 import icons { Icon }
+import widgets/toasts
 import widgets/tooltips
 import ./views/audition_panel { AuditionPanel }
 import ./views/loop_browser { LoopBrowser }
 import ./views/song_form { SongForm }
+import ./views/transport { Transport }
 
 view Page() {
   <div class="app dark">
@@ -17,6 +19,10 @@ view Page() {
       <LoopBrowser/>
       <AuditionPanel/>
     </main>
+    <footer class="dock">
+      <Transport/>
+    </footer>
+    <toasts.ToastList/>
     <tooltips.Tooltips/>
   </div>
 }

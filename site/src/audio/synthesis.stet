@@ -1,5 +1,5 @@
 // Turns a mix into samples. It runs on the browser's audio thread, and keeps time by counting them.
-import ./mixing { Mix }
+import ./mixing { Mix, Sounding }
 import ./voices { Voice }
 import ../fitting/arranging { ticks_per_beat }
 
@@ -16,8 +16,13 @@ pub fn Synth.new(mix: Mix, sample_rate: F64) -> Synth { Synth { mix, sample_rate
 // The song keeps its place, so that two loops can be compared without losing the beat.
 pub fn Synth.switch_to(edit self, mix: Mix) { @mix = mix }
 
-// The tick that's being played.
-pub fn Synth.tick(self) -> Int { max(0, @next_tick - 1) }
+// Where the synthesizer has got to, and the notes that it has there.
+pub data Progress { tick: Int, sounding: List<Sounding> }
+
+pub fn Synth.progress(self) -> Progress {
+  tick = max(0, @next_tick - 1)
+  Progress { tick, sounding: @mix.sounding_at(tick) }
+}
 
 pub fn Synth.fill(edit self, edit samples: [F32]) {
   period = 1.0 / @sample_rate

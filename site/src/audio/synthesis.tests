@@ -48,7 +48,7 @@ test "a kick lands on the beat after a minute, at a tempo whose ticks fall betwe
   var synth = Synth(solo(kicks, brief_for("F#", tempo: 97)), F64(rate))
   _ = synth.record(59_990)
   expect is_silent(synth.record(9)) and not is_silent(synth.record(2))
-  expect synth.tick() == 97 * 8
+  expect synth.progress().tick == 97 * 8
 }
 
 test "a switch keeps the song's place, and picks up a note that has already begun" {

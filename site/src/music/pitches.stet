@@ -9,6 +9,8 @@ pub fn class_of(pitch: Int) -> PitchClass { pitch.floor_mod(12) }
 
 pub fn name_of(pitch: Int) -> Text { names[class_of(pitch)] }
 
+pub fn name_with_octave(pitch: Int) -> Text { "{name_of(pitch)}{pitch.floor_div(12) - 1}" }
+
 // Moves a pitch by whole octaves, into the octave that starts at `lowest`.
 pub fn in_octave_from(lowest: Int, pitch: Int) -> Int {
   claim lowest <= result < lowest + 12 and class_of(result) == class_of(pitch)

@@ -18,6 +18,9 @@ svg { display: block; width: 100%; height: var(--height) }
 .note { fill: var(--verdict); stroke: var(--well); stroke-width: 0.75 }
 .note.is-rest { fill: #8a93a8 }
 .drums .note { fill: #c9a2ff }
+.note.sounding { stroke: white; stroke-width: 1.5; filter: brightness(1.3) }
+.playhead { fill: var(--primary) }
+.playing .names { color: var(--primary-text); background: #ffb45424 }
 
 .verdicts { display: grid; grid-template-columns: repeat(2, minmax(0, 1fr)) }
 .verdicts span {

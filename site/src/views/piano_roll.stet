@@ -4,6 +4,7 @@ import ../fitting/arranging { ticks_per_bar }
 import ../fitting/fits { Fit }
 import ../fitting/scoring { Verdict }
 import ../music/charts { beats_per_bar }
+import ../state/playback
 
 const bars_per_line = 4
 
@@ -15,7 +16,7 @@ pub view PianoRoll(fit: Fit) {
     <div class="bars">
       for bar in bars_of(fit) {
         if bar.index % bars_per_line == 0 { <LaneLabels lanes={@lanes}/> }
-        <BarCell bar={bar} lanes={@lanes} is_pitched={@is_pitched}/>
+        <BarCell bar={bar} bar_count={fit.part.bars} lanes={@lanes} is_pitched={@is_pitched}/>
       }
     </div>
     <figcaption>
@@ -47,8 +48,21 @@ view LaneLabels(lanes: [Lane]) {
   </div>
 }
 
-view BarCell(bar: Bar, lanes: [Lane], is_pitched: Bool) {
-  <div class="bar" role="group" aria-label="Bar {bar.index + 1}">
+// Returns how far the sound has got into a bar, or none if it's in another.
+fn playhead_in(bar: Int, bar_count: Int) -> Int? {
+  tick = try playback.tick
+  if tick / ticks_per_bar % bar_count == bar { tick % ticks_per_bar } else { none }
+}
+
+view BarCell(bar: Bar, bar_count: Int, lanes: [Lane], is_pitched: Bool) {
+  live playhead = playhead_in(bar.index, bar_count)
+
+  <div
+    class="bar"
+    class.playing={@playhead is not none}
+    role="group"
+    aria-label="Bar {bar.index + 1}"
+  >
     <div class="names">
       for change in bar.changes key change.beat {
         <b style.width="{percent(change.beats, beats_per_bar)}%" title={change.chord.name}>
@@ -67,7 +81,16 @@ view BarCell(bar: Bar, lanes: [Lane], is_pitched: Bool) {
           height="100%"
         />
       }
-      for index, mark in bar.marks key index { <NoteMark mark={mark} lanes={lanes}/> }
+      for index, mark in bar.marks key index {
+        <NoteMark
+          mark={mark}
+          lanes={lanes}
+          is_sounding={@playhead is some(tick) and mark.start <= tick < mark.end}
+        />
+      }
+      if @playhead is some(tick) {
+        <rect class="playhead" x="{percent(tick, ticks_per_bar)}%" width="2" height="100%"/>
+      }
     </svg>
     if is_pitched {
       <div class="verdicts">
@@ -92,11 +115,12 @@ view ChordLanes(bar: Bar, lanes: [Lane]) {
   }
 }
 
-view NoteMark(mark: Mark, lanes: [Lane]) {
+view NoteMark(mark: Mark, lanes: [Lane], is_sounding: Bool) {
   row = lanes.find_where(lane => lane.pitch == mark.pitch) else panic("every note has a lane")
 
   <rect
     class="note is-{mark.verdict.name}"
+    class.sounding={is_sounding}
     rx="3"
     x="{percent(mark.start, ticks_per_bar)}%"
     y="{percent(row, lanes.size)}%"

@@ -1,6 +1,7 @@
 .results { min-height: 0; max-height: 100% }
 
 .cell { display: grid; gap: 0.1rem; line-height: 1.2; white-space: nowrap }
+.name { display: flex; gap: 0.6rem; align-items: center }
 .row-link { font-weight: 600; text-align: start }
 .row-link[aria-current="true"] { color: var(--primary-text) }
 small { font-size: 0.72rem; color: var(--muted-foreground) }

@@ -1,8 +1,10 @@
 // The table of loops that fit.
 import fields
 import extra/data_table { column }
+import ./transport { AuditionButton }
 import ./wording { clashes_text, origin_text, shifted_key, signed, stretch_text }
 import ../fitting/fits { Fit }
+import ../music/patterns { Pattern }
 import ../state/selection
 
 // What the table sorts by. A stretch or a shift sorts by its size, whichever way it goes.
@@ -22,7 +24,7 @@ fn row_of(fit: Fit) -> Row {
 }
 
 const columns = [
-  column("name", "Loop", width: 200),
+  column("name", "Loop", width: 226),
   column("points", "Fit", width: 60, cell_class: "card-top"),
   column("clashes", "Strong beats", width: 130),
   column("stretch", "Stretch", width: 92),
@@ -47,16 +49,7 @@ pub view ResultTable(fits: [Fit]) {
 view Cell(fit: Fit, field: Str) {
   <div class="cell">
     match field {
-      "name" => {
-        <button
-          class="plain row-link"
-          aria-current={selection.current_id == fit.pattern.id}
-          on.click={selection.choose(fit.pattern.id)}
-        >
-          {fit.pattern.name}
-        </button>
-        <small class="origin">{origin_text(fit.pattern.value)}</small>
-      }
+      "name" => <LoopName pattern={fit.pattern.value}/>
       "points" => <b class="points" class.clean={fit.score.clashes == 0}>"{fit.score.points()}"</b>
       "clashes" => <StrongBeats fit={fit}/>
       "stretch" => {
@@ -72,6 +65,22 @@ view Cell(fit: Fit, field: Str) {
         <small>"a bar"</small>
       }
     }
+  </div>
+}
+
+view LoopName(pattern: Pattern) {
+  <div class="name">
+    <AuditionButton pattern={pattern}/>
+    <div class="cell">
+      <button
+        class="plain row-link"
+        aria-current={selection.current_id == pattern.id}
+        on.click={selection.choose(pattern.id)}
+      >
+        {pattern.name}
+      </button>
+      <small class="origin">{origin_text(pattern)}</small>
+    </div>
   </div>
 }
 

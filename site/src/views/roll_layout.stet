@@ -4,7 +4,7 @@ import ../fitting/fits { Fit }
 import ../fitting/scoring { Verdict, judge_on, strong_beats_per_bar, ticks_per_strong_beat }
 import ../music/charts { Change, Chart, beats_per_bar }
 import ../music/patterns { Drum, Instrument, drum_at }
-import ../music/pitches { class_of, name_of }
+import ../music/pitches { class_of, name_of, name_with_octave }
 
 // The part of a note that's in one bar, in ticks from the start of that bar.
 pub data Mark { start: Int, end: Int, pitch: Int, verdict: Verdict }
@@ -76,6 +76,6 @@ pub fn lanes_of(part: Part) -> List<Lane> {
   margin = max(1, (13 - (highest - lowest)) / 2)
   List.filled_by(highest - lowest + 1 + 2 * margin, row => {
     pitch = highest + margin - row
-    Lane { pitch, label: if class_of(pitch) == 0 { "C{pitch / 12 - 1}" } else { "" } }
+    Lane { pitch, label: if class_of(pitch) == 0 { name_with_octave(pitch) } else { "" } }
   })
 }

@@ -1,0 +1,79 @@
+// Plays the open loop over the chords, and follows it as it changes.
+import browser
+import sound
+import widgets/toasts
+import ./desk
+import ./selection
+import ../audio/mixing { Mix }
+import ../audio/synthesis { Progress, Synth }
+
+pub var is_playing = false
+pub var has_chords = true
+
+// This is none until the sound has begun.
+pub var progress: Progress? = none
+pub live tick = @progress?.tick
+
+// A browser allows sound only after a click or a key press, so this is made at the first Play.
+var context: AudioContext? = none
+
+live mix =
+  Mix(desk.brief.song.value, [selection.current].filter_map(fit => fit), has_chords: @has_chords)
+
+pub fn play() {
+  // From here on the loop counts as chosen, so that a change of filter doesn't swap what's heard.
+  if selection.current_id is some(id) { selection.choose(id) }
+  if @context is none and window.supports("AudioContext") { @context = AudioContext() }
+  @is_playing = true
+}
+
+pub fn stop() {
+  @is_playing = false
+  @progress = none
+}
+
+pub fn toggle() {
+  if @is_playing { stop() } else { play() }
+}
+
+pub fn is_auditioning(id: Int) -> Bool { @is_playing and selection.current_id == id }
+
+pub fn toggle_loop(id: Int) {
+  if is_auditioning(id) { return stop() }
+  selection.choose(id)
+  play()
+}
+
+pub fn set_has_chords(is_on: Bool) { @has_chords = is_on }
+
+// The synthesizer falls silent when this task stops.
+task make_sound {
+  run while @is_playing
+
+  audio = @context else return give_up()
+  await audio.resume() catch _ { return give_up() }
+  (first, rate) = (@mix, audio.sample_rate)
+  var (node, synth) =
+    await sound.keep(audio, () => Synth(first, rate), Synth.fill) else return give_up()
+  node.connect(audio.destination)
+
+  var sent = first
+  loop {
+    if @mix != sent {
+      next = @mix
+      await synth.run((edit it) => it.switch_to(next))
+      sent = next
+    }
+
+    @progress = await synth.run((edit it) => it.progress())
+    _ = await Window.next_frame()
+  }
+}
+
+fn give_up() {
+  stop()
+  toasts.show(
+    "This browser won’t make sound here. It needs Web Audio, and an https address.",
+    kind: :error,
+  )
+}

@@ -1,0 +1,48 @@
+// A test's synthesizer stays on the first tick, and the meter shows the notes that it has there.
+import test_tabs { BrowserTab, css, open_tab, wait }
+
+with test_tabs
+
+pub fn heard(tab: BrowserTab) -> Text {
+  wait(200ms)
+  tab.texts(css(".meter i")).join(" ")
+}
+
+test "Play sounds the shifted loop over the chords, and Stop ends it" {
+  tab = open_tab("/")
+  tab.click("Play")
+
+  // The loop was written from B1, and is shifted down two semitones.
+  expect heard(tab) == "A1 A2 A3 C4 E4"
+  expect tab.count(css(".playhead")) == 1 and tab.count(css(".note.sounding")) == 1
+  tab.click("With chords")
+  expect heard(tab) == "A1"
+  tab.click("Drums")
+  expect heard(tab) == "A1"
+  tab.click("Stop")
+  expect heard(tab) == "" and tab.count(css(".playhead")) == 0
+}
+
+test "the sound follows the song and the limits while it plays" {
+  tab = open_tab("/")
+  tab.click("Audition Tundra Pump")
+  tab.type("Chords", "Cm Ab Eb Bb")
+  expect heard(tab) == "C2 C3 C4 E♭4 G4"
+  tab.type("Pitch limit", "0")
+  expect heard(tab) == "B1 C3 C4 E♭4 G4"
+
+  // Now no loop is within the limits.
+  tab.type("Tempo", "96.1")
+  tab.type("Stretch limit", "0")
+  expect heard(tab) == "C3 C4 E♭4 G4"
+}
+
+test "a row's button takes over from another's, and a second press stops it" {
+  tab = open_tab("/")
+  tab.click("With chords")
+  tab.click("Audition Tundra Pump")
+  tab.click("Audition Rooftop Heartbeat")
+  expect heard(tab) == "C2" and tab.texts(css("h2")) == ["Rooftop Heartbeat"]
+  tab.click("Audition Rooftop Heartbeat")
+  expect heard(tab) == "" and tab.is_visible("Play")
+}
