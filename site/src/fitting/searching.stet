@@ -1,16 +1,33 @@
-// Searches the whole library, and narrows what it finds.
-import ./fits { Brief, Fit, best_fit }
+// Searches the whole library.
+import ./fits { Brief, Fit, best_fit, try_version }
+import ./versions { Version }
 import ../music/patterns { Pattern }
 
+// Versions that were picked by ear, by their loops' ids.
+pub type Picks = Map<Int, Version>
+
 // Returns a version of each loop that can be brought within the limits, with the best first.
-pub fn search(library: [Frozen<Pattern>], brief: Brief) -> List<Fit> {
+pub fn search(library: [Frozen<Pattern>], brief: Brief, picks: Picks = Map()) -> List<Fit> {
   claim every fit in result {
     fit.brief == brief and brief.permits(fit.pattern.value, fit.version)
   }
 
+  claim every pattern in library {
+    every version: Version {
+      if brief.permits(pattern.value, version) {
+        any fit in result { fit.pattern == pattern }
+      }
+    }
+  }
+
   claim every i in 1..result.size { result[i - 1].score.points() >= result[i].score.points() }
 
-  var found = library.filter_map(pattern => best_fit(pattern, brief))
+  var found = library.filter_map(pattern => picked_or_best(pattern, brief, picks))
   found.sort_by(fit => (-fit.score.points(), fit.score.clashes))
   found
+}
+
+fn picked_or_best(pattern: Frozen<Pattern>, brief: Brief, picks: Picks) -> Fit? {
+  version = picks.get(pattern.id) else return best_fit(pattern, brief)
+  try_version(pattern, version, brief) else best_fit(pattern, brief)
 }

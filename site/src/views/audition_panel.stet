@@ -1,5 +1,7 @@
 // Everything about the loop that's open.
 import ./piano_roll { PianoRoll }
+import ./score_sheet { ScoreSheet }
+import ./version_grid { VersionGrid }
 import ./wording { clashes_text, origin_text, version_text }
 import ../fitting/fits { Fit }
 import ../state/selection
@@ -9,6 +11,8 @@ pub view AuditionPanel() {
     if selection.current is some(fit) {
       <Heading fit={fit}/>
       <PianoRoll fit={fit}/>
+      <VersionGrid fit={fit}/>
+      <ScoreSheet fit={fit}/>
     } else {
       <p class="empty">"Once there’s a result, it’s drawn here over your chords."</p>
     }

@@ -5,7 +5,7 @@
 .row-link { font-weight: 600; text-align: start }
 .row-link[aria-current="true"] { color: var(--primary-text) }
 small { font-size: 0.72rem; color: var(--muted-foreground) }
-.feel { color: var(--primary-text) }
+.feel, .picked { color: var(--primary-text) }
 .points { font: 700 1.15rem var(--digits) }
 .points.clean { color: var(--in-chord) }
 

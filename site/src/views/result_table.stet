@@ -5,6 +5,7 @@ import ./transport { AuditionButton }
 import ./wording { clashes_text, origin_text, shifted_key, signed, stretch_text }
 import ../fitting/fits { Fit }
 import ../music/patterns { Pattern }
+import ../state/results
 import ../state/selection
 
 // What the table sorts by. A stretch or a shift sorts by its size, whichever way it goes.
@@ -58,7 +59,11 @@ view Cell(fit: Fit, field: Str) {
       }
       "shift" => {
         <span class="shift">"{signed(fit.version.shift)} st"</span>
-        <small>{shifted_key(fit)}</small>
+        if results.picks.get(fit.pattern.id) == fit.version {
+          <small class="picked">"your pick"</small>
+        } else {
+          <small>{shifted_key(fit)}</small>
+        }
       }
       else => {
         <span class="hits">"{fit.part.hits_per_bar()}"</span>

@@ -1,0 +1,76 @@
+// Shows every version of a loop that was tried, and lets another be picked.
+import ./wording { clashes_text, signed, stretch_text }
+import ../fitting/fits { Fit, best_fit, try_every_version }
+import ../fitting/versions { Feel, Version, shifts, stretch_in_tenths }
+import ../state/results
+import ../state/selection
+
+pub view VersionGrid(fit: Fit) {
+  live tried = try_every_version(fit.pattern, fit.brief)
+  live best = best_fit(fit.pattern, fit.brief)?.version
+
+  fn pick(version: Version?) {
+    selection.choose(fit.pattern.id)
+    results.pick(fit.pattern.id, if version == @best { none } else { version })
+  }
+
+  <section class="versions" tabindex="-1">
+    <header>
+      <h3>"{@tried.size.with_noun("version", "versions")} tried"</h3>
+      if fit.version == @best {
+        <p>"Numbers are clashes. Choose any to use it instead."</p>
+      } else {
+        <p>
+          "This is your pick. "
+          <button class="link" on.click={pick(none)}>"Back to the best"</button>
+        </p>
+      }
+    </header>
+    <div class="cells">
+      <small class="corner">"Semitones"</small>
+      for shift in shifts { <small>{signed(shift)}</small> }
+      for feel in Feel.all {
+        <span class="feel" class.muted={not @tried.any(it => it.version.feel == feel)}>
+          "{feel.label} "
+          <small>
+            {stretch_text(stretch_in_tenths(fit.pattern.value, fit.brief.song.tempo, feel))}
+          </small>
+        </span>
+        for shift in shifts {
+          if @tried.first_where(it => it.version == Version { feel, shift }) is some(other) {
+            <VersionButton
+              fit={other}
+              is_open={other.version == fit.version}
+              on.pick={pick(other.version)}
+            />
+          } else {
+            <span class="barred" data-tip={why_barred(fit, shift)}></span>
+          }
+        }
+      }
+    </div>
+  </section>
+}
+
+fn why_barred(fit: Fit, shift: Int) -> Text {
+  if fit.pattern.instrument == :drums and shift != 0 { return "Drums are never shifted" }
+  "Outside your limits"
+}
+
+view VersionButton(fit: Fit, is_open: Bool, on.pick) {
+  clashes = fit.score.clashes
+  label = "{fit.version.feel.label}, {signed(fit.version.shift)} st: {clashes_text(clashes)}"
+  heat = 0.12 + 0.6 * F64(clashes) / F64(fit.score.strong_beats.size)
+
+  <button
+    class="plain version"
+    class.clean={clashes == 0}
+    style.background-color="rgb(255 107 125 / {heat})"
+    aria-label={label}
+    aria-pressed={is_open}
+    data-tip="{label}, and a fit of {fit.score.points()}"
+    on.click={on.pick()}
+  >
+    "{clashes}"
+  </button>
+}

@@ -1,0 +1,42 @@
+import test_tabs { css, open_tab }
+import ./transport { heard }
+
+with test_tabs
+
+test "the grid counts each version's clashes, and the sheet adds up to the score" {
+  tab = open_tab("/")
+
+  // The roots are B, G, D and A. Shifted by +1 they're the third of Am, and then three wrong notes.
+  // By +2 they're a wrong note, and then the thirds of F, C and G.
+  expect tab.texts(css(".version")) == ["8", "0", "8", "8", "6", "2", "8"]
+  expect tab.texts(css(".versions .feel"))
+    == ["Half time −74.7%", "Normal −49.5%", "Double time +1.1%"]
+  expect tab.texts(css(".score-sheet dl > div")) == [
+    "Clashes 0 of 8 costs 0", "Off chord 10% costs 3", "Off key 0% costs 0",
+    "Roots missed 0% costs 0", "Shift −2 st costs 2", "Speed +1.1% costs 1",
+  ]
+}
+
+test "a picked version is the one that's scored and heard, while the limits allow it" {
+  tab = open_tab("/")
+  tab.click("With chords")
+  tab.click("Double time, +2 st: 2 clashes")
+  tab.click("Play")
+  expect heard(tab) == "C♯2" and tab.texts(css(".verdicts .is-clash")) == ["✕ C♯", "✕ C♯"]
+  tab.type("Least busy", "16")
+  expect tab.texts(css("tr:has(.picked) :is(.clashes, .shift)")) == ["2 clashes", "+2 st"]
+
+  tab.type("Pitch limit", "1")
+  expect heard(tab) == "C2" and not tab.is_visible("Back to the best")
+  tab.type("Pitch limit", "2")
+  expect heard(tab) == "C♯2"
+  tab.click("Back to the best")
+  expect heard(tab) == "A1"
+}
+
+test "a pick doesn't carry over to other chords" {
+  tab = open_tab("/")
+  tab.click("Double time, +2 st: 2 clashes")
+  tab.type("Chords", "Bm G D A")
+  expect tab.texts(css("hgroup b")) == ["Double time · +1.1% · 0 st"]
+}
