@@ -43,7 +43,7 @@ h1 svg { width: 2.1rem; height: 2.1rem; color: var(--primary-text) }
 h1 small { display: block; font-size: 0.85rem; font-weight: 500; letter-spacing: 0; color: var(--muted-foreground) }
 h3 { margin: 0; font: var(--engraved); letter-spacing: 0.08em; text-transform: uppercase }
 
-main { display: grid; grid-template: minmax(0, 1fr) / minmax(46rem, 1fr) minmax(0, 1fr); max-width: none; padding: 0 }
+main { display: grid; grid-template: minmax(0, 1fr) / minmax(48rem, 1fr) minmax(0, 1fr); max-width: none; padding: 0 }
 .browser { display: grid; grid-template: auto minmax(0, 1fr) / minmax(0, 1fr); align-items: start; gap: 0.75rem; padding: 0.9rem 1.25rem }
 
 .dock {

@@ -3,6 +3,7 @@ import icons { Icon }
 import widgets/toasts
 import widgets/tooltips
 import ./views/audition_panel { AuditionPanel }
+import ./views/finalist_tray { FinalistTray }
 import ./views/loop_browser { LoopBrowser }
 import ./views/song_form { SongForm }
 import ./views/transport { Transport }
@@ -21,6 +22,7 @@ view Page() {
     </main>
     <footer class="dock">
       <Transport/>
+      <FinalistTray/>
     </footer>
     <toasts.ToastList/>
     <tooltips.Tooltips/>

@@ -1,8 +1,9 @@
-// Plays the open loop over the chords, and follows it as it changes.
+// Plays the open loop and any layers over the chords, and follows them as they change.
 import browser
 import sound
 import widgets/toasts
 import ./desk
+import ./finalists
 import ./selection
 import ../audio/mixing { Mix }
 import ../audio/synthesis { Progress, Synth }
@@ -17,8 +18,13 @@ pub live tick = @progress?.tick
 // A browser allows sound only after a click or a key press, so this is made at the first Play.
 var context: AudioContext? = none
 
-live mix =
-  Mix(desk.brief.song.value, [selection.current].filter_map(fit => fit), has_chords: @has_chords)
+live loops = if selection.current is some(fit) {
+  [fit] + finalists.layers
+} else {
+  finalists.layers
+}
+
+live mix = Mix(desk.brief.song.value, @loops, has_chords: @has_chords)
 
 pub fn play() {
   // From here on the loop counts as chosen, so that a change of filter doesn't swap what's heard.

@@ -1,4 +1,5 @@
 // Everything about the loop that's open.
+import ./finalist_tray { StarButton }
 import ./piano_roll { PianoRoll }
 import ./score_sheet { ScoreSheet }
 import ./version_grid { VersionGrid }
@@ -26,6 +27,7 @@ view Heading(fit: Fit) {
       <h2>{fit.pattern.name}</h2>
       <p>"{origin_text(fit.pattern.value)} → " <b>{version_text(fit)}</b></p>
     </hgroup>
+    <StarButton pattern={fit.pattern.value} label="Star this loop"/>
   </header>
 }
 

@@ -7,7 +7,7 @@ test "the best bass line is open from the start, and its row and its roll agree"
   // time it's played at 192. Six of its 64 notes are passing, which costs 3 points, its stretch
   // costs 1, and its shift 2.
   tab = open_tab("/")
-  expect tab.texts(css("tr:has([aria-current=true]) .cell > :not(.lamps, .name)")) == [
+  expect tab.texts(css("tr:has([aria-current=true]) .cell > :not(.lamps, .name, .star)")) == [
     "Tundra Pump", "Bass · 190 BPM · B minor", "94", "No clashes", "+1.1%", "Double time", "−2 st",
     "to A minor", "16", "a bar",
   ]

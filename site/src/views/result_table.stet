@@ -1,6 +1,7 @@
 // The table of loops that fit.
 import fields
 import extra/data_table { column }
+import ./finalist_tray { StarButton }
 import ./transport { AuditionButton }
 import ./wording { clashes_text, origin_text, shifted_key, signed, stretch_text }
 import ../fitting/fits { Fit }
@@ -31,6 +32,7 @@ const columns = [
   column("stretch", "Stretch", width: 92),
   column("shift", "Pitch", width: 90),
   column("hits", "Hits", width: 64, cell_class: "wide-only"),
+  data_table.actions_column("Finalist", width: 48),
 ]
 
 pub view ResultTable(fits: [Fit]) {
@@ -65,10 +67,11 @@ view Cell(fit: Fit, field: Str) {
           <small>{shifted_key(fit)}</small>
         }
       }
-      else => {
+      "hits" => {
         <span class="hits">"{fit.part.hits_per_bar()}"</span>
         <small>"a bar"</small>
       }
+      else => <StarButton pattern={fit.pattern.value} label="Star {fit.pattern.name}"/>
     }
   </div>
 }

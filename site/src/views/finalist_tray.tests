@@ -1,0 +1,43 @@
+import test_tabs { css, open_tab }
+import ./transport { heard }
+
+with test_tabs
+
+test "finalists are heard one at a time, whatever the filters show" {
+  tab = open_tab("/")
+  tab.click("Star Rooftop Heartbeat")
+  tab.click("Star this loop")
+  expect tab.texts(css(".hear"))
+    == ["1 Rooftop Heartbeat 91 · No clashes", "2 Tundra Pump 94 · No clashes"]
+  tab.click("Keys")
+  tab.click("With chords")
+  tab.click("Hear Rooftop Heartbeat")
+  expect heard(tab) == "C2"
+  tab.click("Hear Tundra Pump")
+  expect heard(tab) == "A1"
+  tab.click("Remove Rooftop Heartbeat")
+  tab.click("Star this loop")
+  expect tab.count(css(".hear")) == 0
+}
+
+test "a layer plays once under the open loop, until it's outside the limits or removed" {
+  tab = open_tab("/")
+  tab.click("With chords")
+  tab.click("Star Rooftop Heartbeat")
+  tab.click("Layer Rooftop Heartbeat")
+  tab.click("Hear Rooftop Heartbeat")
+  expect heard(tab) == "C2"
+  tab.click("Tundra Pump")
+  expect heard(tab) == "A1 C2"
+
+  // It has to go from 93 to 96, which is 3.2% faster.
+  tab.type("Stretch limit", "3")
+  expect heard(tab) == "A1" and tab.is_disabled("Hear Rooftop Heartbeat")
+  expect tab.texts(css(".hear small")) == ["Outside your limits"]
+  tab.type("Stretch limit", "4")
+  expect heard(tab) == "A1 C2"
+
+  tab.click("Remove Rooftop Heartbeat")
+  tab.click("Star Rooftop Heartbeat")
+  expect heard(tab) == "A1"
+}
