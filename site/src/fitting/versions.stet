@@ -1,4 +1,5 @@
 // The ways in which a loop can be bent to suit a song, and which of them the limits allow.
+import json { Json }
 import ../music/patterns { Pattern }
 import ../music/songs { Tempo }
 
@@ -11,7 +12,7 @@ pub table Feel | label: Str    | ticks_per_step: Int {
 }
 
 // `shift` is in semitones.
-pub data Version { feel: Feel, shift: Int }
+pub data Version is Json { feel: Feel, shift: Int }
 
 pub const max_stretch = 50
 
@@ -32,14 +33,15 @@ pub type StretchLimit = Int where 0 <= it <= max_stretch
 pub type ShiftLimit = Int where 0 <= it <= max_shift
 
 // `stretch` is how many percent faster or slower a loop may be played.
-pub data Limits { stretch: StretchLimit, shift: ShiftLimit }
+pub data Limits is Json { stretch: StretchLimit, shift: ShiftLimit }
 
 pub fn Limits.allow(self, pattern: Pattern, tempo: Tempo, version: Version) -> Bool {
   claim result == keeps_to(self, pattern, tempo, version)
 
   shift_limit = if pattern.instrument == :drums { 0 } else { @shift }
   natural = natural_tempo(pattern, version.feel)
-  version.shift.abs() <= shift_limit and (tempo.units - natural).abs() * 100 <= @stretch * natural
+  -shift_limit <= version.shift <= shift_limit
+    and (tempo.units - natural).abs() * 100 <= @stretch * natural
 }
 
 // The brief's rule, which is written apart from the code that keeps it.

@@ -1,4 +1,6 @@
 // The song and the limits, as the engineer has entered them.
+import json { Json }
+import storage
 import ../fitting/fits { Brief }
 import ../fitting/versions { Limits }
 import ../music/charts { Chart, parse_chart }
@@ -14,14 +16,32 @@ pub table Example | label: Str | tempo: Str | chords: Str {
 
 expect Example.all.all(it => parse_tempo(it.tempo) is not none and advice_on(it.chords) is none)
 
-pub var tempo_text: Text = Example.pop.tempo
-pub var chords_text: Text = Example.pop.chords
+data Saved is Json { tempo: Text, chords: Text, limits: Limits }
+
+const first_visit = Saved {
+  tempo: Example.pop.tempo,
+  chords: Example.pop.chords,
+  limits: Limits { stretch: 8, shift: 3 },
+}
+
+// This is read only as the page opens, so that each tab can have a song of its own.
+live saved = storage.slot("desk", first_visit)
+
+fn opening() -> Saved {
+  is_readable =
+    parse_tempo(@saved.value.tempo) is not none and advice_on(@saved.value.chords) is none
+  if is_readable { @saved.value } else { first_visit }
+}
+
+pub var tempo_text = opening().tempo
+pub var chords_text = opening().chords
+pub var limits = opening().limits
 
 // While a field can't be read, the song keeps what that field last said.
-pub var tempo: Tempo = parse_tempo(Example.pop.tempo) else panic("the example has a tempo")
-pub var chart: Chart = parse_chart(Example.pop.chords) catch _ { panic("the example has chords") }
-pub var limits = Limits { stretch: 8, shift: 3 }
+pub var tempo: Tempo = parse_tempo(opening().tempo) else panic("`opening` checks the tempo")
+var readable_chords = opening().chords
 
+pub live chart: Chart = parse_chart(@readable_chords) catch _ { panic("these chords were checked") }
 pub live brief = Brief { song: Frozen.of(Song(@tempo, @chart)), limits: @limits }
 
 pub live tempo_advice = if parse_tempo(@tempo_text) is none {
@@ -40,11 +60,14 @@ fn advice_on(text: Str) -> Text? {
 pub fn type_tempo(text: Str) {
   @tempo_text = text
   @tempo = parse_tempo(text) else return
+  save()
 }
 
 pub fn type_chords(text: Str) {
   @chords_text = text
-  @chart = parse_chart(text) catch _ { return }
+  if advice_on(text) is not none { return }
+  @readable_chords = text
+  save()
 }
 
 pub fn load(example: Example) {
@@ -52,4 +75,11 @@ pub fn load(example: Example) {
   type_chords(example.chords)
 }
 
-pub fn set_limits(changed: Limits) { @limits = changed }
+pub fn set_limits(changed: Limits) {
+  @limits = changed
+  save()
+}
+
+fn save() {
+  @saved.set(Saved { tempo: songs.tempo_text(@tempo), chords: @readable_chords, limits: @limits })
+}

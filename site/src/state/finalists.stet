@@ -1,8 +1,12 @@
 // The short list. It keeps only ids, so each finalist is always fitted to the song as it is now.
+import storage
 import ./results
 import ./selection
 
-pub var ids: List<Int> = []
+live saved = storage.slot("finalists", List<Int>())
+
+// What's saved may have been written by hand, or for a larger library.
+pub live ids = Set.of(@saved.value).keys().filter(id => 0 <= id < results.library.size)
 
 // These go on playing under whichever loop is open, as when a bass line is tried over some drums.
 pub var layered_ids: List<Int> = []
@@ -12,7 +16,7 @@ pub live layers = @ids
   .filter_map(id => results.fit_of(id))
 
 pub fn toggle(id: Int) {
-  toggle_in(edit @ids, id)
+  @saved.change(it => toggle_in(edit it, id))
   @layered_ids.retain(other => other != id)
 }
 

@@ -1,4 +1,6 @@
 // The loops that fit the song.
+import json { Json }
+import storage
 import ./desk
 import ../fitting/fits { Fit }
 import ../fitting/searching { Picks, search }
@@ -6,9 +8,11 @@ import ../fitting/versions { Version }
 import ../library/catalog
 
 // Picks apply only to the chords that they were heard over.
-data Picked { chords: Text = "", versions: Picks = Map() }
+data Picked is Json { chords: Text = "", versions: Picks = Map() }
 
-var picked = Picked {}
+// As with the song, each tab has its own, and the last to change is what's saved.
+live saved = storage.slot("picks", Picked {})
+var picked = @saved.value
 
 live chords = desk.chart.beats.map(chord => chord.name).join(" ")
 pub live picks: Picks = if @picked.chords == @chords { @picked.versions } else { Map() }
@@ -24,4 +28,5 @@ pub fn pick(id: Int, version: Version?) {
   var versions = @picks
   if version is some(chosen) { versions[id] = chosen } else { _ = versions.swap_remove(id) }
   @picked = Picked { chords: @chords, versions }
+  @saved.set(@picked)
 }

@@ -1,0 +1,45 @@
+import test_tabs { css, open_tab, wait }
+
+with test_tabs
+
+test "the song, the limits, the picks and the finalists outlast a reload" {
+  tab = open_tab("/")
+  tab.click("Star Tundra Pump")
+  tab.click("Tundra Pump")
+  tab.type("Tempo", "95x")
+  tab.type("Chords", "Bm G D A H")
+  tab.type("Pitch limit", "4")
+  tab.click("Double time, +4 st: 2 clashes")
+  tab.reload()
+  expect [tab.value("Tempo"), tab.value("Chords"), tab.value("Pitch limit")]
+    == ["95", "Bm G D A ", "4"]
+  expect tab.texts(css(".hear b")) == ["Tundra Pump"]
+  tab.click("Hear Tundra Pump")
+  expect tab.texts(css("hgroup b")) == ["Double time · 0.0% · +4 st"]
+}
+
+test "nonsense in storage gives the first visit's page" {
+  tab = open_tab("/")
+  tab.store(:local, "desk", `{"tempo":"0","chords":"H","limits":{"stretch":1,"shift":1}}`)
+  tab.store(:local, "finalists", "[-1, 5, 5, 800]")
+  tab.reload()
+  expect tab.value("Chords") == "Am F C G" and tab.count(css(".hear")) == 1
+}
+
+test "two tabs keep their own songs, and share their finalists" {
+  (first, second) = (open_tab("/"), open_tab("/"))
+  first.click("Star Marble Slap")
+  second.click("Star Tundra Pump")
+  second.click("Blues")
+  wait(1s)
+  expect first.value("Chords") == "Am F C G"
+  expect first.texts(css(".hear b")) == ["Marble Slap", "Tundra Pump"]
+}
+
+test "the page still works when nothing can be saved" {
+  tab = open_tab("/")
+  tab.set_storage_full(true)
+  tab.click("Star Tundra Pump")
+  tab.type("Stretch limit", "1")
+  expect tab.texts(css(".hear")) == ["1 Tundra Pump Outside your limits"]
+}
