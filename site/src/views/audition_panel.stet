@@ -1,10 +1,14 @@
 // Everything about the loop that's open.
+import browser
+import icons { Icon }
 import ./finalist_tray { StarButton }
 import ./piano_roll { PianoRoll }
 import ./score_sheet { ScoreSheet }
 import ./version_grid { VersionGrid }
 import ./wording { clashes_text, origin_text, version_text }
+import ../audio/midi
 import ../fitting/fits { Fit }
+import ../music/songs { tempo_text }
 import ../state/selection
 
 pub view AuditionPanel() {
@@ -28,7 +32,15 @@ view Heading(fit: Fit) {
       <p>"{origin_text(fit.pattern.value)} → " <b>{version_text(fit)}</b></p>
     </hgroup>
     <StarButton pattern={fit.pattern.value} label="Star this loop"/>
+    <button class="small" aria-label="Download MIDI" on.click={download(fit)}>
+      <Icon name={icons.download}/>"MIDI"
+    </button>
   </header>
+}
+
+fn download(fit: Fit) {
+  name = "{fit.pattern.name}, {tempo_text(fit.brief.song.tempo)} BPM, {fit.version.shift} st.mid"
+  Files.download(File([Uint8Array(midi.encode(fit))], name, type: "audio/midi"))
 }
 
 view Dial(points: Int, is_clean: Bool) {

@@ -42,3 +42,14 @@ test "a chosen loop gives way while it's outside the limits" {
   tab.type("Stretch limit", "5")
   expect tab.texts(css("h2")) == ["Juniper Octaves"]
 }
+
+test "the MIDI file is the version that's showing" {
+  tab = open_tab("/")
+  tab.click("Double time, +2 st: 2 clashes")
+  tab.click("Download MIDI")
+  [file] = tab.downloads() else panic("there should be one download")
+  expect file.name == "Tundra Pump, 96 BPM, 2 st.mid"
+
+  // The tempo's last byte is followed by the first note, which is B1 + 2.
+  expect file.body.contains([0x68, 0, 0x90, 37])
+}
