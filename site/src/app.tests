@@ -21,7 +21,7 @@ test "the song, the limits, the picks and the finalists outlast a reload" {
 test "nonsense in storage gives the first visit's page" {
   tab = open_tab("/")
   tab.store(:local, "desk", `{"tempo":"0","chords":"H","limits":{"stretch":1,"shift":1}}`)
-  tab.store(:local, "finalists", "[-1, 5, 5, 800]")
+  tab.store(:local, "finalists", `{"ids":[-1, 5, 5, 800]}`)
   tab.reload()
   expect tab.value("Chords") == "Am F C G" and tab.count(css(".hear")) == 1
 }

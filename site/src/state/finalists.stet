@@ -1,12 +1,15 @@
 // The short list. It keeps only ids, so each finalist is always fitted to the song as it is now.
+import json { Json }
 import storage
 import ./results
 import ./selection
 
-live saved = storage.slot("finalists", List<Int>())
+data ShortList is Json { ids: List<Int> = [] }
+
+live saved = storage.slot("finalists", ShortList {})
 
 // What's saved may have been written by hand, or for a larger library.
-pub live ids = Set.of(@saved.value).keys().filter(id => 0 <= id < results.library.size)
+pub live ids = Set.of(@saved.value.ids).keys().filter(id => 0 <= id < results.library.size)
 
 // These go on playing under whichever loop is open, as when a bass line is tried over some drums.
 pub var layered_ids: List<Int> = []
@@ -16,7 +19,7 @@ pub live layers = @ids
   .filter_map(id => results.fit_of(id))
 
 pub fn toggle(id: Int) {
-  @saved.change(it => toggle_in(edit it, id))
+  @saved.change(it => toggle_in(edit it.ids, id))
   @layered_ids.retain(other => other != id)
 }
 
