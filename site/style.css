@@ -31,8 +31,9 @@
 
 .desk {
   display: grid;
-  grid-template-columns: auto minmax(0, 1fr);
-  gap: 0.75rem 2rem;
+  grid-template-columns: auto minmax(0, 1fr) auto;
+  gap: 0.75rem 1.5rem;
+  align-items: center;
   padding: 0.8rem 1.25rem;
   background: linear-gradient(#1e222b, var(--panel));
   border-bottom: 1px solid var(--line);
@@ -64,5 +65,6 @@ main { display: grid; grid-template: minmax(0, 1fr) / minmax(48rem, 1fr) minmax(
 @media (max-width: 1150px) {
   main { display: block }
   .app { display: block; height: auto }
-  .desk { grid-template-columns: minmax(0, 1fr) }
+  .desk { grid-template-columns: minmax(0, 1fr) auto }
+  .desk > section { grid-area: 2 / 1 / auto / -1 }
 }

@@ -1,20 +1,61 @@
 // A loop browser that ranks loops by how well they fit a song's chords and tempo.
 import icons { Icon }
+import widgets/shortcuts
 import widgets/toasts
 import widgets/tooltips
+import ./state/finalists
+import ./state/playback
+import ./state/results
+import ./state/selection
 import ./views/audition_panel { AuditionPanel }
 import ./views/finalist_tray { FinalistTray }
+import ./views/help { Help, Shortcut, commands }
 import ./views/loop_browser { LoopBrowser }
 import ./views/song_form { SongForm }
 import ./views/transport { Transport }
 
+var shows_help = false
+var listener = shortcuts.Listener()
+
+fn run(shortcut: Shortcut) {
+  match shortcut {
+    :play => playback.toggle()
+    :next => selection.step(1)
+    :previous => selection.step(-1)
+    :star => finalists.toggle(selection.current_id else return)
+    :chords => playback.set_has_chords(not playback.has_chords)
+    :finalist(number) => hear_finalist(number)
+    :help => @shows_help = true
+  }
+}
+
+fn hear_finalist(number: Int) {
+  id = finalists.ids.get(number - 1) else return
+  if results.fit_of(id) is not none { playback.toggle_loop(id) }
+}
+
+fn press(key: KeyEvent) {
+  shortcut = @listener.press(key, commands) else return
+
+  // A key that's held down walks through the results, but mustn't flick a switch on and off.
+  if not key.repeat or shortcut is :next | :previous { run(shortcut) }
+}
+
 view Page() {
-  <div class="app dark">
+  <div class="app dark" on.keydown={press(event)}>
     <header class="desk">
       <h1>
         <Icon name={icons.audio_waveform}/><span>"Loops " <small>"for This Song"</small></span>
       </h1>
       <SongForm/>
+      <button
+        class="ghost icon"
+        aria-label="Help"
+        data-tip="How it works"
+        on.click={@shows_help = true}
+      >
+        <Icon name={icons.circle_question_mark}/>
+      </button>
     </header>
     <main>
       <LoopBrowser/>
@@ -24,6 +65,7 @@ view Page() {
       <Transport/>
       <FinalistTray/>
     </footer>
+    if @shows_help { <Help on.close={@shows_help = false}/> }
     <toasts.ToastList/>
     <tooltips.Tooltips/>
   </div>

@@ -1,4 +1,5 @@
 import test_tabs { css, open_tab, wait }
+import ./views/transport { heard }
 
 with test_tabs
 
@@ -42,4 +43,46 @@ test "the page still works when nothing can be saved" {
   tab.click("Star Tundra Pump")
   tab.type("Stretch limit", "1")
   expect tab.texts(css(".hear")) == ["1 Tundra Pump Outside your limits"]
+}
+
+test "a whole audition can be run from the keys" {
+  tab = open_tab("/")
+  for key in ["k", "s", "j", "j", "s", "c", "space"] { tab.press(key) }
+  expect tab.texts(css(".hear b")) == ["Tundra Pump", "Rooftop Heartbeat"]
+  expect heard(tab) == "C2"
+  tab.press("1")
+  tab.press("3")
+  expect heard(tab) == "A1"
+
+  // Space stops the sound, and doesn't also press the button that was last clicked.
+  tab.click("Hear Rooftop Heartbeat")
+  tab.press("space")
+  expect heard(tab) == ""
+}
+
+test "the keys follow the table's order, and keep the open row in view" {
+  tab = open_tab("/")
+  tab.resize(1280, 500)
+  tab.click(css("th button", text: "Loop"))
+  names = tab.texts(css(".row-link"))
+  for _ in 0..6 { tab.press("j") }
+  expect tab.texts(css("h2")) == [names[6]]
+  row = tab.bounding_box(css("tr:has([aria-current=true])"))
+  expect row.y + row.height <= tab.bounding_box(css(".dock")).y
+}
+
+test "typing chords runs no shortcuts, and Enter plays them" {
+  tab = open_tab("/")
+  tab.type("Chords", "csus4 cmaj13")
+  expect tab.count(css(".hear")) == 0 and tab.is_visible("Play")
+  tab.press("enter")
+  expect tab.is_visible("Stop")
+}
+
+test "help opens and closes" {
+  tab = open_tab("/")
+  tab.press("?")
+  expect tab.is_visible("Writing chords")
+  tab.click("Close")
+  expect not tab.is_visible("Writing chords")
 }

@@ -2,13 +2,25 @@
 import ./results
 
 var chosen_id: Int? = none
-var suggested_id: Int? = none
 
-// Only the id is kept, so the version always follows the song and the limits. The best result
+// The results that pass the filters, in the table's order.
+var listed_ids: List<Int> = []
+
+// Only the id is kept, so the version always follows the song and the limits. The top result
 // stands in until a loop is chosen, or while the chosen one is outside the limits.
-pub live current = [@chosen_id, @suggested_id].filter_map(id => results.fit_of(try id)).first()
+pub live current =
+  [@chosen_id, @listed_ids.first()].filter_map(id => results.fit_of(try id)).first()
+
 pub live current_id = @current?.pattern.id
 
 pub fn choose(id: Int) { @chosen_id = id }
 
-pub fn suggest(id: Int?) { @suggested_id = id }
+pub fn set_listed(ids: List<Int>) { @listed_ids = ids }
+
+// Moves up or down the table, or to its top if the open loop isn't in it.
+pub fn step(rows: Int) {
+  place = @listed_ids.find_where(id => @current_id == id)
+  id = @listed_ids.get(place.map(index => index + rows) else 0) else return
+  choose(id)
+  Window.reveal_row("results", "{id}")
+}

@@ -6,5 +6,5 @@
 
 .busyness { display: grid; grid-template-columns: auto minmax(6rem, 9rem) 7rem; gap: 0.6rem; align-items: center }
 .busyness > span { font: var(--engraved); letter-spacing: 0.08em; text-transform: uppercase; color: var(--muted-foreground) }
-output, label, .count { font-size: 0.8rem; white-space: nowrap }
+output, .count { font-size: 0.8rem; white-space: nowrap }
 .count { margin: 0 0 0 auto }

@@ -1,5 +1,6 @@
 // The controls that narrow the results.
 import widgets/range_slider { Range }
+import ./switch { Switch }
 import ../fitting/narrowing { Filter, busiest }
 import ../music/patterns { Instrument }
 import ../state/results
@@ -13,9 +14,11 @@ pub view FilterBar(edit filter: Filter) {
       }
     </div>
     <Busyness range={edit @filter.busyness}/>
-    <label>
-      <input type="checkbox" role="switch" checked={edit @filter.is_clash_free}/>"Clash-free"
-    </label>
+    <Switch
+      label="Clash-free"
+      is_on={@filter.is_clash_free}
+      on.flip={@filter.is_clash_free = value}
+    />
     <p class="count muted" role="status">
       "{count_passing(@filter)} of {results.library.size} loops"
     </p>

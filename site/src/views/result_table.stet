@@ -35,12 +35,25 @@ const columns = [
   data_table.actions_column("Finalist", width: 48),
 ]
 
-pub view ResultTable(fits: [Fit]) {
+// Its children are drawn in its place when there's nothing to list.
+pub view ResultTable(fits: [Fit], children: view()) {
   live rows = fits.map(fit => row_of(fit))
   live table =
     data_table.table(@rows, row => "{row.id}", columns, default_sort: "-points", is_paged: false)
+  live listed_ids = @table.matching_rows().map(row => row.id)
 
-  <data_table.Table table={@table} label="Loops that fit" class="results">
+  task share_order {
+    restart on @listed_ids
+
+    selection.set_listed(@listed_ids)
+  }
+
+  if fits.is_empty() {
+    <div class="empty">children()</div>
+    return
+  }
+
+  <data_table.Table id="results" table={@table} label="Loops that fit" class="results">
     view cell(row, field) {
       if fits.first_where(it => it.pattern.id == row.id) is some(fit) {
         <Cell fit={fit} field={field}/>

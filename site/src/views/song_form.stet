@@ -2,6 +2,7 @@
 import ../fitting/versions { Limits, max_shift, max_stretch }
 import ../music/songs { tempo_text }
 import ../state/desk { Example }
+import ../state/playback
 
 pub view SongForm() {
   <section class="song" aria-label="Your song">
@@ -57,6 +58,7 @@ view ChordsField() {
       aria-invalid={desk.chords_advice is not none}
       value={desk.chords_text}
       on.input={desk.type_chords(value)}
+      on.keydown.enter={if desk.chords_advice is none { playback.play() }}
     />
     <small id="chords-hint" aria-live="polite" class.danger={desk.chords_advice is not none}>
       if desk.chords_advice is some(advice) {

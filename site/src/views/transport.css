@@ -1,7 +1,6 @@
 .transport { display: flex; gap: 0.8rem; align-items: center }
 .play { width: 6.5rem; height: 2.75rem; font-size: 1rem; font-weight: 700 }
 .solid { fill: currentColor }
-label { font-size: 0.8rem; white-space: nowrap }
 
 .counter {
   position: relative;

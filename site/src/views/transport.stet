@@ -1,5 +1,6 @@
 // The buttons that start and stop the sound.
 import icons { Icon }
+import ./switch { Switch }
 import ../fitting/arranging { ticks_per_beat }
 import ../music/charts { beats_per_bar }
 import ../music/patterns { Pattern }
@@ -20,15 +21,11 @@ pub view Transport() {
       <b>{desk.chart.chord_on(@beat).name}</b>
       <PitchMeter/>
     </div>
-    <label>
-      <input
-        type="checkbox"
-        role="switch"
-        checked={playback.has_chords}
-        on.change={playback.set_has_chords(checked)}
-      />
-      "With chords"
-    </label>
+    <Switch
+      label="With chords"
+      is_on={playback.has_chords}
+      on.flip={playback.set_has_chords(value)}
+    />
   </div>
 }
 

@@ -1,0 +1,46 @@
+// The keyboard's commands, and the dialog that explains them and the page.
+import widgets/dialog
+import widgets/shortcuts { Command }
+
+pub type Shortcut = play | next | previous | star | chords | finalist(Int) | help
+
+const listed: List<Command<Shortcut>> = [
+  Command { id: :play, label: "Play or stop", keys: "space" },
+  Command { id: :next, label: "Next result", keys: "j" },
+  Command { id: :previous, label: "Previous result", keys: "k" },
+  Command { id: :star, label: "Star the open loop", keys: "s" },
+  Command { id: :chords, label: "Turn the chords on or off", keys: "c" },
+  Command { id: :finalist(1), label: "Hear the first finalist, and so on up to 9", keys: "1" },
+  Command { id: :help, label: "Show this help", keys: "?" },
+]
+
+pub const commands = listed + List.filled_by(8, i => Command {
+  id: Shortcut.finalist(i + 2),
+  label: "Hear finalist {i + 2}",
+  keys: "{i + 2}",
+})
+
+pub view Help(on.close) {
+  <dialog.Dialog aria-label="How it works" class="help" on.close={on.close()}>
+    <h2>"How it works"</h2>
+    <p>
+      "Enter your song’s tempo and chords. Every loop is then tried in half, normal and double time, "
+      "at each pitch that your limits allow. You see and hear its version with the fewest clashes."
+    </p>
+    <h3>"Clashes"</h3>
+    <p>
+      "Beats one and three are strong. One clashes if a note on it is outside the chord and a semitone "
+      "from one of the chord’s notes. Other outside notes are only tension, unless they’re in the bass."
+    </p>
+    <h3>"Writing chords"</h3>
+    <p>
+      <code>"Am F C/E G7"</code>
+      " gives each chord a bar. With bar lines, as in "
+      <code>"Am | F G | C / / E7 | %"</code>
+      ", chords share their bar, a slash holds the last chord, and % repeats a bar."
+    </p>
+    <h3>"Keys"</h3>
+    <shortcuts.Sheet commands={listed}/>
+    <footer><button on.click={on.close()}>"Close"</button></footer>
+  </dialog.Dialog>
+}
