@@ -8,7 +8,7 @@
 .control { display: grid; grid-template: 1.25rem 2.6rem auto / minmax(0, 1fr); gap: 0.25rem; align-items: center }
 .caption { display: flex; justify-content: space-between; align-items: baseline; gap: 0.5rem }
 .examples { display: flex; gap: 0.6rem; align-items: baseline; font-size: 0.78rem; color: var(--muted-foreground) }
-.examples button { font-size: inherit }
+.caption button { font-size: 0.78rem; touch-action: manipulation }
 
 label { font: var(--engraved); letter-spacing: 0.08em; text-transform: uppercase; color: var(--muted-foreground) }
 output { font: 600 0.95rem var(--digits); color: var(--primary-text); white-space: nowrap }

@@ -1,6 +1,7 @@
 // The strip along the top, where the song and the limits are entered.
 import ../fitting/versions { Limits, max_shift, max_stretch }
 import ../music/songs { tempo_text }
+import ../music/tapping { Tapper }
 import ../state/desk { Example }
 import ../state/playback
 
@@ -13,8 +14,19 @@ pub view SongForm() {
 }
 
 view TempoField() {
+  var tapper = Tapper()
+
+  fn tap() {
+    if @tapper.tap(Clock.now()) is some(tempo) { desk.type_tempo(tempo_text(tempo)) }
+  }
+
   <div class="control tempo">
-    <label for="tempo">"Tempo"</label>
+    <div class="caption">
+      <label for="tempo">"Tempo"</label>
+      <button class="link" data-tip="Click in time with the song" on.click={tap()}>
+        "Tap it in"
+      </button>
+    </div>
     <input
       id="tempo"
       class="readout"

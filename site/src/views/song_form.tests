@@ -1,4 +1,4 @@
-import test_tabs { css, open_tab }
+import test_tabs { css, open_tab, wait }
 
 with test_tabs
 
@@ -25,4 +25,13 @@ test "the limits show what they're set to" {
   tab.type("Stretch limit", "15")
   tab.type("Pitch limit", "1")
   expect tab.texts(css(".song output")) == ["±15%", "±1 st"]
+}
+
+test "taps set the tempo, and a pause begins a new count" {
+  tab = open_tab("/")
+  for (gap, tempo) in [(0ms, "96"), (500ms, "120"), (700ms, "100"), (3s, "100"), (400ms, "150")] {
+    wait(gap)
+    tab.click("Tap it in")
+    expect tab.value("Tempo") == tempo
+  }
 }
