@@ -16,7 +16,7 @@ test "the song, the limits, the picks and the finalists outlast a reload" {
     == ["95", "Bm G D A ", "4"]
   expect tab.texts(css(".hear b")) == ["Tundra Pump"]
   tab.click("Hear Tundra Pump")
-  expect tab.texts(css("hgroup b")) == ["Double time · 0.0% · +4 st"]
+  expect tab.texts(css("hgroup b")) == ["Double time · 0.0% speed · +4 st"]
 }
 
 test "nonsense in storage gives the first visit's page" {
@@ -85,4 +85,20 @@ test "help opens and closes" {
   expect tab.is_visible("Writing chords")
   tab.click("Close")
   expect not tab.is_visible("Writing chords")
+}
+
+test "the page fits a phone, a tablet and a small laptop" {
+  tab = open_tab("/")
+  tab.click("Star Tundra Pump")
+  for width in [360, 820, 1160] {
+    tab.resize(width, 800)
+    expect not tab.overflows_horizontally(css("html"))
+    expect not tab.overflows_horizontally(css(".audition"))
+    expect not tab.overflows_horizontally(css("#results"))
+  }
+}
+
+test "random use never breaks the page" {
+  set_time_limit(180s)
+  open_tab("/").run_random_steps(60)
 }

@@ -9,11 +9,12 @@
   overflow-y: auto;
 }
 
-header { display: flex; flex-wrap: wrap; gap: 0.5rem 0.8rem; align-items: center }
-hgroup { flex: 1 1 12rem }
+header { display: flex; gap: 0.7rem; align-items: center }
+header > * { flex: none }
+header > hgroup { flex: 1; min-width: 0 }
 h2 { margin: 0; font-size: 1.35rem; line-height: 1.2 }
 hgroup p { margin: 0; font-size: 0.8rem }
-hgroup b { color: var(--primary-text); font-weight: 500; white-space: nowrap }
+hgroup b { display: inline-block; color: var(--primary-text); font-weight: 500 }
 
 .dial { width: 3.25rem; height: 3.25rem; color: var(--foreground) }
 .dial.clean { color: var(--in-chord) }

@@ -5,7 +5,7 @@ import ./finalist_tray { StarButton }
 import ./piano_roll { PianoRoll }
 import ./score_sheet { ScoreSheet }
 import ./version_grid { VersionGrid }
-import ./wording { clashes_text, origin_text, version_text }
+import ./wording { origin_text, version_text }
 import ../audio/midi
 import ../fitting/fits { Fit }
 import ../music/songs { tempo_text }

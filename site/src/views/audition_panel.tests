@@ -11,7 +11,8 @@ test "the best bass line is open from the start, and its row and its roll agree"
     "Tundra Pump", "Bass · 190 BPM · B minor", "94", "No clashes", "+1.1%", "Double time", "−2 st",
     "to A minor", "16", "a bar",
   ]
-  expect tab.texts(css("hgroup p")) == ["Bass · 190 BPM · B minor → Double time · +1.1% · −2 st"]
+  expect tab.texts(css("hgroup p"))
+    == ["Bass · 190 BPM · B minor → Double time · +1.1% speed · −2 st"]
   expect tab.attribute(css(".dial"), "aria-label") == "Fit: 94 out of 100"
   expect tab.texts(css(".roll .names b")) == ["Am", "F", "C", "G"]
   expect tab.texts(css(".verdicts span"))

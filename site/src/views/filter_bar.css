@@ -8,3 +8,7 @@
 .busyness > span { font: var(--engraved); letter-spacing: 0.08em; text-transform: uppercase; color: var(--muted-foreground) }
 output, .count { font-size: 0.8rem; white-space: nowrap }
 .count { margin: 0 0 0 auto }
+
+@media (max-width: 600px) {
+  .segmented button { flex: 1 1 0; flex-direction: column; gap: 0; height: auto; padding: 0.3rem 0; font-size: 0.85rem }
+}

@@ -1,4 +1,4 @@
-.roll { --height: clamp(8rem, 100dvh - 41rem, 20rem); --names: 1.7rem; margin: 0 }
+.roll { --height: clamp(8rem, 100dvh - 38rem, 24rem); --names: 1.7rem; margin: 0 }
 .roll.long { --height: 5.5rem }
 
 .bars { display: grid; grid-template-columns: auto repeat(4, minmax(0, 1fr)); gap: 0.6rem 3px }
@@ -24,7 +24,7 @@ svg { display: block; width: 100%; height: var(--height) }
 
 .verdicts { display: grid; grid-template-columns: repeat(2, minmax(0, 1fr)) }
 .verdicts span {
-  padding: 0.25rem 0.3rem;
+  padding: 0.25rem 0 0.25rem 0.3rem;
   font-size: 0.72rem;
   font-weight: 600;
   color: var(--verdict);

@@ -121,7 +121,7 @@ view NoteMark(mark: Mark, lanes: [Lane], is_sounding: Bool) {
   <rect
     class="note is-{mark.verdict.name}"
     class.sounding={is_sounding}
-    rx="3"
+    rx="2"
     x="{percent(mark.start, ticks_per_bar)}%"
     y="{percent(row, lanes.size)}%"
     width="{percent(mark.end - mark.start, ticks_per_bar)}%"

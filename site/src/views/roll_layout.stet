@@ -9,7 +9,7 @@ import ../music/pitches { class_of, name_of, name_with_octave }
 // The part of a note that's in one bar, in ticks from the start of that bar.
 pub data Mark { start: Int, end: Int, pitch: Int, verdict: Verdict }
 
-// `number` is 1 or 3, and `notes` names what sounds on it.
+// `number` is 1 or 3, and `notes` names the notes that earned its verdict.
 pub data StrongBeat { number: Int, verdict: Verdict, notes: Text }
 
 pub data Bar {
@@ -56,10 +56,14 @@ fn shade(note: Note, instrument: Instrument, chart: Chart) -> Verdict {
 fn strong_beat(bar: Int, half: Int, fit: Fit) -> StrongBeat {
   index = bar * strong_beats_per_bar + half
   sounding = fit.part.notes.filter(note => note.start <= index * ticks_per_strong_beat < note.end)
+  verdict = fit.score.strong_beats[index]
+  causes = sounding.filter(
+    note => judge_on(index, note, fit.part.instrument, fit.brief.song.chart) == verdict
+  )
   StrongBeat {
     number: 1 + 2 * half,
-    verdict: fit.score.strong_beats[index],
-    notes: sounding.map(note => name_of(note.pitch)).join(" "),
+    verdict,
+    notes: causes.map(note => name_of(note.pitch)).join(" "),
   }
 }
 

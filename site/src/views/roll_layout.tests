@@ -1,4 +1,5 @@
 import ../fitting/samples { brief_for, line_of }
+import ../music/patterns { Pattern, WrittenNote }
 
 test "a held note is split at the bar line, and each piece is shaded by its own chords" {
   pattern = Frozen.of(line_of([36], steps: 28))
@@ -17,4 +18,11 @@ test "a wrong note between the strong beats is only passing" {
   pattern = Frozen.of(line_of([36, 37, 38, 43], steps: 4))
   fit = fits.best_fit(pattern, brief_for("C", shift: 0)) else panic("it needs no stretch")
   expect bars_of(fit)[0].marks.map(mark => mark.verdict) == [:in_chord, :rest, :clash, :in_chord]
+}
+
+test "a beat names only the note of a chord that clashes" {
+  notes = [60, 63, 67].map(pitch => WrittenNote { step: 0, steps: 4, pitch })
+  pattern = Frozen.of(Pattern { ..line_of([60], instrument: :keys), notes })
+  fit = fits.best_fit(pattern, brief_for("C", shift: 0)) else panic("it needs no stretch")
+  expect bars_of(fit)[0].strong_beats.map(beat => beat.notes) == ["E♭", ""]
 }

@@ -43,10 +43,10 @@ pub view ScoreSheet(fit: Fit) {
         />
       }
       <Entry
-        name="Speed"
+        name="Stretch"
         amount={stretch_text(fit.stretch_in_tenths())}
         penalty={lost.stretch}
-        meaning="The stretch, after any halving or doubling"
+        meaning="The change of speed, after any halving or doubling"
       />
     </dl>
   </section>

@@ -15,6 +15,7 @@ output { font: 600 0.95rem var(--digits); color: var(--primary-text); white-spac
 small { font-size: 0.75rem; line-height: 1.3; align-self: start; margin: 0 }
 small:not(.danger) { color: var(--muted-foreground) }
 small b { color: var(--foreground); font-weight: 500 }
+small span { white-space: nowrap }
 input { width: 100% }
 
 .readout {

@@ -77,7 +77,7 @@ view ChordsField() {
         "{advice} Still using the last chords."
       } else {
         <b>"{song.chart.bars().with_noun("bar", "bars")}, likely in {song.scale.name()}."</b>
-        " To split bars, use bar lines: Am | F G | C"
+        " To split bars, use bar lines: " <span>"Am | F G | C"</span>
       }
     </small>
   </div>

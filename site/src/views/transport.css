@@ -7,7 +7,7 @@
   display: flex;
   gap: 0.6rem;
   align-items: center;
-  width: 8.5rem;
+  width: min(9.5rem, 28vw);
   height: 2.75rem;
   padding-inline: 0.7rem;
   font: 600 1rem var(--digits);

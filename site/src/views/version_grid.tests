@@ -13,7 +13,7 @@ test "the grid counts each version's clashes, and the sheet adds up to the score
     == ["Half time −74.7%", "Normal −49.5%", "Double time +1.1%"]
   expect tab.texts(css(".score-sheet dl > div")) == [
     "Clashes 0 of 8 costs 0", "Off chord 10% costs 3", "Off key 0% costs 0",
-    "Roots missed 0% costs 0", "Shift −2 st costs 2", "Speed +1.1% costs 1",
+    "Roots missed 0% costs 0", "Shift −2 st costs 2", "Stretch +1.1% costs 1",
   ]
 }
 
@@ -38,5 +38,5 @@ test "a pick doesn't carry over to other chords" {
   tab = open_tab("/")
   tab.click("Double time, +2 st: 2 clashes")
   tab.type("Chords", "Bm G D A")
-  expect tab.texts(css("hgroup b")) == ["Double time · +1.1% · 0 st"]
+  expect tab.texts(css("hgroup b")) == ["Double time · +1.1% speed · 0 st"]
 }

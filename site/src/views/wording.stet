@@ -24,7 +24,7 @@ pub fn shifted_key(fit: Fit) -> Text {
 }
 
 pub fn version_text(fit: Fit) -> Text {
-  var parts: List<Text> = [stretch_text(fit.stretch_in_tenths())]
+  var parts: List<Text> = ["{stretch_text(fit.stretch_in_tenths())} speed"]
   if fit.version.feel != :normal { parts.insert(0, fit.version.feel.label) }
   if fit.pattern.instrument != :drums { parts.push("{signed(fit.version.shift)} st") }
   parts.join(" · ")
