@@ -29,11 +29,16 @@ pub fn likely_scale(chart: Chart) -> Scale {
   candidates = Mode.all.flat_map(mode => List.filled_by(12, tonic => Scale { tonic, mode }))
   candidates.max_by(
     scale => (
-      chart.beats.sum(chord => chord.tones.count(tone => scale.has(tone))),
+      chart.beats.sum(chord => scale.notes_shared_with(chord)),
       scale.is_home(chart.beats[0]),
       chart.beats.count(chord => scale.is_home(chord)),
     )
   ) else panic("there are 24 scales")
+}
+
+// Flat sevenths don't count, since a blues has one on every chord, whatever its key.
+fn Scale.notes_shared_with(self, chord: Chord) -> Int {
+  chord.tones.count(tone => @has(tone) and class_of(tone - chord.root) != 10)
 }
 
 fn Scale.is_home(self, chord: Chord) -> Bool { chord.root == @tonic and chord.has(@pitch_at(2)) }

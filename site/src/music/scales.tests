@@ -6,6 +6,7 @@ test "the key is the one that a musician would name" {
   expect key_of("Dm7 G7 Cmaj7 %") == "C major"
   expect key_of("Am G F E7") == "A minor"
   expect key_of("Cm7 F7 Bb") == "B♭ major"
+  expect key_of("E7 % % % A7 % E7 % B7 A7 E7 B7") == "E major"
   expect key_of("F#m") == "F♯ minor"
 }
 
