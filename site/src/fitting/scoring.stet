@@ -99,7 +99,7 @@ pub fn score_part(part: Part, song: Song, stretch_in_tenths: Int, shift: Int) ->
   percent_roots_missed = roots_missed(part, song)
   penalties = Penalties {
     clashes: (100 * clashes).ceil_div(strong_beats.size),
-    off_chord: percent_off_chord.ceil_div(4),
+    off_chord: off_chord_penalty(percent_off_chord, strong_beats),
     off_key: percent_off_key.ceil_div(2),
     roots: percent_roots_missed.ceil_div(5),
     stretch: stretch_in_tenths.abs().ceil_div(20),
@@ -114,6 +114,14 @@ pub fn score_part(part: Part, song: Song, stretch_in_tenths: Int, shift: Int) ->
     percent_roots_missed,
     penalties,
   }
+}
+
+// Each percent costs a quarter of a point. A loop that plays around the strong beats can't clash,
+// however wrong its notes are, so the more of them it rests on, the nearer that gets to three
+// quarters.
+fn off_chord_penalty(percent: Int, strong_beats: [Verdict]) -> Int {
+  rests = strong_beats.count(verdict => verdict == :rest)
+  (percent * (strong_beats.size + 2 * rests)).ceil_div(4 * strong_beats.size)
 }
 
 // Returns the percentage of the notes' time that's outside the chord, and the percentage that's

@@ -70,3 +70,9 @@ test "a bass line loses points for each chord whose root it never plays" {
   expect scored(Pattern { ..pedal, instrument: :pad }, "C Am F F/C").points() == 100
   expect scored(line_of([36, 40, 43], steps: 16), "C").percent_roots_missed == 67
 }
+
+test "wrong notes don't score well just by dodging the strong beats" {
+  notes = [4, 12].map(step => WrittenNote { step, steps: 2, pitch: 65 })
+  score = scored(Pattern { ..line_of([60], instrument: :guitar), notes }, "C")
+  expect score.clashes == 0 and score.points() == 25
+}
