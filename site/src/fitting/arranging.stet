@@ -18,6 +18,8 @@ pub data Part { instrument: Instrument, bars: Int, notes: List<Note> }
 pub fn arrange(pattern: Pattern, version: Version, chart: Chart) -> Part {
   claim result.instrument == pattern.instrument
   claim is_shifted(result.notes, pattern, version.shift)
+  claim keeps_rhythm(result.notes, pattern, version.feel)
+  claim result.bars % chart.bars() == 0
 
   pattern_ticks = pattern.bars * steps_per_bar * version.feel.ticks_per_step
   bars = pattern_ticks.ceil_div(chart.bars() * ticks_per_bar) * chart.bars()
@@ -43,6 +45,15 @@ pub fn arrange(pattern: Pattern, version: Version, chart: Chart) -> Part {
 pub spec fn is_shifted(notes: [Note], pattern: Pattern, semitones: Int) -> Bool {
   notes.size >= pattern.notes.size and every i in 0..notes.size {
     notes[i].pitch == pattern.notes[i % pattern.notes.size].pitch + semitones
+  }
+}
+
+// The first time through, every note starts and ends where it was written, at the feel's speed.
+spec fn keeps_rhythm(notes: [Note], pattern: Pattern, feel: Feel) -> Bool {
+  every i in 0..pattern.notes.size {
+    written = pattern.notes[i]
+    notes[i].start == written.step * feel.ticks_per_step
+      and notes[i].end == (written.step + written.steps) * feel.ticks_per_step
   }
 }
 

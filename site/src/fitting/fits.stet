@@ -29,6 +29,9 @@ pub type Fit {
   claim @score == score_of(@part, @pattern.value, @version, @brief.song.value)
 
 pub fn Fit.stretch_in_tenths(self) -> Int {
+  // Not even rounding shows a stretch that's over the limit.
+  claim result.abs() <= 10 * @brief.limits.stretch
+
   stretch_in_tenths(@pattern.value, @brief.song.tempo, @version.feel)
 }
 
