@@ -1,14 +1,15 @@
 .roll { --height: clamp(8rem, 100dvh - 38rem, 24rem); --names: 1.7rem; margin: 0 }
 .roll.long { --height: 5.5rem }
 
-.bars { display: grid; grid-template-columns: auto repeat(4, minmax(0, 1fr)); gap: 0.6rem 3px }
-.bar { background: var(--well); border-radius: 6px; overflow: hidden }
+.bars { display: grid; grid-template-columns: auto repeat(var(--across), minmax(0, 1fr)); gap: 0.6rem 3px }
+.bar { container-type: inline-size; background: var(--well); border-radius: 6px; overflow: hidden }
 
 .labels { display: grid; grid-auto-rows: minmax(0, 1fr); align-items: center; height: var(--height); margin: var(--names) 0.2rem 0 0 }
 .labels span { font-size: 0.65rem; line-height: 0; color: var(--muted-foreground) }
 
 .names { display: flex; height: var(--names); background: #ffffff12 }
-.names b { padding-left: 0.4rem; font-size: 0.85rem; line-height: var(--names); overflow: hidden; text-overflow: ellipsis; white-space: nowrap }
+.names b { padding-left: 0.3rem; font-size: 0.85rem; line-height: var(--names); overflow: hidden; text-overflow: ellipsis; white-space: nowrap }
+.names b:not(:only-child) { font-size: clamp(0.6rem, 10cqw, 0.85rem) }
 .names b + b { border-left: 1px solid var(--line) }
 
 svg { display: block; width: 100%; height: var(--height) }
@@ -36,3 +37,7 @@ svg { display: block; width: 100%; height: var(--height) }
 
 figcaption { display: flex; flex-wrap: wrap; gap: 0.1rem 0.9rem; margin-top: 0.45rem; font-size: 0.75rem; color: var(--muted-foreground) }
 figcaption b { color: var(--verdict) }
+
+@media (max-width: 1150px) {
+  .roll { --height: 9rem }
+}

@@ -13,7 +13,7 @@ pub view PianoRoll(fit: Fit) {
   live is_pitched = fit.part.instrument != :drums
 
   <figure class="roll" class.long={fit.part.bars > bars_per_line} class.drums={not @is_pitched}>
-    <div class="bars">
+    <div class="bars" style.--across={min(fit.part.bars, bars_per_line)}>
       for bar in bars_of(fit) {
         if bar.index % bars_per_line == 0 { <LaneLabels lanes={@lanes}/> }
         <BarCell bar={bar} bar_count={fit.part.bars} lanes={@lanes} is_pitched={@is_pitched}/>
