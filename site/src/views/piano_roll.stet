@@ -1,5 +1,5 @@
 // Draws a version of a loop over the song's chords, bar by bar.
-import ./roll_layout { Bar, Lane, Mark, StrongBeat, bars_of, lanes_of }
+import ./roll_layout { Bar, Lane, Mark, StrongBeat, bars_of, lanes_of, playhead_in }
 import ../fitting/arranging { ticks_per_bar }
 import ../fitting/fits { Fit }
 import ../fitting/scoring { Verdict }
@@ -48,14 +48,8 @@ view LaneLabels(lanes: [Lane]) {
   </div>
 }
 
-// Returns how far the sound has got into a bar, or none if it's in another.
-fn playhead_in(bar: Int, bar_count: Int) -> Int? {
-  tick = try playback.tick
-  if tick / ticks_per_bar % bar_count == bar { tick % ticks_per_bar } else { none }
-}
-
 view BarCell(bar: Bar, bar_count: Int, lanes: [Lane], is_pitched: Bool) {
-  live playhead = playhead_in(bar.index, bar_count)
+  live playhead = playhead_in(bar.index, bar_count, playback.tick)
 
   <div
     class="bar"

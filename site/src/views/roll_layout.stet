@@ -67,6 +67,12 @@ fn strong_beat(bar: Int, half: Int, fit: Fit) -> StrongBeat {
   }
 }
 
+// Returns how far the sound has got into a bar, or none if it's stopped or in another.
+pub fn playhead_in(bar: Int, bar_count: Int, playing_tick: Int?) -> Int? {
+  tick = try playing_tick
+  if tick / ticks_per_bar % bar_count == bar { tick % ticks_per_bar } else { none }
+}
+
 pub data Lane { pitch: Int, label: Text }
 
 // Returns the roll's rows, from the top. There's always an octave of them, so that one is a C.

@@ -26,3 +26,8 @@ test "a beat names only the note of a chord that clashes" {
   fit = fits.best_fit(pattern, brief_for("C", shift: 0)) else panic("it needs no stretch")
   expect bars_of(fit)[0].strong_beats.map(beat => beat.notes) == ["E♭", ""]
 }
+
+test "the playhead is in one bar at a time, and comes round again" {
+  tick = each(37, 37 + 96)
+  expect [0, 1, 2].map(bar => playhead_in(bar, 3, tick)) == [none, some(5), none]
+}
