@@ -23,6 +23,10 @@ test "the best bass line is open from the start, and its row and its roll agree"
   passing = css(".bar:last-child .note.is-rest")
   expect tab.attribute(passing, "x") == "43.75%" and tab.attribute(passing, "width") == "6.25%"
   expect tab.attribute(passing, "y") == "{1300.0 / 15.0}%"
+
+  // From F♯2 down to E1, the G chord has three notes, of which D2 is the highest.
+  expect tab.count(css(".bar:last-child .lane")) == 3
+  expect tab.attribute(css(".bar:last-child .lane:first-child"), "y") == "{400.0 / 15.0}%"
 }
 
 test "a chosen loop is scored again when the chords change" {

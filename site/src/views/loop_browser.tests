@@ -37,3 +37,11 @@ test "the filters narrow the results, and can be cleared when they leave nothing
   tab.type("Most busy", "8")
   expect Set.of(tab.texts(css("td .hits"))) == Set.of(["7", "8"])
 }
+
+test "stretches and shifts sort by their size, whichever way they go" {
+  tab = open_tab("/")
+  tab.click(css("th button", text: "Stretch"))
+  expect tab.texts(css("td .stretch"))[0] == "0.0%"
+  tab.click(css("th button", text: "Pitch"))
+  expect tab.texts(css("td .shift"))[0] == "0 st"
+}
