@@ -1,6 +1,6 @@
 // Tries every version of a loop that the limits allow, and picks the best.
 import ./arranging { Part, arrange, is_shifted }
-import ./scoring { Score, score_part }
+import ./scoring { Score, judge_strong_beats, score_part }
 import ./versions { Limits, Version, every_version, keeps_to, stretch_in_tenths }
 import ../music/patterns { Pattern }
 import ../music/songs { Song }
@@ -27,6 +27,8 @@ pub type Fit {
   claim if @pattern.instrument == :drums { is_shifted(@part.notes, @pattern.value, 0) }
   claim @part == arrange(@pattern.value, @version, @brief.song.chart)
   claim @score == score_of(@part, @pattern.value, @version, @brief.song.value)
+  // The clashes that are reported are those of the very notes that will be played.
+  claim @score.clashes == judge_strong_beats(@part, @brief.song.chart).count(it => it == :clash)
 
 pub fn Fit.stretch_in_tenths(self) -> Int {
   // Not even rounding shows a stretch that's over the limit.

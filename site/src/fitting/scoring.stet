@@ -39,7 +39,7 @@ pub fn judge_on(strong_beat: Int, note: Note, instrument: Instrument, chart: Cha
 
 // Gives each strong beat the worst verdict of the notes that sound on it, even if they were struck
 // earlier.
-fn judge_strong_beats(part: Part, chart: Chart) -> List<Verdict> {
+pub fn judge_strong_beats(part: Part, chart: Chart) -> List<Verdict> {
   claim result.size == part.bars * strong_beats_per_bar
   claim every beat in 0..result.size {
     (result[beat] == :clash) == has_clash(part.notes, beat, part.instrument, chart)
