@@ -2,29 +2,46 @@
 import ./mixing { Mix, Sounding }
 import ./voices { Voice }
 import ../fitting/arranging { ticks_per_beat }
+import ../music/songs { Tempo }
 
-pub type Synth {
-  mix: Mix,
-  sample_rate: F64,
-  next_tick: Size = 0,
-  samples_to_tick: F64 = 0.0,
-  voices: List<Voice> = [],
+pub type Synth { mix: Mix, sample_rate: F64, tick: Size, samples_to_tick: F64, voices: List<Voice> }
+  // Every note that's due has a voice, however many there are, and no other note is held.
+  claim every sounding: Sounding {
+    holds(@voices, sounding) == @mix.sounding_at(@tick).has(sounding)
+  }
+
+spec fn holds(voices: [Voice], sounding: Sounding) -> Bool {
+  any voice in voices { voice.is_held() and voice.sounding == sounding }
 }
 
-pub fn Synth.new(mix: Mix, sample_rate: F64) -> Synth { Synth { mix, sample_rate } }
+pub fn Synth.new(mix: Mix, sample_rate: F64) -> Synth {
+  claim result.mix == mix and result.tick == 0
+
+  var voices = List<Voice>()
+  hold_only(mix.sounding_at(0), edit voices)
+  samples_to_tick = samples_per_tick(mix.tempo, sample_rate)
+  Synth { mix, sample_rate, tick: 0, samples_to_tick, voices }
+}
 
 // The song keeps its place, so that two loops can be compared without losing the beat.
-pub fn Synth.switch_to(edit self, mix: Mix) { @mix = mix }
+pub fn Synth.switch_to(edit self, mix: Mix) {
+  claim @mix == mix and @tick == old @tick and identical(@samples_to_tick, old @samples_to_tick)
 
-// Where the synthesizer has got to, and the notes that it has there.
+  @mix = mix
+  hold_only(@mix.sounding_at(@tick), edit @voices)
+}
+
+// Where the synthesizer has got to, and the notes that its voices are holding, from low to high.
 pub data Progress { tick: Int, sounding: List<Sounding> }
 
 pub fn Synth.progress(self) -> Progress {
-  tick = max(0, @next_tick - 1)
-  Progress { tick, sounding: @mix.sounding_at(tick) }
+  held = @voices.filter(voice => voice.is_held()).map(voice => voice.sounding)
+  Progress { tick: @tick, sounding: held.sorted_by(it => it.note.pitch) }
 }
 
 pub fn Synth.fill(edit self, edit samples: [F32]) {
+  claim @mix == old @mix
+
   period = 1.0 / @sample_rate
   for edit sample in samples {
     if @samples_to_tick <= 0.0 { @begin_tick() }
@@ -38,21 +55,29 @@ pub fn Synth.fill(edit self, edit samples: [F32]) {
   }
 }
 
-// Makes the held voices match the mix, which may have been switched since the last tick.
 fn Synth.begin_tick(edit self) {
-  wanted = @mix.sounding_at(@next_tick)
+  @tick += 1
+  @samples_to_tick += samples_per_tick(@mix.tempo, @sample_rate)
   @voices.retain(voice => not voice.is_over())
-  for edit voice in @voices {
+  hold_only(@mix.sounding_at(@tick), edit @voices)
+}
+
+// Releases the voices whose notes aren't wanted, and starts one for each wanted note that has none.
+fn hold_only(wanted: [Sounding], edit voices: List<Voice>) {
+  claim every sounding: Sounding { holds(voices, sounding) == wanted.has(sounding) }
+
+  for edit voice in voices {
     if not wanted.has(voice.sounding) { voice.release() }
   }
 
   for sounding in wanted {
-    if not @voices.any(voice => voice.is_held() and voice.sounding == sounding) {
-      @voices.push(Voice(sounding))
+    if not voices.any(voice => voice.is_held() and voice.sounding == sounding) {
+      voices.push(Voice(sounding))
     }
   }
+}
 
-  beats_a_second = F64(@mix.tempo.units) / 100.0 / 60.0
-  @samples_to_tick += @sample_rate / beats_a_second / F64(ticks_per_beat)
-  @next_tick += 1
+fn samples_per_tick(tempo: Tempo, sample_rate: F64) -> F64 {
+  beats_a_second = F64(tempo.units) / 100.0 / 60.0
+  sample_rate / beats_a_second / F64(ticks_per_beat)
 }

@@ -1,14 +1,18 @@
 // These tests listen to the samples, to find what's played and when.
 import math { tau }
-import ../fitting/fits { Brief, best_fit }
+import ../fitting/fits { Brief, Fit, best_fit }
 import ../fitting/samples { brief_for, line_of }
+import ../library/catalog
 import ../music/patterns { Instrument, Pattern }
 
 const rate = 8000
 
+fn fit_of(pattern: Pattern, brief: Brief) -> Fit {
+  best_fit(Frozen.of(pattern), brief) else panic("the loop is within the limits")
+}
+
 fn solo(pattern: Pattern, brief: Brief) -> Mix {
-  fit = best_fit(Frozen.of(pattern), brief) else panic("the loop is within the limits")
-  Mix(brief.song.value, [fit], has_chords: false)
+  Mix(brief.song.value, [fit_of(pattern, brief)], has_chords: false)
 }
 
 fn Synth.record(edit self, ms: Int) -> List<F32> {
@@ -62,4 +66,71 @@ test "a switch keeps the song's place, and picks up a note that has already begu
   synth.switch_to(Mix(brief.song.value, [], has_chords: false))
   _ = synth.record(800)
   expect is_silent(synth.record(100)) and synth.voices.is_empty()
+}
+
+test "a loop, a layer and every note of the chord are heard at once" {
+  brief = brief_for("Am", shift: 0)
+  lines = [line_of([31], steps: 16), line_of([77], steps: 16, instrument: :lead)]
+  var synth = Synth(Mix(brief.song.value, lines.map(line => fit_of(line, brief))), F64(rate))
+  recording = synth.record(2000)
+
+  // Each of these stands out from the semitone above it.
+  pitches = [31, 45, 57, 60, 64, 77]
+  for pitch in pitches {
+    expect strength_of(pitch, recording) > 20.0 * strength_of(pitch + 1, recording)
+  }
+
+  expect synth.progress().sounding.map(it => it.note.pitch) == pitches
+}
+
+// A slow model, which works out where each note falls, records it alone, and adds them all up.
+fn overdubbed(mix: Mix, size: Int) -> List<F64> {
+  var sums = List.filled(size, 0.0)
+  for part in mix.parts {
+    var first_tick = 0
+    while sample_at(first_tick, mix.tempo) < size {
+      for note in part.notes {
+        start = sample_at(first_tick + note.start, mix.tempo)
+        end = sample_at(first_tick + note.end, mix.tempo)
+        var voice = Voice(Sounding { instrument: part.instrument, note, round: 0 })
+        for at in start..min(end + rate, size) {
+          if at == end { voice.release() }
+          sums[at] += voice.next_sample(1.0 / F64(rate))
+        }
+      }
+
+      first_tick += part.bars * 32
+    }
+  }
+
+  sums.map(sum => sum.tanh())
+}
+
+// There are 8 ticks to a beat, and a tempo's units are hundredths of a beat a minute.
+fn sample_at(tick: Int, tempo: Tempo) -> Int { (tick * rate * 60 * 100).ceil_div(8 * tempo.units) }
+
+test "a whole band sounds as its scored notes do, when each is recorded alone" {
+  brief = brief_for("Am | F G/B", tempo: each(240, 173.33), stretch: 50)
+  library = catalog.generate()
+  band = Instrument.all.filter_map(kind => library.last_where(it => it.instrument == kind))
+  mix = Mix(brief.song.value, band.map(pattern => fit_of(pattern.value, brief)))
+
+  // Every part comes round again, and the samples are asked for in blocks, as a browser does.
+  longest = mix.parts.map(part => part.bars).max() else panic("there are seven parts")
+  var synth = Synth(mix, F64(rate))
+  for expected in overdubbed(mix, sample_at((longest + 1) * 32, mix.tempo)).chunks(128) {
+    var block = List.filled(expected.size, F32(0.0))
+    synth.fill(edit block)
+
+    // The synthesizer drops a voice once it has all but died away, which the model does later.
+    for i, sample in block { expect (F64(sample) - expected[i]).abs() < 0.001 }
+  }
+}
+
+test "a note that fills its whole loop is struck again each time round" {
+  held = line_of([48], steps: 16, instrument: :guitar, tempo: 120)
+  var synth = Synth(solo(held, brief_for("C", tempo: 120)), F64(rate))
+  _ = synth.record(1800)
+  faded = strength_of(48, synth.record(200))
+  expect strength_of(48, synth.record(200)) > 10.0 * faded
 }

@@ -50,7 +50,7 @@ pub fn Voice.release(edit self) { @released_at = @released_at else @age }
 // By this long after its release, every sound has died away.
 const ring_time = 0.6
 
-pub fn Voice.is_over(self) -> Bool { @since_release() > ring_time }
+pub fn Voice.is_over(self) -> Bool { not @is_held() and @since_release() > ring_time }
 
 fn Voice.since_release(self) -> F64 { @age - (@released_at else @age) }
 
