@@ -33,6 +33,10 @@ pub type Voice {
   filter: (F64, F64) = (0.0, 0.0),
   noise_state: u32 = 1,
 }
+  // A voice is a drum just when its note is that drum's, so a bass's low C is never a kick.
+  claim every drum: Drum {
+    (@drum == drum) == (@sounding.instrument == :drums and @sounding.note.pitch == drum.pitch)
+  }
 
 pub fn Voice.new(sounding: Sounding) -> Voice {
   Voice {
