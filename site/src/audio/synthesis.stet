@@ -28,7 +28,7 @@ pub fn Synth.switch_to(edit self, mix: Mix) {
   claim @mix == mix and @tick == old @tick and identical(@samples_to_tick, old @samples_to_tick)
 
   @mix = mix
-  hold_only(@mix.sounding_at(@tick), edit @voices)
+  hold_only(@mix.sounding_at(@tick), edit @voices, is_late: true)
 }
 
 // Where the synthesizer has got to, and the notes that its voices are holding, from low to high.
@@ -63,7 +63,7 @@ fn Synth.begin_tick(edit self) {
 }
 
 // Releases the voices whose notes aren't wanted, and starts one for each wanted note that has none.
-fn hold_only(wanted: [Sounding], edit voices: List<Voice>) {
+fn hold_only(wanted: [Sounding], edit voices: List<Voice>, is_late: Bool = false) {
   claim every sounding: Sounding { holds(voices, sounding) == wanted.has(sounding) }
 
   for edit voice in voices {
@@ -72,7 +72,7 @@ fn hold_only(wanted: [Sounding], edit voices: List<Voice>) {
 
   for sounding in wanted {
     if not voices.any(voice => voice.is_held() and voice.sounding == sounding) {
-      voices.push(Voice(sounding))
+      voices.push(Voice(sounding, is_late: is_late))
     }
   }
 }

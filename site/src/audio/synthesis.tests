@@ -3,7 +3,7 @@ import math { tau }
 import ../fitting/fits { Brief, Fit, best_fit }
 import ../fitting/samples { brief_for, line_of }
 import ../library/catalog
-import ../music/patterns { Instrument, Pattern }
+import ../music/patterns { Instrument, Pattern, WrittenNote }
 
 const rate = 8000
 
@@ -133,4 +133,16 @@ test "a note that fills its whole loop is struck again each time round" {
   _ = synth.record(1800)
   faded = strength_of(48, synth.record(200))
   expect strength_of(48, synth.record(200)) > 10.0 * faded
+}
+
+test "a switch never strikes a drum after its moment has passed" {
+  // In half time at 120, these kicks are a second apart, and each note lasts for 250 ms.
+  brief = brief_for("C", tempo: 120)
+  notes = [0, 4].map(step => WrittenNote { step, steps: 1, pitch: 36 })
+  kicks = Pattern { ..line_of([36], instrument: :drums, tempo: 60), notes }
+  var synth = Synth(Mix(brief.song.value, [], has_chords: false), F64(rate))
+  late = each(40, 150, 240)
+  _ = synth.record(late)
+  synth.switch_to(solo(kicks, brief))
+  expect is_silent(synth.record(1000 - late)) and not is_silent(synth.record(2))
 }

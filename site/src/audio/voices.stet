@@ -38,12 +38,15 @@ pub type Voice {
     (@drum == drum) == (@sounding.instrument == :drums and @sounding.note.pitch == drum.pitch)
   }
 
-pub fn Voice.new(sounding: Sounding) -> Voice {
+// A late voice picks up a note that has already begun. A drum that was struck then would be off the
+// beat, so it starts as one that has died away.
+pub fn Voice.new(sounding: Sounding, is_late: Bool = false) -> Voice {
   Voice {
     sounding,
     drum: if sounding.instrument == :drums { drum_at(sounding.note.pitch) } else { none },
     timbre: timbre_of(sounding.instrument),
     frequency: 440.0 * 2.0.pow(F64(sounding.note.pitch - 69) / 12.0),
+    age: if is_late and sounding.instrument == :drums { ring_time } else { 0.0 },
   }
 }
 
