@@ -21,6 +21,26 @@ pub fn arrange(pattern: Pattern, version: Version, chart: Chart) -> Part {
   claim keeps_rhythm(result.notes, pattern, version.feel)
   claim result.bars % chart.bars() == 0
 
+  // There are enough rounds of the chords for the whole loop, and not one more.
+  spec loop_ticks = in_ticks(pattern.bars * steps_per_bar, version.feel)
+  spec part_ticks = result.bars * ticks_per_bar
+  claim part_ticks - chart.bars() * ticks_per_bar < loop_ticks <= part_ticks
+
+  // Every repeat has the loop's rhythm and accents, and only the part's end cuts a note short.
+  claim every i in 0..result.notes.size {
+    written = pattern.notes[i % pattern.notes.size]
+    start = start_of(i, pattern, version.feel)
+    result.notes[i].start == start
+      and result.notes[i].end == min(start + in_ticks(written.steps, version.feel), part_ticks)
+      and result.notes[i].velocity == written.velocity
+  }
+
+  // The repeats fill the part, since the next note would be too late for it.
+  claim start_of(result.notes.size, pattern, version.feel) >= part_ticks
+
+  // No note is scored that couldn't be heard, or that would hang over into the next round.
+  claim every note in result.notes { 0 <= note.start < note.end <= part_ticks }
+
   pattern_ticks = pattern.bars * steps_per_bar * version.feel.ticks_per_step
   bars = pattern_ticks.ceil_div(chart.bars() * ticks_per_bar) * chart.bars()
   last_tick = bars * ticks_per_bar
@@ -54,6 +74,22 @@ spec fn keeps_rhythm(notes: [Note], pattern: Pattern, feel: Feel) -> Bool {
     written = pattern.notes[i]
     notes[i].start == written.step * feel.ticks_per_step
       and notes[i].end == (written.step + written.steps) * feel.ticks_per_step
+  }
+}
+
+// When the note with this index would start, if the loop went round for ever.
+spec fn start_of(index: Int, pattern: Pattern, feel: Feel) -> Int {
+  bars_before = index / pattern.notes.size * pattern.bars
+  in_ticks(bars_before * steps_per_bar + pattern.notes[index % pattern.notes.size].step, feel)
+}
+
+// What each feel means, which is written apart from the table that the code reads.
+spec fn in_ticks(steps: Int, feel: Feel) -> Int {
+  as_written = steps * (ticks_per_bar / steps_per_bar)
+  match feel {
+    :half => as_written * 2
+    :normal => as_written
+    :double => as_written / 2
   }
 }
 
