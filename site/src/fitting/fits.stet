@@ -75,5 +75,13 @@ pub fn best_fit(pattern: Frozen<Pattern>, brief: Brief) -> Fit? {
     }
   }
 
+  claim every version: Version {
+    if result is some(best) and try_version(pattern, version, brief) is some(other) {
+      best.score.clashes < other.score.clashes
+        or (best.score.clashes == other.score.clashes
+          and best.score.points() >= other.score.points())
+    }
+  }
+
   try_every_version(pattern, brief).min_by(fit => (fit.score.clashes, -fit.score.points()))
 }

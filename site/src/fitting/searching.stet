@@ -20,7 +20,25 @@ pub fn search(library: [Frozen<Pattern>], brief: Brief, picks: Picks = Map()) ->
     }
   }
 
+  // No loop is listed twice, and none that isn't in the library.
+  claim every pattern: Frozen<Pattern> {
+    result.count(fit => fit.pattern == pattern) <= library.count(it => it == pattern)
+  }
+
+  // Each is listed as its pick if the limits allow that, and otherwise as its best version.
+  claim every fit in result {
+    if picks.get(fit.pattern.id) is some(pick) and brief.permits(fit.pattern.value, pick) {
+      fit.version == pick
+    } else {
+      best_fit(fit.pattern, brief) == fit
+    }
+  }
+
   claim every i in 1..result.size { result[i - 1].score.points() >= result[i].score.points() }
+  claim every i in 1..result.size {
+    (above, below) = (result[i - 1].score, result[i].score)
+    if above.points() == below.points() { above.clashes <= below.clashes }
+  }
 
   var found = library.filter_map(pattern => picked_or_best(pattern, brief, picks))
   found.sort_by(fit => (-fit.score.points(), fit.score.clashes))
