@@ -1,5 +1,6 @@
 import ./samples { brief_for }
-import ./versions { ShiftLimit, StretchLimit }
+import ./scoring { Penalties }
+import ./versions { Feel, ShiftLimit, StretchLimit }
 import ../library/catalog
 import ../music/charts { Chart }
 import ../music/songs { Tempo }
@@ -62,4 +63,123 @@ test "the search finds what a slow model does" (
   for fit in found {
     expect fit.score.clashes == model_fewest_clashes(fit.pattern.value, brief)
   }
+}
+
+table speed_of(feel: Feel) -> F64 {
+  :half   => 0.5
+  :normal => 1.0
+  :double => 2.0
+}
+
+// The pitches that sound on each of the song's ticks, of which a beat has 8.
+fn model_ticks(pattern: Pattern, version: Version, chart: Chart) -> List<List<Int>> {
+  var steps = List.filled(pattern.bars * 16, List<Int>())
+  for note in pattern.notes {
+    for step in note.step..note.step + note.steps { steps[step].push(note.pitch + version.shift) }
+  }
+
+  var ticks = List<List<Int>>(), step = 0.0
+  while step < F64(steps.size) or ticks.size % (chart.beats.size * 8) != 0 {
+    ticks.push(steps[step.to_int_clamped(0, 10_000) % steps.size])
+    step += speed_of(version.feel) / 2.0
+  }
+
+  ticks
+}
+
+data ModelFit { version: Version, clashes: Int, penalties: Penalties, points: Int }
+
+// Scores a version by listening to it a tick at a time, or gives none if it's outside the limits.
+fn model_fit(pattern: Pattern, version: Version, brief: Brief) -> ModelFit? {
+  (chart, speed) = (brief.song.chart, speed_of(version.feel))
+  tenths = F64(brief.song.tempo.units) * speed * 10.0 / F64(pattern.tempo) - 1000.0
+  if tenths.abs() > 10.0 * F64(brief.limits.stretch) { return none }
+  if version.shift.abs() > brief.limits.shift { return none }
+  if pattern.instrument == :drums and version.shift != 0 { return none }
+
+  ticks = model_ticks(pattern, version, chart)
+  var heard = 0, off_chord = 0, off_key = 0, rests = 0, has_root = List<Bool>()
+  for tick, pitches in ticks {
+    beat = tick / 8 % chart.beats.size
+    chord = chart.beats[beat]
+    if tick % 32 == 0 or (tick % 8 == 0 and chord != chart.beats[beat - 1]) { has_root.push(false) }
+    if pitches.any(pitch => pitch % 12 == chord.bass) { has_root[has_root.size - 1] = true }
+    if tick % 16 == 0 and pitches.is_empty() { rests += 1 }
+    for pitch in pitches {
+      heard += 1
+      if pattern.instrument == :drums or chord.tones.has(pitch % 12) { continue }
+      off_chord += 1
+      if not brief.song.scale.has(pitch) { off_key += 1 }
+    }
+  }
+
+  (clashes, strong_beats) = (model_clashes(pattern, speed, version.shift, chart), ticks.size / 16)
+  missed = if pattern.instrument == :bass { has_root.count(it => not it) } else { 0 }
+  lost = Penalties {
+    clashes: percent_of(clashes, strong_beats),
+    off_chord: (percent_of(off_chord, heard) * (strong_beats + 2 * rests)).ceil_div(
+      4 * strong_beats
+    ),
+    off_key: percent_of(off_key, heard).ceil_div(2),
+    roots: percent_of(missed, has_root.size).ceil_div(5),
+    stretch: ((tenths + 0.5).floor().abs() / 20.0).ceil().to_int_clamped(0, 100),
+    shift: version.shift.abs(),
+  }
+
+  total = lost.clashes + lost.off_chord + lost.off_key + lost.roots + lost.stretch + lost.shift
+  ModelFit { version, clashes, penalties: lost, points: max(0, 100 - total) }
+}
+
+fn percent_of(part: Int, whole: Int) -> Int { (100 * part).ceil_div(whole) }
+
+// The versions that may be listed, of which there are several if they tie.
+fn model_choices(pattern: Pattern, brief: Brief, pick: Version?) -> List<ModelFit> {
+  var allowed = List<ModelFit>()
+  for feel in Feel.all {
+    for shift in -7..=7 {
+      if model_fit(pattern, Version { feel, shift }, brief) is some(fit) { allowed.push(fit) }
+    }
+  }
+
+  if allowed.first_where(it => pick == it.version) is some(picked) { return [picked] }
+  cleanest = allowed.filter(it => allowed.all(other => it.clashes <= other.clashes))
+  cleanest.filter(it => cleanest.all(other => it.points >= other.points))
+}
+
+type Section = List<BarChoice> where 1 <= it.size <= 8
+
+test "the search gives the slow model's versions and points, in order, whatever has been picked" (
+  section: Section,
+  tempo: Tempo,
+  stretch: StretchLimit,
+  shift: ShiftLimit,
+  share: u8,
+) {
+  chords = section.map(choice => "{bars[choice]} |").join(" ")
+  library = catalog.generate().filter(pattern => pattern.id % 23 == Int(share) % 23)
+  brief = brief_for(chords, tempo: tempo, stretch: stretch, shift: shift)
+
+  // Every other loop has a pick, which the limits may or may not allow.
+  picks = Map.of(
+    library.filter(it => it.id % 2 == 0),
+    it => (it.id, Version { feel: Feel.all[it.id % 3], shift: it.id % 7 - 3 }),
+  )
+
+  found = search(library, brief, picks: picks)
+  for pattern in library {
+    choices = model_choices(pattern.value, brief, picks.get(pattern.id))
+    listed = found.filter(fit => fit.pattern == pattern)
+    expect listed.size == min(1, choices.size)
+    for fit in listed {
+      expect choices.has(ModelFit {
+        version: fit.version,
+        clashes: fit.score.clashes,
+        penalties: fit.score.penalties,
+        points: fit.score.points(),
+      })
+    }
+  }
+
+  ranks = found.map(fit => (100 - fit.score.points(), fit.score.clashes))
+  expect ranks == ranks.sorted()
 }
