@@ -1,8 +1,10 @@
 // What an audition plays, which is some scored loops over the song's chords.
 import ../fitting/arranging { Note, Part, ticks_per_bar, ticks_per_beat }
 import ../fitting/fits { Fit }
+import ../music/charts { Change }
+import ../music/chords { Chord }
 import ../music/patterns { Instrument }
-import ../music/pitches { in_octave_from }
+import ../music/pitches { PitchClass, class_of, in_octave_from }
 import ../music/songs { Song, Tempo }
 
 // Only `Mix.new` makes one, so there's no way to play a loop but as it was scored.
@@ -15,25 +17,59 @@ pub fn Mix.new(song: Song, fits: [Fit], has_chords: Bool = true) -> Mix {
   }
 
   claim result.parts.size == fits.size + (if has_chords { 1 } else { 0 })
+  claim result.tempo == song.tempo
+  claim if has_chords { result.parts[fits.size] == backing(song) }
+
+  // No loop drifts onto other chords than it was scored over, however long it plays.
+  claim every part in result.parts { part.bars > 0 and part.bars % song.chart.bars() == 0 }
 
   var parts = fits.map(fit => fit.part)
   if has_chords { parts.push(backing(song)) }
   Mix { tempo: song.tempo, parts }
 }
 
-// The chords are played softly around middle C, with their bass note just below. That leaves the
-// bottom octaves to a bass line.
 fn backing(song: Song) -> Part {
-  var notes = List<Note>()
-  for change in song.changes {
-    (start, end) = (change.beat * ticks_per_beat, (change.beat + change.beats) * ticks_per_beat)
-    notes.push(Note { start, end, pitch: in_octave_from(45, change.chord.bass), velocity: 44 })
-    for tone in change.chord.tones {
-      notes.push(Note { start, end, pitch: in_octave_from(57, tone), velocity: 64 })
+  claim result.bars == song.chart.bars() and result.instrument != :drums
+
+  // What's heard at each moment is all of the chord that loops are judged against, and no more.
+  claim every tick in 0..result.bars * ticks_per_bar {
+    every tone: PitchClass {
+      sounds(result.notes, tone, tick) == is_in(song.chart.chord_on(tick / ticks_per_beat), tone)
     }
   }
 
+  notes = song.changes.flat_map(change => voicing(change))
   Part { instrument: :keys, bars: song.chart.bars(), notes }
+}
+
+// A chord is played softly around middle C, with its bass note just below. That leaves the bottom
+// octaves to a bass line.
+fn voicing(change: Change) -> List<Note> {
+  claim every tick: Size {
+    every tone: PitchClass {
+      sounds(result, tone, tick)
+        == (change.is_on(tick / ticks_per_beat) and is_in(change.chord, tone))
+    }
+  }
+
+  (start, end) = (change.beat * ticks_per_beat, (change.beat + change.beats) * ticks_per_beat)
+  bass = Note { start, end, pitch: in_octave_from(45, change.chord.bass), velocity: 44 }
+  [bass] + change.chord.tones.map(tone => Note {
+    start,
+    end,
+    pitch: in_octave_from(57, tone),
+    velocity: 64,
+  })
+}
+
+spec fn sounds(notes: [Note], tone: PitchClass, tick: Int) -> Bool {
+  any note in notes {
+    note.start <= tick < note.end and class_of(note.pitch) == tone
+  }
+}
+
+spec fn is_in(chord: Chord, tone: PitchClass) -> Bool {
+  chord.tones.has(tone) or chord.bass == tone
 }
 
 // A note that's being played. `round` counts the times that its part has come round, which tells

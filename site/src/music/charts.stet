@@ -20,8 +20,13 @@ pub data Change { beat: Int, beats: Int, chord: Chord }
 
 // Returns the chords of the first `bars` bars. Each bar strikes its first chord afresh.
 pub fn Chart.changes(self, bars: Int) -> List<Change> {
+  claim covers(result, self, bars * beats_per_bar)
+
   var changes = List<Change>()
   for beat in 0..bars * beats_per_bar {
+    invariant covers(changes, self, beat)
+    invariant if changes.last() is some(last) { last.beat + last.beats == beat and last.beats > 0 }
+
     chord = @chord_on(beat)
     if beat % beats_per_bar > 0 and chord == @chord_on(beat - 1) {
       changes[changes.size - 1].beats += 1
@@ -32,6 +37,21 @@ pub fn Chart.changes(self, bars: Int) -> List<Change> {
 
   changes
 }
+
+// Each of the first `beats` is under some change, and each change has the chart's chord throughout.
+pub spec fn covers(changes: [Change], chart: Chart, beats: Int) -> Bool {
+  has_no_gap = every beat in 0..beats {
+    any change in changes { change.is_on(beat) }
+  }
+
+  has_no_gap and every change in changes {
+    every beat: Int {
+      if change.is_on(beat) { change.chord == chart.chord_on(beat) }
+    }
+  }
+}
+
+pub spec fn Change.is_on(self, beat: Int) -> Bool { @beat <= beat < @beat + @beats }
 
 pub type ChartError = empty | not_a_chord(Text) | crowded_bar(Int) | nothing_to_repeat | too_long
 

@@ -1,5 +1,5 @@
 // The song on the desk, which is a tempo and a chart.
-import ./charts { Change, Chart }
+import ./charts { Change, Chart, covers }
 import ./scales { Scale }
 
 pub type Bpm = Decimal(2)
@@ -23,7 +23,10 @@ pub type Song {
   pub readonly changes: List<Change>,
   pub readonly scale: Scale,
 }
+  claim covers(@changes, @chart, @chart.beats.size)
 
 pub fn Song.new(tempo: Tempo, chart: Chart) -> Song {
+  claim result.tempo == tempo and result.chart == chart
+
   Song { tempo, chart, changes: chart.changes(chart.bars()), scale: scales.likely_scale(chart) }
 }
