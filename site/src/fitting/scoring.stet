@@ -23,6 +23,14 @@ pub table Verdict | label: Str {
 pub fn judge(pitch: Int, chord: Chord, instrument: Instrument) -> Verdict {
   claim if chord.has(pitch) or instrument == :drums { result != :clash }
 
+  spec is_outside = every tone in chord.tones { (pitch - tone) % 12 != 0 }
+  spec rubs = any tone in chord.tones {
+    (pitch - tone + 1) % 12 == 0 or (pitch - tone - 1) % 12 == 0
+  }
+
+  claim (result == :clash)
+    == (instrument != :drums and is_outside and (rubs or instrument == :bass))
+
   if instrument == :drums { return :rest }
   if chord.has(pitch) { return :in_chord }
   if instrument == :bass or chord.has(pitch - 1) or chord.has(pitch + 1) {
@@ -34,6 +42,12 @@ pub fn judge(pitch: Int, chord: Chord, instrument: Instrument) -> Verdict {
 
 // `strong_beat` counts only the strong beats, from 0.
 pub fn judge_on(strong_beat: Int, note: Note, instrument: Instrument, chart: Chart) -> Verdict {
+  // It's judged against the chord that's playing at that moment.
+  spec beat = strong_beat * ticks_per_strong_beat / ticks_per_beat
+  claim if beat >= 0 {
+    result == judge(note.pitch, chart.beats[beat % chart.beats.size], instrument)
+  }
+
   judge(note.pitch, chart.chord_on(strong_beat * 2), instrument)
 }
 
