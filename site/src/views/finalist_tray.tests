@@ -41,3 +41,23 @@ test "a layer plays once under the open loop, until it's outside the limits or r
   tab.click("Star Rooftop Heartbeat")
   expect heard(tab) == "A1"
 }
+
+test "every layer is heard, even when no loop is open" {
+  tab = open_tab("/")
+  tab.click("With chords")
+  for name in ["Rooftop Heartbeat", "Tundra Pump"] {
+    tab.click("Star {name}")
+    tab.click("Layer {name}")
+  }
+
+  // No pad is this busy.
+  tab.click("Pad")
+  tab.type("Least busy", "8")
+  tab.click("Play")
+  expect tab.count(css("h2")) == 0 and heard(tab) == "A1 C2"
+
+  // The meter names a kick C2, and a hi-hat F♯2.
+  tab.click("Drums")
+  tab.click("Lunar Backbeat")
+  expect heard(tab) == "A1 C2 C2 F♯2"
+}

@@ -45,3 +45,22 @@ test "stretches and shifts sort by their size, whichever way they go" {
   tab.click(css("th button", text: "Pitch"))
   expect tab.texts(css("td .shift"))[0] == "0 st"
 }
+
+test "the page searches with just the tempo and the limits that were entered" {
+  tab = open_tab("/")
+  tab.click("Tundra Pump")
+  tab.click("All")
+
+  // Tundra Pump is at 190, so a stretch of 50% lets it reach 120 in two feels.
+  for (tempo, stretch, shift, feels) in [(97, 3, 1, 1), (171, 12, 5, 1), (120, 50, 6, 2)] {
+    tab.type("Tempo", "{tempo}")
+    tab.type("Stretch limit", "{stretch}")
+    tab.type("Pitch limit", "{shift}")
+    count = catalog.generate().count(pattern => [50, 100, 200].any(percent => {
+      pattern.tempo * (100 - stretch) <= tempo * percent <= pattern.tempo * (100 + stretch)
+    }))
+
+    expect tab.texts(css(".count")) == ["{count} of 800 loops"]
+    expect tab.count(css(".version")) == feels * (2 * shift + 1)
+  }
+}

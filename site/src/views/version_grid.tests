@@ -40,3 +40,43 @@ test "a pick doesn't carry over to other chords" {
   tab.type("Chords", "Bm G D A")
   expect tab.texts(css("hgroup b")) == ["Double time · +1.1% speed · 0 st"]
 }
+
+test "each loop keeps its own pick, and is heard as that in a layer" {
+  tab = open_tab("/")
+  tab.click("With chords")
+  tab.click("Double time, +2 st: 2 clashes")
+  tab.click("Star this loop")
+  tab.click("Layer Tundra Pump")
+  tab.click("Audition Cedar Offbeat")
+  tab.click("Normal, +2 st: No clashes")
+
+  // Cedar Offbeat begins with a rest.
+  expect heard(tab) == "C♯2" and tab.texts(css("hgroup b")) == ["−4.0% speed · +2 st"]
+}
+
+test "a pick from storage can't shift a drum loop, or take a loop past a limit" {
+  tab = open_tab("/")
+  versions = [
+    `[120,{"feel":"normal","shift":2}]`,  // Only this one is allowed.
+    `[685,{"feel":"normal","shift":2}]`,
+    `[99,{"feel":"double","shift":4}]`,
+    `[121,{"feel":"half","shift":0}]`,
+  ]
+  chords = "Am Am Am Am F F F F C C C C G G G G"
+  tab.store(:local, "picks", `{"chords":"` + chords + `","versions":[` + versions.join(",") + `]}`)
+  tab.store(:local, "finalists", `{"ids":[120, 685, 99, 121]}`)
+  tab.reload()
+  for (name, version) in [
+    ("Cedar Offbeat", "−4.0% speed · +2 st"),
+    ("Tundra Pump", "Double time · +1.1% speed · −2 st"),
+    ("Sunday Offbeat", "−5.9% speed · +3 st"),
+    ("Lunar Backbeat", "0.0% speed"),
+  ] {
+    tab.click("Hear {name}")
+    expect tab.texts(css("hgroup b")) == [version]
+  }
+
+  // These are the kick and the hi-hat, as they were written.
+  tab.click("With chords")
+  expect heard(tab) == "C2 F♯2" and tab.count(css(".version")) == 1
+}
