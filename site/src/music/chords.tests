@@ -23,6 +23,42 @@ test "alterations replace the notes that they alter" {
   expect spelled("C7(#5)(b9)") == "C E B♭ A♭ C♯"
 }
 
+test "every quality and alteration has its notes, however it's written" {
+  for (symbols, notes) in [
+    ("C Cmaj CM", "C E G"),
+    ("Cm Cmin C-", "C E♭ G"),
+    ("C5", "C G"),
+    ("C2 Cadd2 Cadd9", "C E G D"),
+    ("Cadd4 Cadd11", "C E G F"),
+    ("Csus Csus4", "C G F"),
+    ("Cdim C° Co", "C E♭ F♯"),
+    ("Caug C+", "C E A♭"),
+    ("C6", "C E G A"),
+    ("Cm6 Cmin6 C-6", "C E♭ G A"),
+    ("Cm69 Cm6/9", "C E♭ G A D"),
+    ("Cmaj7 CMaj7 CM7 CΔ CΔ7", "C E G B"),
+    ("Cm7 Cmin7 C-7", "C E♭ G B♭"),
+    ("Cm(maj7) CmMaj7 CmM7", "C E♭ G B"),
+    ("Cø Cø7", "C E♭ F♯ B♭"),
+    ("Cdim7 C°7 Co7", "C E♭ F♯ A"),
+    ("Caug7 C+7", "C E A♭ B♭"),
+    ("C9", "C E G B♭ D"),
+    ("Cmaj9 CMaj9 CM9", "C E G B D"),
+    ("Cm9 Cmin9 C-9", "C E♭ G B♭ D"),
+    ("C11", "C G B♭ D F"),
+    ("Cm11 Cmin11 C-11", "C E♭ G B♭ D F"),
+    ("C13", "C E G B♭ D A"),
+    ("Cmaj13 CMaj13 CM13", "C E G B D A"),
+    ("Cm13 Cmin13 C-13", "C E♭ G B♭ D A"),
+    ("C13b9", "C E G B♭ A C♯"),
+    ("C13#9", "C E G B♭ A E♭"),
+    ("Cmaj7#11", "C E G B F♯"),
+    ("C7b13", "C E G B♭ A♭"),
+  ] {
+    for symbol in symbols.words() { expect spelled(symbol) == notes }
+  }
+}
+
 test "a slash chord has its bass note once" {
   expect parse_chord("c/bb") == Chord { name: "C/Bb", root: 0, bass: 10, tones: [0, 4, 7, 10] }
   expect spelled("C/E") == "C E G"
