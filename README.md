@@ -9,10 +9,11 @@ A loop browser that starts from your song. It tries each of 800 generated loops 
 
 Press `?` on the page for the other keys. The song, the limits, the picks and the finalists are kept in the browser.
 
-    stet run --watch    # serves it on this computer
-    stet prove          # proves the claims
-    stet test           # runs the tests, of which the page's need Chromium
-    stet release        # writes the site to site/dist
+    stet run --watch     # serves it on this computer
+    stet prove           # proves the claims
+    stet test            # runs the tests, of which the page's need Chromium
+    stet test --scripts  # also listens to the built page, which needs Python 3.10
+    stet release         # writes the site to site/dist
 
 It's written in Stet, whose pages are experimental, and has been tried only in Chromium. Sound needs https, or a server on your own computer.
 
@@ -23,6 +24,7 @@ It's written in Stet, whose pages are experimental, and has been tried only in C
 - **A loop's best version** has the fewest clashes, and then the highest fit. A pick replaces it while the chords are the same and the limits allow it.
 - **Fit** is 100, less points for clashes, time off the chord or the key, roots that a bass misses, stretch and shift, and is never under 0. The weights are a matter of taste, and are in `fitting/scoring.stet`. The key is a guess, which affects the fit but never the clashes.
 - **A short loop** repeats, and starts again with the chords. Under a long one, the chords repeat until it has all been heard.
+- **A switch during play** picks up the notes that have already begun, but a drum waits for its next hit. If two layers have the very same note, it sounds once.
 - **Busyness** is hits a bar as they're heard, so double time doubles it.
 - **A song** is up to 32 bars of 4/4, at 30 to 300 BPM.
 
@@ -31,13 +33,20 @@ It's written in Stet, whose pages are experimental, and has been tried only in C
 | Rule | Proved | Only tested |
 |-|-|-|
 | Every result is within both limits | No result can be made outside the limits that it was searched with. The search leaves out no loop that could be brought within them | That the page passes on the tempo and limits that you entered, and shows what the search found |
-| Drums are never transposed | Every note of a drum result has the pitch that it was written with | |
-| A shift moves every note by the same whole number of semitones | A result has all of its loop's notes, in order, each moved by its shift. The first time through, they keep their rhythm | The timing of the repeats |
-| The audition plays exactly the version that was scored | A result's score is that of its own notes. A mix has those same notes at the song's tempo, and at each moment gives just the ones that are due | That the page mixes the open loop and its layers, and that the synthesizer sounds them at the right pitch and time |
+| Drums are never transposed | Every note of a drum result has the pitch that it was written with, and the synthesizer chooses the drum of that pitch | That each drum sounds like itself |
+| A shift moves every note by the same whole number of semitones | A result has all of its loop's notes, in order, each moved by its shift | That each instrument is in tune |
+| The audition plays exactly the version that was scored | A result's score is that of its own notes. A mix has those same notes at the song's tempo, in step with the chords that they were scored over. Wherever it has got to, the synthesizer holds a voice for every note that's due and for no other, even after a switch | That the voices become the right samples at the right time. That the page mixes the open loop and its layers, plays them at the sound card's rate, and passes on each change |
+| A loop repeats to fill the chart | Every repeat has the loop's rhythm and accents, at the feel's speed. The repeats fill the fewest rounds of the chords that hold the whole loop, and no note runs past their end | |
+| Clashes are counted on strong beats | A strong beat counts exactly when a note that's sounding on it clashes with that beat's chord, as defined above. Drums never clash | Reading the chords that you type |
+| A loop is listed as its pick, or else its best | The search lists a loop once, as its pick if the limits allow that. Otherwise no allowed version has fewer clashes, or as few and a higher fit. The results are in order of fit, and then of clashes | The points that make up a fit, and that a pick lasts only while the chords are the same |
 
-It's also proved that a loop's best version has no more clashes than any other that's allowed, and that a strong beat counts as a clash exactly when a note that's sounding on it is judged to clash. A chord's own notes, and drums, are never so judged. Which other notes are is only tested. That a mix's loops were scored for its song is checked on every call.
+The proofs cover calls that return, and don't rule out a panic. That a mix's loops were scored for its song is checked on every call. Guessing the key, the filters, saving and MIDI files are only tested.
 
-The proofs cover calls that return, and don't rule out a panic. Reading chords, guessing the key, the points, the filters, saving and MIDI files are only tested. The search is compared with a slow model on generated songs, and the synthesizer's tests measure its samples. In page tests the sound stays on its first tick, so they don't cover the passing of time.
+- **The search** is compared with a slow model on generated songs, for its versions, clashes, points, picks and order.
+- **The synthesizer's** samples are measured, and a whole band is compared with its notes recorded one at a time.
+- **Every library loop's MIDI file** is read back, and compared with the scored notes.
+- **Page tests** see the synthesizer's voices, but only on its first tick.
+- **`test/listen.py`** records the built page in Chromium. It checks a bass line's pitches and times, through a new tempo and a new pick, and the chords at a second sample rate.
 
 ## The code
 
