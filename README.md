@@ -46,7 +46,7 @@ The proofs cover calls that return, and don't rule out a panic. That a mix's loo
 - **The synthesizer's** samples are measured, and a whole band is compared with its notes recorded one at a time.
 - **Every library loop's MIDI file** is read back, and compared with the scored notes.
 - **Page tests** see the synthesizer's voices, but only on its first tick.
-- **`test/listen.py`** records the built page in Chromium. It checks a bass line's pitches and times, through a new tempo and a new pick, and the chords at a second sample rate.
+- **`test/listen.py`** records the built page in Chromium. It checks a bass line's pitches and times, through a new tempo and a new pick, the chords at a second sample rate, and that a busy page loses none of the first beat.
 
 ## The code
 

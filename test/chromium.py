@@ -13,11 +13,12 @@ import tempfile
 import threading
 import time
 
-# This runs on the audio thread, so it gets every sample however busy the machine is.
+# This runs on the audio thread, so it gets every sample from the first sound on, however busy the
+# machine is.
 RECORDER = b"""
 registerProcessor("recorder", class extends AudioWorkletProcessor {
   process([[block]]) {
-    this.hasBegun ||= block !== undefined
+    this.hasBegun ||= block?.some(sample => sample !== 0)
     if (this.hasBegun) this.port.postMessage(block ?? new Float32Array(128))
     return true
   }
@@ -40,6 +41,10 @@ SOUND_CARD = """sampleRate => {
   }
   AudioNode.prototype.connect = function (to, ...rest) {
     if (!(to instanceof AudioDestinationNode)) return connect.call(this, to, ...rest)
+
+    // A busy page can be held up here, while the audio thread runs on.
+    for (const end = performance.now() + 100; performance.now() < end; );
+
     recorder ??= new AudioWorkletNode(this.context, "recorder")
     recorder.port.onmessage = event => blocks.push(new Uint8Array(event.data.buffer))
     connect.call(recorder, to)

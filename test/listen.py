@@ -47,8 +47,7 @@ def is_playing(notes, tempo, shift, first=0):
 def expect_opening(tab, beats, tempo, shift):
     tab.listen(beats * 60 / tempo)
     notes = notes_heard(tab)
-    assert len(notes) >= beats and abs(notes[0].start - 30 / tempo) < 0.002, notes
-    assert is_playing(notes, tempo, shift), notes
+    assert len(notes) >= beats and is_playing(notes, tempo, shift), notes
 
 
 def expect_change(tab, tempo, shift):
@@ -104,6 +103,18 @@ def the_chords_change_on_the_bar_on_another_sound_card():
         assert heard == [[57, 60, 64], [57, 60, 65], [60, 64, 67]], heard
 
 
+def a_busy_page_loses_none_of_the_first_beat():
+    with open_tab(rate=48_000) as tab:
+        tab.click("With chords")
+        tab.click("Audition Rooftop Heartbeat")
+        tab.listen(3)
+
+        # It plays on the first beat, and has rests before its seventh sixteenth and the next bar.
+        notes = notes_heard(tab)
+        for note, sixteenths in zip(notes[:3], [0, 6, 16], strict=True):
+            assert abs(note.start - sixteenths * 15 / 96) < 0.001, notes
+
+
 def give_up(*_):
     raise TimeoutError("Chromium has stopped answering")
 
@@ -112,3 +123,4 @@ signal.signal(signal.SIGALRM, give_up)
 signal.alarm(240)
 the_scored_version_is_played_and_follows_each_change()
 the_chords_change_on_the_bar_on_another_sound_card()
+a_busy_page_loses_none_of_the_first_beat()

@@ -52,6 +52,14 @@ pub fn toggle_loop(id: Int) {
 
 pub fn set_has_chords(is_on: Bool) { @has_chords = is_on }
 
+// The audio thread asks for samples even before its node is connected. The song waits for that, or
+// a busy page would lose the start of the first beat.
+type Deck { synth: Synth, is_connected: Bool = false }
+
+fn Deck.fill(edit self, edit samples: [F32]) {
+  if @is_connected { @synth.fill(edit samples) }
+}
+
 // The synthesizer falls silent when this task stops.
 task make_sound {
   run while @is_playing
@@ -59,19 +67,20 @@ task make_sound {
   audio = @context else return give_up()
   await audio.resume() catch _ { return give_up() }
   (first, rate) = (@mix, audio.sample_rate)
-  var (node, synth) =
-    await sound.keep(audio, () => Synth(first, rate), Synth.fill) else return give_up()
+  var (node, deck) = await sound.keep(audio, () => Deck { synth: Synth(first, rate) }, Deck.fill)
+    else return give_up()
   node.connect(audio.destination)
+  await deck.run((edit it) => { it.is_connected = true })
 
   var sent = first
   loop {
     if @mix != sent {
       next = @mix
-      await synth.run((edit it) => it.switch_to(next))
+      await deck.run((edit it) => it.synth.switch_to(next))
       sent = next
     }
 
-    @progress = await synth.run((edit it) => it.progress())
+    @progress = await deck.run((edit it) => it.synth.progress())
     _ = await Window.next_frame()
   }
 }
