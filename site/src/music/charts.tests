@@ -9,6 +9,11 @@ test "a dash inside a chord means minor" {
   expect beats_of("C-7 F-") == "C-7 C-7 C-7 C-7 F- F- F- F-"
 }
 
+test "a comma inside a chord's brackets doesn't begin another chord" {
+  chart = parse_chart(each("G7(b9,b13) Cm", "G7(b9, b13), Cm"))
+  expect chart.changes(chart.bars()).map(it => it.chord.tones) == [[7, 11, 2, 5, 8, 3], [0, 3, 7]]
+}
+
 test "chords between bar lines share the bar" {
   expect beats_of("C G | C F G | C D E F") == "C C G G C C F G C D E F"
 }
