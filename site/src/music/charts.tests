@@ -45,3 +45,32 @@ test "any text is either a chart or a mistake with advice" (text: Text) {
 
   expect chart.bars() >= 1
 }
+
+const stems = ["C7", "F#m7", "Bb9", "Emaj7", "A-7"]
+const endings = ["b5", "#5", "b9", "#9", "#11", "b13", "sus4"]
+
+type Style = plain | each_in_brackets | commas | commas_and_spaces | spaces
+type Endings = List<u8> where it.size <= 3
+data Symbol { stem: u8, endings: Endings, style: Style }
+
+fn Symbol.written(self, style: Style) -> Text {
+  stem = stems[Int(@stem) % stems.size]
+  added = @endings.map(choice => endings[Int(choice) % endings.size])
+  if added.is_empty() { return stem }
+  match style {
+    :plain => "{stem}{added.join("")}"
+    :each_in_brackets => "{stem}({added.join(")(")})"
+    :commas => "{stem}({added.join(",")})"
+    :commas_and_spaces => "{stem}({added.join(", ")})"
+    :spaces => "{stem}({added.join(" ")})"
+  }
+}
+
+type Symbols = List<Symbol> where 1 <= it.size <= 8
+
+test "a line has just the chords that were written, however they're punctuated" (symbols: Symbols) {
+  separator = each(" ", ",", ", ", "-", " – ", " | ")
+  chart = parse_chart(symbols.map(it => it.written(it.style)).join(separator))
+  expect chart.changes(chart.bars()).map(it => it.chord.tones)
+    == symbols.filter_map(it => parse_chord(it.written(:plain))?.tones)
+}
