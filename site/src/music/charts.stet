@@ -91,10 +91,19 @@ fn words_in(text: Str) -> List<Text> {
 
   var words = List<Text>()
   for word in spaced.words() {
-    if word != "-" { words.push(word) }
+    if words.last() is some(last) and has_open_bracket(last) {
+      words[words.size - 1] += ",{word}"
+    } else if word != "-" {
+      words.push(word)
+    }
   }
 
   words
+}
+
+// What's in a chord's brackets is part of that chord, as the b13 of "G7(b9, b13)" is.
+fn has_open_bracket(word: Str) -> Bool {
+  word.bytes.count(it => it == '(') > word.bytes.count(it => it == ')')
 }
 
 fn add_bar(edit beats: List<Chord>, words: [Text]) {

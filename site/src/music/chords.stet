@@ -10,7 +10,7 @@ pub fn parse_chord(symbol: Str) -> Chord? {
   plain = symbol.replace("♯", "#").replace("♭", "b").replace("6/9", "69")
   (upper, under_slash) = plain.cut('/')
   (root, suffix) = try split_note(upper)
-  intervals = try parse_suffix(suffix.replace("(", "").replace(")", ""))
+  intervals = try parse_suffix(suffix.replace("(", "").replace(")", "").replace(",", ""))
   var chord = Chord {
     name: capitalized(upper),
     root,
