@@ -23,6 +23,12 @@ test "alterations replace the notes that they alter" {
   expect spelled("C7(#5)(b9)") == "C E B♭ A♭ C♯"
 }
 
+test "an alteration doesn't take away another degree that falls on the same note" {
+  expect spelled("Cdim7(b13)") == "C E♭ F♯ A A♭"
+  expect spelled("C7#9sus4") == "C G B♭ E♭ F"
+  expect spelled("C7sus4(#11)") == "C G B♭ F F♯"
+}
+
 test "every quality and alteration has its notes, however it's written" {
   for (symbols, notes) in [
     ("C Cmaj CM", "C E G"),
