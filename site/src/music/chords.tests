@@ -78,3 +78,52 @@ test "a chord always has its root and its bass" (suffix: Text) {
   chord = parse_chord("E{suffix}") else return
   expect chord.has(chord.root) and chord.has(chord.bass)
 }
+
+// A slow model, which spells a chord in degrees of the major scale, as a player would.
+fn note_of(degree: Str) -> PitchClass {
+  number = degree.replace("b", "").replace("#", "").to_int() else panic("it has a number")
+  flats = degree.bytes.count(it => it == 'b') - degree.bytes.count(it => it == '#')
+  class_of([0, 2, 4, 5, 7, 9, 11][(number - 1) % 7] - flats)
+}
+
+const qualities = [
+  ("m", "1 b3 5"),
+  ("6", "1 3 5 6"),
+  ("69", "1 3 5 6 9"),
+  ("7", "1 3 5 b7"),
+  ("m7", "1 b3 5 b7"),
+  ("dim7", "1 b3 b5 bb7"),
+  ("aug7", "1 3 #5 b7"),
+  ("maj9", "1 3 5 7 9"),
+  ("m11", "1 b3 5 b7 9 11"),
+  ("13", "1 3 5 b7 9 13"),
+]
+
+// Each has its symbol, the degree that it adds, and those that it replaces.
+const endings = [
+  ("", "1", ""),
+  ("sus2", "2", "3 b3"),
+  ("sus4", "4", "3 b3"),
+  ("add4", "4", ""),
+  ("b5", "b5", "5"),
+  ("#5", "#5", "5"),
+  ("b9", "b9", "9"),
+  ("#9", "#9", "9"),
+  ("#11", "#11", "11"),
+  ("b13", "b13", "13"),
+]
+
+test "a chord has each of its degrees once, less only those that its endings replace" {
+  for (quality, spelling) in qualities {
+    for first in endings {
+      for second in endings {
+        replaced = "{first.2} {second.2}".words().list()
+        degrees =
+          "{spelling} {first.1} {second.1}".words().list().filter(it => not replaced.has(it))
+        symbol = "C{quality}{first.0}{second.0}"
+        expect (symbol, parse_chord(symbol).map(chord => chord.tones.sorted()))
+          == (symbol, some(Set.of(degrees.map(it => note_of(it))).keys().sorted()))
+      }
+    }
+  }
+}
