@@ -15,7 +15,7 @@ pub fn parse_chord(symbol: Str) -> Chord? {
     name: capitalized(upper),
     root,
     bass: root,
-    tones: intervals.map(interval => class_of(root + interval)),
+    tones: Set.of(intervals.map(interval => class_of(root + interval))).keys(),
   }
 
   if under_slash is some(bass_name) {
@@ -52,21 +52,22 @@ table natural_note(letter: u8) -> PitchClass? {
   else       => none
 }
 
-// An ending that changes one note of a chord. Its numbers are semitones above the root.
+// An ending that changes one note of a chord. Its numbers are semitones above the root. A ninth, an
+// eleventh or a thirteenth is in the next octave, so that a b13 doesn't replace a sixth.
 table Alteration | ending: Str | adds: Int | removes: List<Int> {
   sus2           | "sus2"      | 2         | [3, 4]
   sus4           | "sus4"      | 5         | [3, 4]
   sus            | "sus"       | 5         | [3, 4]
   add2           | "add2"      | 2         | []
   add4           | "add4"      | 5         | []
-  add9           | "add9"      | 2         | []
-  add11          | "add11"     | 5         | []
+  add9           | "add9"      | 14        | []
+  add11          | "add11"     | 17        | []
   flat5          | "b5"        | 6         | [7]
   sharp5         | "#5"        | 8         | [7]
-  flat9          | "b9"        | 1         | [2]
-  sharp9         | "#9"        | 3         | [2]
-  sharp11        | "#11"       | 6         | [5]
-  flat13         | "b13"       | 8         | [9]
+  flat9          | "b9"        | 13        | [14]
+  sharp9         | "#9"        | 15        | [14]
+  sharp11        | "#11"       | 18        | [17]
+  flat13         | "b13"       | 20        | [21]
 }
 
 // A suffix is a quality such as "m7", and then any number of alterations.
@@ -79,7 +80,7 @@ fn parse_suffix(suffix: Str) -> List<Int>? {
 
   var intervals = try intervals_of(quality)
   for alteration in alterations {
-    intervals.retain(it => it != alteration.adds and not alteration.removes.has(it))
+    intervals.retain(it => not alteration.removes.has(it))
     intervals.push(alteration.adds)
   }
 
@@ -95,8 +96,8 @@ table intervals_of(quality: Str) -> List<Int>? {
   "aug" or "+"                            => [0, 4, 8]
   "6"                                     => [0, 4, 7, 9]
   "m6" or "min6" or "-6"                  => [0, 3, 7, 9]
-  "69"                                    => [0, 4, 7, 9, 2]
-  "m69"                                   => [0, 3, 7, 9, 2]
+  "69"                                    => [0, 4, 7, 9, 14]
+  "m69"                                   => [0, 3, 7, 9, 14]
   "7"                                     => [0, 4, 7, 10]
   "maj7" or "Maj7" or "M7" or "Δ" or "Δ7" => [0, 4, 7, 11]
   "m7" or "min7" or "-7"                  => [0, 3, 7, 10]
@@ -104,13 +105,13 @@ table intervals_of(quality: Str) -> List<Int>? {
   "ø" or "ø7"                             => [0, 3, 6, 10]
   "dim7" or "°7" or "o7"                  => [0, 3, 6, 9]
   "aug7" or "+7"                          => [0, 4, 8, 10]
-  "9"                                     => [0, 4, 7, 10, 2]
-  "maj9" or "Maj9" or "M9"                => [0, 4, 7, 11, 2]
-  "m9" or "min9" or "-9"                  => [0, 3, 7, 10, 2]
-  "11"                                    => [0, 7, 10, 2, 5]
-  "m11" or "min11" or "-11"               => [0, 3, 7, 10, 2, 5]
-  "13"                                    => [0, 4, 7, 10, 2, 9]
-  "maj13" or "Maj13" or "M13"             => [0, 4, 7, 11, 2, 9]
-  "m13" or "min13" or "-13"               => [0, 3, 7, 10, 2, 9]
+  "9"                                     => [0, 4, 7, 10, 14]
+  "maj9" or "Maj9" or "M9"                => [0, 4, 7, 11, 14]
+  "m9" or "min9" or "-9"                  => [0, 3, 7, 10, 14]
+  "11"                                    => [0, 7, 10, 14, 17]
+  "m11" or "min11" or "-11"               => [0, 3, 7, 10, 14, 17]
+  "13"                                    => [0, 4, 7, 10, 14, 21]
+  "maj13" or "Maj13" or "M13"             => [0, 4, 7, 11, 14, 21]
+  "m13" or "min13" or "-13"               => [0, 3, 7, 10, 14, 21]
   else                                    => none
 }
