@@ -41,6 +41,26 @@ test "a pick doesn't carry over to other chords" {
   expect tab.texts(css("hgroup b")) == ["Double time · +1.1% speed · 0 st"]
 }
 
+test "a pick for the verse is still there after one for the chorus" {
+  tab = open_tab("/")
+  tab.click("Double time, +2 st: 2 clashes")
+  tab.type("Chords", "Bm G D A")
+  tab.click("Double time, +1 st: 8 clashes")
+  tab.type("Chords", "Am F C G")
+  expect tab.texts(css("hgroup b")) == ["Double time · +1.1% speed · +2 st"]
+}
+
+test "a pick in one tab doesn't erase another tab's" {
+  (first, second) = (open_tab("/"), open_tab("/"))
+  first.click("Star this loop")
+  first.click("Double time, +2 st: 2 clashes")
+  second.click("Cedar Offbeat")
+  second.click("Normal, +2 st: No clashes")
+  first.reload()
+  first.click("Hear Tundra Pump")
+  expect first.texts(css("hgroup b")) == ["Double time · +1.1% speed · +2 st"]
+}
+
 test "each loop keeps its own pick, and is heard as that in a layer" {
   tab = open_tab("/")
   tab.click("With chords")
