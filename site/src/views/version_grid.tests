@@ -1,3 +1,4 @@
+import random
 import test_tabs { css, open_tab }
 import ./transport { heard }
 
@@ -59,6 +60,25 @@ test "a pick in one tab doesn't erase another tab's" {
   first.reload()
   first.click("Hear Tundra Pump")
   expect first.texts(css("hgroup b")) == ["Double time · +1.1% speed · +2 st"]
+}
+
+test "a pick lasts until it's changed, whatever is done to other loops, chords or tabs" {
+  set_time_limit(180s)
+  tabs = [open_tab("/"), open_tab("/")]
+  (sections, names) = (["Am F C G", "Bm G D A"], ["Tundra Pump", "Cedar Offbeat"])
+  for name in names { tabs[0].click("Star {name}") }
+
+  var rng = random.new(each(1, 2)), picked = Map<(Text, Text), List<Text>>()
+  for _ in 0..12 {
+    (tab, chords, name) = (tabs[rng.below(2)], sections[rng.below(2)], names[rng.below(2)])
+    if rng.chance(0.3) { tab.reload() }
+    tab.type("Chords", chords)
+    tab.click("Hear {name}")
+    tab.press("space")
+    if picked.get((chords, name)) is some(version) { expect tab.texts(css("hgroup b")) == version }
+    tab.click(css(".version[aria-label*=', +{1 + rng.below(3)} st']"))
+    picked[(chords, name)] = tab.texts(css("hgroup b"))
+  }
 }
 
 test "each loop keeps its own pick, and is heard as that in a layer" {
