@@ -41,6 +41,8 @@ test "the page still works when nothing can be saved" {
   tab = open_tab("/")
   tab.set_storage_full(true)
   tab.click("Star Tundra Pump")
+  tab.click("Double time, +2 st: 2 clashes")
+  expect tab.texts(css("hgroup b")) == ["Double time · +1.1% speed · +2 st"]
   tab.type("Stretch limit", "1")
   expect tab.texts(css(".hear")) == ["1 Tundra Pump Outside your limits"]
 }

@@ -8,14 +8,24 @@ import ../fitting/versions { Version }
 import ../library/catalog
 
 // Picks apply only to the chords that they were heard over.
-data Picked is Json { chords: Text = "", versions: Picks = Map() }
+data Picked { by_chords: Map<Text, Picks> = Map() }
+Picked is Json {
+  is_saved = true
+  version = 2
+  fn upgrade(take old: PickedV1) -> Picked {
+    var picked = Picked {}
+    picked.by_chords[old.chords] = old.versions
+    picked
+  }
+}
 
-// As with the song, each tab has its own, and the last to change is what's saved.
+data PickedV1 is Json { chords: Text = "", versions: Picks = Map() }
+
+// As with the finalists, every tab shares these.
 live saved = storage.slot("picks", Picked {})
-var picked = @saved.value
 
 live chords = desk.chart.beats.map(chord => chord.name).join(" ")
-pub live picks: Picks = if @picked.chords == @chords { @picked.versions } else { Map() }
+pub live picks: Picks = @saved.value.by_chords.get(@chords) else Map()
 
 pub live library = catalog.generate()
 pub live found = search(@library, desk.brief, picks: @picks)
@@ -25,8 +35,9 @@ pub fn fit_of(id: Int) -> Fit? { @found.first_where(fit => fit.pattern.id == id)
 
 // The version takes the place of the loop's best everywhere, and none brings the best back.
 pub fn pick(id: Int, version: Version?) {
-  var versions = @picks
-  if version is some(chosen) { versions[id] = chosen } else { _ = versions.swap_remove(id) }
-  @picked = Picked { chords: @chords, versions }
-  @saved.set(@picked)
+  heard_over = @chords
+  @saved.change(it => {
+    edit versions = it.by_chords.get_or_insert(heard_over, Map())
+    if version is some(chosen) { versions[id] = chosen } else { _ = versions.swap_remove(id) }
+  })
 }
