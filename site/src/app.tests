@@ -37,6 +37,22 @@ test "two tabs keep their own songs, and share their finalists" {
   expect first.texts(css(".hear b")) == ["Marble Slap", "Tundra Pump"]
 }
 
+test "a reload doesn't swap a tab's song for another tab's" {
+  (first, second) = (open_tab("/"), open_tab("/"))
+  first.type("Chords", "D G A Bm")
+  second.type("Pitch limit", "2")
+  first.reload()
+  expect first.value("Chords") == "D G A Bm"
+}
+
+test "a reload doesn't throw away a chart that has one mistake" {
+  tab = open_tab("/")
+  tab.paste("Chords", "H7 | Em | C D | G")
+  typed = tab.value("Chords")
+  tab.reload()
+  expect tab.value("Chords") == typed
+}
+
 test "the page still works when nothing can be saved" {
   tab = open_tab("/")
   tab.set_storage_full(true)
