@@ -1,4 +1,5 @@
-import test_tabs { css, open_tab, wait }
+import random
+import test_tabs { BrowserTab, css, open_tab, wait }
 import ./views/transport { heard }
 
 with test_tabs
@@ -51,6 +52,36 @@ test "a reload doesn't throw away a chart that has one mistake" {
   typed = tab.value("Chords")
   tab.reload()
   expect tab.value("Chords") == typed
+}
+
+const entries = [
+  ("Tempo", "72.5"),
+  ("Tempo", "1200"),
+  ("Chords", "Dm7 G7 | C"),
+  ("Chords", "H E A"),
+  ("Chords", ""),
+  ("Stretch limit", "2"),
+  ("Pitch limit", "5"),
+]
+
+// What's in the form, and the song that's being used.
+fn desk_of(tab: BrowserTab) -> List<Text> {
+  [tab.value("Tempo"), tab.value("Chords")]
+    + tab.texts(css(".song :is(small, output), .count, .roll .names b"))
+}
+
+test "a reload leaves a tab's desk as it was, whatever has been entered in any tab" {
+  set_time_limit(180s)
+  tabs = [open_tab("/"), open_tab("/")]
+  var rng = random.new(1)
+  for (field, text) in rng.sample(entries, entries.size) {
+    tabs[rng.below(2)].type(field, text)
+    for tab in tabs {
+      before = desk_of(tab)
+      tab.reload()
+      expect desk_of(tab) == before
+    }
+  }
 }
 
 test "the page still works when nothing can be saved" {
