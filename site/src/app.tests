@@ -14,18 +14,32 @@ test "the song, the limits, the picks and the finalists outlast a reload" {
   tab.click("Double time, +4 st: 2 clashes")
   tab.reload()
   expect [tab.value("Tempo"), tab.value("Chords"), tab.value("Pitch limit")]
-    == ["95", "Bm G D A ", "4"]
+    == ["95x", "Bm G D A H", "4"]
+  expect tab.texts(css(".roll .names b")) == ["Bm", "G", "D", "A"]
   expect tab.texts(css(".hear b")) == ["Tundra Pump"]
   tab.click("Hear Tundra Pump")
   expect tab.texts(css("hgroup b")) == ["Double time · 0.0% speed · +4 st"]
 }
 
-test "nonsense in storage gives the first visit's page" {
+test "a new tab starts from the desk that was last changed" {
+  first = open_tab("/")
+  first.type("Tempo", "72.5")
+  first.type("Chords", "Dm7 G7 | C H")
+  first.type("Pitch limit", "5")
+  before = desk_of(first)
+  first.close()
+  expect desk_of(open_tab("/")) == before
+}
+
+test "a saved song that can't be read is shown with advice, and the first visit's is used" {
+  other = open_tab("/")
+  other.store(:local, "desk", `{"tempo":"0","chords":"H","limits":{"stretch":1,"shift":1}}`)
+  other.store(:local, "finalists", `{"ids":[-1, 5, 5, 800]}`)
   tab = open_tab("/")
-  tab.store(:local, "desk", `{"tempo":"0","chords":"H","limits":{"stretch":1,"shift":1}}`)
-  tab.store(:local, "finalists", `{"ids":[-1, 5, 5, 800]}`)
-  tab.reload()
-  expect tab.value("Chords") == "Am F C G" and tab.count(css(".hear")) == 1
+  expect tab.value("Chords") == "H" and tab.count(css("[aria-invalid=true]")) == 2
+  expect tab.is_visible("Enter a tempo from 30 to 300. Still using 96.")
+  expect tab.texts(css(".roll .names b"))[..4] == ["Am", "F", "C", "G"]
+  expect tab.count(css(".hear")) == 1
 }
 
 test "two tabs keep their own songs, and share their finalists" {

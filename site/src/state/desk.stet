@@ -16,7 +16,14 @@ pub table Example | label: Str | tempo: Str | chords: Str {
 
 expect Example.all.all(it => parse_tempo(it.tempo) is not none and advice_on(it.chords) is none)
 
-data Saved is Json { tempo: Text, chords: Text, limits: Limits }
+// `tempo` and `chords` are the last that could be read, and the fields may have been left otherwise.
+data Saved is Json {
+  tempo: Text,
+  chords: Text,
+  limits: Limits,
+  typed_tempo: Text? = none,
+  typed_chords: Text? = none,
+}
 
 const first_visit = Saved {
   tempo: Example.pop.tempo,
@@ -24,22 +31,24 @@ const first_visit = Saved {
   limits: Limits { stretch: 8, shift: 3 },
 }
 
-// This is read only as the page opens, so that each tab can have a song of its own.
-live saved = storage.slot("desk", first_visit)
+// Each tab keeps a desk of its own, and a new tab starts from the one that was last changed.
+live last_changed = storage.slot("desk", first_visit)
+live own = storage.slot("tab-desk", first_visit, area: :session, shows_notice: false)
 
-fn opening() -> Saved {
-  is_readable =
-    parse_tempo(@saved.value.tempo) is not none and advice_on(@saved.value.chords) is none
-  if is_readable { @saved.value } else { first_visit }
-}
+fn opening() -> Saved { @own.found else @last_changed.value }
 
-pub var tempo_text = opening().tempo
-pub var chords_text = opening().chords
+task keep_opening_desk { @own.set(opening()) }
+
+pub var tempo_text = opening().typed_tempo else opening().tempo
+pub var chords_text = opening().typed_chords else opening().chords
 pub var limits = opening().limits
 
-// While a field can't be read, the song keeps what that field last said.
-pub var tempo: Tempo = parse_tempo(opening().tempo) else panic("`opening` checks the tempo")
-var readable_chords = opening().chords
+// While a field can't be read, the song keeps what that field last said. What's saved may have been
+// written by hand, or by a page that read chords differently.
+pub var tempo: Tempo = parse_tempo(opening().tempo)
+  else parse_tempo(first_visit.tempo)
+  else panic("an example's tempo can be read")
+var readable_chords = if advice_on(opening().chords) is none { opening().chords } else { first_visit.chords }
 
 pub live chart: Chart = parse_chart(@readable_chords) catch _ { panic("these chords were checked") }
 pub live brief = Brief { song: Frozen.of(Song(@tempo, @chart)), limits: @limits }
@@ -59,14 +68,13 @@ fn advice_on(text: Str) -> Text? {
 
 pub fn type_tempo(text: Str) {
   @tempo_text = text
-  @tempo = parse_tempo(text) else return
+  @tempo = parse_tempo(text) else @tempo
   save()
 }
 
 pub fn type_chords(text: Str) {
   @chords_text = text
-  if advice_on(text) is not none { return }
-  @readable_chords = text
+  if advice_on(text) is none { @readable_chords = text }
   save()
 }
 
@@ -81,5 +89,14 @@ pub fn set_limits(changed: Limits) {
 }
 
 fn save() {
-  @saved.set(Saved { tempo: songs.tempo_text(@tempo), chords: @readable_chords, limits: @limits })
+  saved = Saved {
+    tempo: songs.tempo_text(@tempo),
+    chords: @readable_chords,
+    limits: @limits,
+    typed_tempo: @tempo_text,
+    typed_chords: @chords_text,
+  }
+
+  @own.set(saved)
+  @last_changed.set(saved)
 }
