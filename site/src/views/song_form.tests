@@ -20,6 +20,13 @@ test "a mistake gets advice, which goes once it's mended" {
   expect tab.count(css("[aria-invalid=true]")) == 0
 }
 
+test "one click on an example doesn't wipe out the song" {
+  tab = open_tab("/")
+  tab.type("Chords", "Dm7 G7 | C")
+  tab.click("Blues")
+  expect [tab.value("Tempo"), tab.value("Chords")] == ["96", "Dm7 G7 | C"]
+}
+
 test "the limits show what they're set to" {
   tab = open_tab("/")
   tab.type("Stretch limit", "15")
