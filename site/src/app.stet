@@ -1,8 +1,10 @@
 // A loop browser that ranks loops by how well they fit a song's chords and tempo.
 import icons { Icon }
+import widgets/dialog
 import widgets/shortcuts
 import widgets/toasts
 import widgets/tooltips
+import ./state/desk
 import ./state/finalists
 import ./state/playback
 import ./state/results
@@ -13,6 +15,11 @@ import ./views/help { Help, Shortcut, commands }
 import ./views/loop_browser { LoopBrowser }
 import ./views/song_form { SongForm }
 import ./views/transport { Transport }
+
+// An example never takes the place of the engineer's own song unless he has said that it may.
+claim before desk.load(_) {
+  desk.shows_example() returned true or dialog.confirm returned true
+}
 
 var shows_help = false
 var listener = shortcuts.Listener()

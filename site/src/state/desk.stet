@@ -16,7 +16,8 @@ pub table Example | label: Str | tempo: Str | chords: Str {
 
 expect Example.all.all(it => parse_tempo(it.tempo) is not none and advice_on(it.chords) is none)
 
-// `tempo` and `chords` are the last that could be read, and the fields may have been left otherwise.
+// `tempo` and `chords` are the last that could be read, and the fields may have been left
+// otherwise.
 data Saved is Json {
   tempo: Text,
   chords: Text,
@@ -48,7 +49,12 @@ pub var limits = opening().limits
 pub var tempo: Tempo = parse_tempo(opening().tempo)
   else parse_tempo(first_visit.tempo)
   else panic("an example's tempo can be read")
-var readable_chords = if advice_on(opening().chords) is none { opening().chords } else { first_visit.chords }
+
+var readable_chords = if advice_on(opening().chords) is none {
+  opening().chords
+} else {
+  first_visit.chords
+}
 
 pub live chart: Chart = parse_chart(@readable_chords) catch _ { panic("these chords were checked") }
 pub live brief = Brief { song: Frozen.of(Song(@tempo, @chart)), limits: @limits }
@@ -76,6 +82,10 @@ pub fn type_chords(text: Str) {
   @chords_text = text
   if advice_on(text) is none { @readable_chords = text }
   save()
+}
+
+pub fn shows_example() -> Bool {
+  Example.all.any(it => it.tempo == @tempo_text and it.chords == @chords_text)
 }
 
 pub fn load(example: Example) {

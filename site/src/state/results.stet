@@ -9,6 +9,7 @@ import ../library/catalog
 
 // Picks apply only to the chords that they were heard over.
 data Picked { by_chords: Map<Text, Picks> = Map() }
+
 Picked is Json {
   is_saved = true
   version = 2
