@@ -73,6 +73,7 @@ view Page() {
       <FinalistTray/>
     </footer>
     if @shows_help { <Help on.close={@shows_help = false}/> }
+    <dialog.ConfirmDialog/>
     <toasts.ToastList/>
     <tooltips.Tooltips/>
   </div>

@@ -1,4 +1,5 @@
 // The strip along the top, where the song and the limits are entered.
+import widgets/dialog
 import ../fitting/versions { Limits, max_shift, max_stretch }
 import ../music/songs { tempo_text }
 import ../music/tapping { Tapper }
@@ -47,6 +48,21 @@ view TempoField() {
   </div>
 }
 
+action try_example(example: Example) {
+  skip if running
+
+  if desk.shows_example()
+      or await dialog.confirm(
+        "Replace your song with the {example.label} example?",
+        detail: "The tempo and chords that you entered won’t be kept.",
+        accept: "Replace it",
+        decline: "Keep my song",
+        is_destructive: true,
+      ) {
+    desk.load(example)
+  }
+}
+
 view ChordsField() {
   song = desk.brief.song
 
@@ -56,7 +72,7 @@ view ChordsField() {
       <div class="examples" role="group" aria-label="Example songs">
         "Try"
         for example in Example.all {
-          <button class="link" on.click={desk.load(example)}>{example.label}</button>
+          <button class="link" on.click={try_example(example)}>{example.label}</button>
         }
       </div>
     </div>

@@ -17,6 +17,7 @@ test "a mistake gets advice, which goes once it's mended" {
   expect tab.is_visible("Enter a tempo from 30 to 300. Still using 96.")
   expect tab.count(css("[aria-invalid=true]")) == 2
   tab.click("Blues")
+  tab.click("Replace it")
   expect tab.count(css("[aria-invalid=true]")) == 0
 }
 
@@ -24,7 +25,18 @@ test "one click on an example doesn't wipe out the song" {
   tab = open_tab("/")
   tab.type("Chords", "Dm7 G7 | C")
   tab.click("Blues")
+  tab.click("Keep my song")
   expect [tab.value("Tempo"), tab.value("Chords")] == ["96", "Dm7 G7 | C"]
+}
+
+test "one example follows another unasked, until even its tempo has been changed" {
+  tab = open_tab("/")
+  tab.click("Blues")
+  tab.click("Soul")
+  expect [tab.value("Tempo"), tab.value("Chords")] == ["72", "Ebmaj7 Cm7 | Fm7 Bb7"]
+  tab.type("Tempo", "74")
+  tab.click("Pop")
+  expect tab.is_visible("Replace your song with the Pop example?")
 }
 
 test "the limits show what they're set to" {
