@@ -42,6 +42,18 @@ test "a layer plays once under the open loop, until it's outside the limits or r
   expect heard(tab) == "A1"
 }
 
+test "a layer is heard in full, even where the open loop has the same notes" {
+  tab = open_tab("/")
+  tab.click("With chords")
+  tab.click("Drums")
+  tab.click("Star Lunar Backbeat")
+  tab.click("Layer Lunar Backbeat")
+  tab.click("Audition Chrome Backbeat")
+
+  // Each of the two begins with a hard kick and a hard hi-hat.
+  expect heard(tab) == "C2 C2 F♯2 F♯2"
+}
+
 test "every layer is heard, even when no loop is open" {
   tab = open_tab("/")
   tab.click("With chords")
