@@ -82,6 +82,15 @@ pub fn Mix.sounding_at(self, tick: Size) -> List<Sounding> {
     result.has(sounding) == any part in @parts { plays(part, sounding, tick) }
   }
 
+  // No part's note is taken for another's, so each gets a voice even where two parts are alike.
+  claim every sounding: Sounding {
+    every later in 0..@parts.size {
+      every earlier in 0..later {
+        not (plays(@parts[earlier], sounding, tick) and plays(@parts[later], sounding, tick))
+      }
+    }
+  }
+
   @parts.flat_map(part => sounding_in(part, tick))
 }
 
