@@ -9,9 +9,17 @@ import ../music/songs { Song, Tempo }
 
 // Only `Mix.new` makes one, so there's no way to play a loop but as it was scored.
 pub type Mix { pub readonly tempo: Tempo, pub readonly parts: List<Part> }
+  // No part's note is taken for another's, so each gets a voice even where two parts are alike.
+  claim every later in 0..@parts.size {
+    every earlier in 0..later { are_told_apart(@parts[earlier], @parts[later]) }
+  }
 
 pub fn Mix.new(song: Song, fits: [Fit], has_chords: Bool = true) -> Mix {
   require fits.all(fit => fit.brief.song.value == song)
+  require every later in 0..fits.size {
+    every earlier in 0..later { fits[earlier].part.loop_id != fits[later].part.loop_id }
+  }
+
   claim every i in 0..fits.size {
     result.parts[i] == fits[i].part and result.tempo == fits[i].brief.song.tempo
   }
@@ -29,7 +37,7 @@ pub fn Mix.new(song: Song, fits: [Fit], has_chords: Bool = true) -> Mix {
 }
 
 fn backing(song: Song) -> Part {
-  claim result.bars == song.chart.bars() and result.instrument != :drums
+  claim result.loop_id is none and result.bars == song.chart.bars() and result.instrument != :drums
 
   // What's heard at each moment is all of the chord that loops are judged against, and no more.
   claim every tick in 0..result.bars * ticks_per_bar {
@@ -39,7 +47,7 @@ fn backing(song: Song) -> Part {
   }
 
   notes = song.changes.flat_map(change => voicing(change))
-  Part { instrument: :keys, bars: song.chart.bars(), notes }
+  Part { loop_id: none, instrument: :keys, bars: song.chart.bars(), notes }
 }
 
 // A chord is played softly around middle C, with its bass note just below. That leaves the bottom
@@ -72,23 +80,14 @@ spec fn is_in(chord: Chord, tone: PitchClass) -> Bool {
   chord.tones.has(tone) or chord.bass == tone
 }
 
-// A note that's being played. `round` counts the times that its part has come round, which tells
-// it from the same note the time before.
-pub data Sounding { instrument: Instrument, note: Note, round: Int }
+// A note that's being played. `loop_id` tells it from the same note in another part, and `round`,
+// which counts the times that its part has come round, from the same note the time before.
+pub data Sounding { loop_id: Int?, instrument: Instrument, note: Note, round: Int }
 
 // Every part is a whole number of rounds of the chords, so they all stay in step with them.
 pub fn Mix.sounding_at(self, tick: Size) -> List<Sounding> {
   claim every sounding: Sounding {
     result.has(sounding) == any part in @parts { plays(part, sounding, tick) }
-  }
-
-  // No part's note is taken for another's, so each gets a voice even where two parts are alike.
-  claim every sounding: Sounding {
-    every later in 0..@parts.size {
-      every earlier in 0..later {
-        not (plays(@parts[earlier], sounding, tick) and plays(@parts[later], sounding, tick))
-      }
-    }
   }
 
   @parts.flat_map(part => sounding_in(part, tick))
@@ -99,13 +98,27 @@ fn sounding_in(part: Part, tick: Size) -> List<Sounding> {
 
   length = part.bars * ticks_per_bar
   held = part.notes.filter(note => note.start <= tick % length < note.end)
-  held.map(note => Sounding { instrument: part.instrument, note, round: tick / length })
+  held.map(note => Sounding {
+    loop_id: part.loop_id,
+    instrument: part.instrument,
+    note,
+    round: tick / length,
+  })
 }
 
 spec fn plays(part: Part, sounding: Sounding, tick: Size) -> Bool {
   length = part.bars * ticks_per_bar
-  sounding.instrument == part.instrument
+  sounding.loop_id == part.loop_id
+    and sounding.instrument == part.instrument
     and part.notes.has(sounding.note)
     and sounding.round == tick / length
     and sounding.note.start <= tick % length < sounding.note.end
+}
+
+spec fn are_told_apart(one: Part, other: Part) -> Bool {
+  one.bars > 0 and other.bars > 0 and every tick: Size {
+    every sounding: Sounding {
+      not (plays(one, sounding, tick) and plays(other, sounding, tick))
+    }
+  }
 }

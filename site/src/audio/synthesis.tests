@@ -70,7 +70,8 @@ test "a switch keeps the song's place, and picks up a note that has already begu
 
 test "a loop, a layer and every note of the chord are heard at once" {
   brief = brief_for("Am", shift: 0)
-  lines = [line_of([31], steps: 16), line_of([77], steps: 16, instrument: :lead)]
+  layer = Pattern { ..line_of([77], steps: 16, instrument: :lead), id: 1 }
+  lines = [line_of([31], steps: 16), layer]
   var synth = Synth(Mix(brief.song.value, lines.map(line => fit_of(line, brief))), F64(rate))
   recording = synth.record(2000)
 
@@ -92,7 +93,8 @@ fn overdubbed(mix: Mix, size: Int) -> List<F64> {
       for note in part.notes {
         start = sample_at(first_tick + note.start, mix.tempo)
         end = sample_at(first_tick + note.end, mix.tempo)
-        var voice = Voice(Sounding { instrument: part.instrument, note, round: 0 })
+        var voice =
+          Voice(Sounding { loop_id: part.loop_id, instrument: part.instrument, note, round: 0 })
         for at in start..min(end + rate, size) {
           if at == end { voice.release() }
           sums[at] += voice.next_sample(1.0 / F64(rate))
@@ -112,11 +114,14 @@ fn sample_at(tick: Int, tempo: Tempo) -> Int { (tick * rate * 60 * 100).ceil_div
 test "a whole band sounds as its scored notes do, when each is recorded alone" {
   brief = brief_for("Am | F G/B", tempo: each(240, 173.33), stretch: 50)
   library = catalog.generate()
+
+  // There's a second drummer, who has many of the same hits.
   band = Instrument.all.filter_map(kind => library.last_where(it => it.instrument == kind))
+    + [library[library.size - 2]]
   mix = Mix(brief.song.value, band.map(pattern => fit_of(pattern.value, brief)))
 
   // Every part comes round again, and the samples are asked for in blocks, as a browser does.
-  longest = mix.parts.map(part => part.bars).max() else panic("there are seven parts")
+  longest = mix.parts.map(part => part.bars).max() else panic("there are eight parts")
   var synth = Synth(mix, F64(rate))
   for expected in overdubbed(mix, sample_at((longest + 1) * 32, mix.tempo)).chunks(128) {
     var block = List.filled(expected.size, F32(0.0))

@@ -10,7 +10,7 @@ fn record(
   rate: Int = 48_000,
 ) -> List<F64> {
   note = Note { start: 0, end: 32, pitch, velocity }
-  var voice = Voice(Sounding { instrument, note, round: 0 }), samples = List<F64>()
+  var voice = Voice(Sounding { loop_id: 0, instrument, note, round: 0 }), samples = List<F64>()
   for _ in 0..rate { samples.push(voice.next_sample(1.0 / F64(rate))) }
   samples
 }

@@ -10,13 +10,14 @@ pub const ticks_per_bar = ticks_per_beat * beats_per_bar
 // A note in the song's time, which sounds from the tick `start` until just before `end`.
 pub data Note { start: Int, end: Int, pitch: Int, velocity: Velocity }
 
-// What one instrument plays, in order. After `bars` of the song's bars it begins again.
-pub data Part { instrument: Instrument, bars: Int, notes: List<Note> }
+// What one instrument plays, in order. After `bars` of the song's bars it begins again. The song's
+// own chords have no `loop_id`.
+pub data Part { loop_id: Int?, instrument: Instrument, bars: Int, notes: List<Note> }
 
 // A loop that's shorter than the chart repeats, and is cut off where the chart ends. One that's
 // longer has the chords go round until all of it has been heard.
 pub fn arrange(pattern: Pattern, version: Version, chart: Chart) -> Part {
-  claim result.instrument == pattern.instrument
+  claim result.loop_id == pattern.id and result.instrument == pattern.instrument
   claim is_shifted(result.notes, pattern, version.shift)
   claim keeps_rhythm(result.notes, pattern, version.feel)
   claim result.bars % chart.bars() == 0
@@ -58,7 +59,7 @@ pub fn arrange(pattern: Pattern, version: Version, chart: Chart) -> Part {
     })
   }
 
-  Part { instrument: pattern.instrument, bars, notes }
+  Part { loop_id: pattern.id, instrument: pattern.instrument, bars, notes }
 }
 
 // Every note of the loop is there, in order, and each has moved by the same number of semitones.

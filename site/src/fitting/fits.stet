@@ -26,6 +26,7 @@ pub type Fit {
   // Whatever the version says, a kick drum never turns into a snare.
   claim if @pattern.instrument == :drums { is_shifted(@part.notes, @pattern.value, 0) }
   claim @part == arrange(@pattern.value, @version, @brief.song.chart)
+  claim @part.loop_id == @pattern.id
   claim @part.bars > 0 and @part.bars % @brief.song.chart.bars() == 0
   claim @score == score_of(@part, @pattern.value, @version, @brief.song.value)
   // The clashes that are reported are those of the very notes that will be played.

@@ -7,6 +7,10 @@ test "the library has 800 loops, each with its own name, and its place as its id
   for index, pattern in library { expect pattern.id == index }
 }
 
+test "no loop has a note twice, which would be scored twice but heard once" {
+  for pattern in generate() { expect Set.of(pattern.notes).size == pattern.notes.size }
+}
+
 test "a pitched loop keeps to its key, and a drum loop to the kit" {
   for pattern in generate() {
     expect (pattern.scale is none) == (pattern.instrument == :drums)
