@@ -26,6 +26,14 @@ test "when two feels are in reach, the chords decide" {
     == :half
 }
 
+test "a version doesn't win by being shorter" {
+  // As written, this bar clashes on both of its strong beats. In half time it takes two bars, and
+  // the C gets a strong beat, so it clashes on three of four.
+  line = line_of([38, 36, 38, 38], steps: 4)
+  brief = brief_for(each("C", "C C"), tempo: 140, stretch: 50, shift: 0)
+  expect best_version(line, brief)?.feel == :half
+}
+
 test "of the versions with no clash, the least shifted wins, but a bass goes to the root" {
   // F is a semitone above E, two below G and five above C.
   expect best_version(line_of([41], instrument: :lead), brief_for("C"))?.shift == -1
