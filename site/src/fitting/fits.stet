@@ -85,5 +85,12 @@ pub fn best_fit(pattern: Frozen<Pattern>, brief: Brief) -> Fit? {
     }
   }
 
+  // Left to play for the same time, no other version would be heard to clash less.
+  claim if result is some(best) {
+    every other in try_every_version(pattern, brief) {
+      best.score.clashes * other.part.bars <= other.score.clashes * best.part.bars
+    }
+  }
+
   try_every_version(pattern, brief).min_by(fit => (fit.score.clashes, -fit.score.points()))
 }
