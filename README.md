@@ -21,7 +21,7 @@ It's written in Stet, whose pages are experimental, and has been tried only in C
 
 - **Stretch is the change of speed,** after any halving or doubling. So ±10% takes a loop at 100 down to 90, though that makes it 11% longer.
 - **A clash** is a first or third beat on which a note sounds that's outside the chord, and a semitone from one of its notes. In the bass, any note outside the chord clashes. A held note counts, and a beat counts once.
-- **A loop's best version** has the fewest clashes, and then the highest fit. A pick replaces it while the chords are the same and the limits allow it.
+- **A loop's best version** has the fewest clashes a bar, and then the highest fit. So 4 clashes in 8 bars of half time beat 3 in 4 bars. A pick replaces it while the chords are the same and the limits allow it.
 - **Fit** is 100, less points for clashes, time off the chord or the key, roots that a bass misses, stretch and shift, and is never under 0. The weights are a matter of taste, and are in `fitting/scoring.stet`. The key is a guess, which affects the fit but never the clashes.
 - **A short loop** repeats, and starts again with the chords. Under a long one, the chords repeat until it has all been heard.
 - **A switch during play** picks up the notes that have already begun, but a drum waits for its next hit. If two layers have the very same note, it sounds once.
@@ -38,7 +38,7 @@ It's written in Stet, whose pages are experimental, and has been tried only in C
 | The audition plays exactly the version that was scored | A result's score is that of its own notes. A mix has those same notes at the song's tempo, in step with the chords that they were scored over. Wherever it has got to, the synthesizer holds a voice for every note that's due and for no other, even after a switch | That the voices become the right samples at the right time. That the page mixes the open loop and its layers, plays them at the sound card's rate, and passes on each change |
 | A loop repeats to fill the chart | Every repeat has the loop's rhythm and accents, at the feel's speed. The repeats fill the fewest rounds of the chords that hold the whole loop, and no note runs past their end | |
 | Clashes are counted on strong beats | A strong beat counts exactly when a note that's sounding on it clashes with that beat's chord, as defined above. Drums never clash | Reading the chords that you type |
-| A loop is listed as its pick, or else its best | The search lists a loop once, as its pick if the limits allow that. Otherwise no allowed version has fewer clashes, or as few and a higher fit. The results are in order of fit, and then of clashes | The points that make up a fit, and that a pick lasts only while the chords are the same |
+| A loop is listed as its pick, or else its best | The search lists a loop once, as its pick if the limits allow that. Otherwise no allowed version has fewer clashes a bar, or as few and a higher fit. The results are in order of fit, and then of clashes | The points that make up a fit, and that a pick lasts only while the chords are the same |
 
 The proofs cover calls that return, and don't rule out a panic. That a mix's loops were scored for its song is checked on every call. Guessing the key, the filters, saving and MIDI files are only tested.
 

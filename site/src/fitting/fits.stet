@@ -68,29 +68,38 @@ pub fn try_every_version(pattern: Frozen<Pattern>, brief: Brief) -> List<Fit> {
   every_version().filter_map(version => try_version(pattern, version, brief))
 }
 
-// The best version has the fewest clashes, and then the most points.
+// The best version clashes least often, and then has the most points.
 pub fn best_fit(pattern: Frozen<Pattern>, brief: Brief) -> Fit? {
   claim (result is none) == every version: Version { not brief.permits(pattern.value, version) }
+
+  // Left to play for the same time, no other version would be heard to clash less.
   claim if result is some(best) {
     best.is_for(pattern, brief) and every other in try_every_version(pattern, brief) {
-      best.score.clashes <= other.score.clashes
+      best.score.clashes * other.part.bars <= other.score.clashes * best.part.bars
     }
   }
 
   claim every version: Version {
     if result is some(best) and try_version(pattern, version, brief) is some(other) {
-      best.score.clashes < other.score.clashes
-        or (best.score.clashes == other.score.clashes
-          and best.score.points() >= other.score.points())
+      (ours, theirs) = (best.score.clashes * other.part.bars, other.score.clashes * best.part.bars)
+      ours < theirs or (ours == theirs and best.score.points() >= other.score.points())
     }
   }
 
-  // Left to play for the same time, no other version would be heard to clash less.
-  claim if result is some(best) {
-    every other in try_every_version(pattern, brief) {
-      best.score.clashes * other.part.bars <= other.score.clashes * best.part.bars
-    }
+  tried = try_every_version(pattern, brief)
+  var best = 0
+  for index, fit in tried {
+    invariant 0 <= best <= index and (best < index or index == 0)
+    invariant every other in tried[..index] { not other.beats(tried[best]) }
+
+    if fit.beats(tried[best]) { best = index }
   }
 
-  try_every_version(pattern, brief).min_by(fit => (fit.score.clashes, -fit.score.points()))
+  tried.get(best)
+}
+
+// A slower feel can take more bars, so two versions' clashes are counted over the same number.
+fn Fit.beats(self, other: Fit) -> Bool {
+  (ours, theirs) = (@score.clashes * other.part.bars, other.score.clashes * @part.bars)
+  ours < theirs or (ours == theirs and @score.points() > other.score.points())
 }

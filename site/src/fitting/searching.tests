@@ -10,9 +10,8 @@ import ../music/songs { Tempo }
 fn model_clashes(pattern: Pattern, speed: F64, shift: Int, chart: Chart) -> Int {
   if pattern.instrument == :drums { return 0 }
 
-  var beats = chart.beats.size, clashes = 0
-  while F64(beats) * speed < F64(pattern.bars * 4) { beats += chart.beats.size }
-  for beat in 0..beats by 2 {
+  var clashes = 0
+  for beat in 0..model_beats(pattern, speed, chart) by 2 {
     step = (F64(beat) * speed * 4.0).to_int_clamped(0, 10_000) % (pattern.bars * 16)
     tones = chart.beats[beat % chart.beats.size].tones
     sounding = pattern.notes.filter(note => note.step <= step < note.step + note.steps)
@@ -27,17 +26,25 @@ fn model_clashes(pattern: Pattern, speed: F64, shift: Int, chart: Chart) -> Int 
   clashes
 }
 
-fn model_fewest_clashes(pattern: Pattern, brief: Brief) -> Int? {
-  var counts = List<Int>()
+fn model_beats(pattern: Pattern, speed: F64, chart: Chart) -> Int {
+  var beats = chart.beats.size
+  while F64(beats) * speed < F64(pattern.bars * 4) { beats += chart.beats.size }
+  beats
+}
+
+// This is in clashes a beat.
+fn model_fewest_clashes(pattern: Pattern, brief: Brief) -> F64? {
+  var rates = List<F64>()
   for speed in [0.5, 1.0, 2.0] {
     percent = F64(brief.song.tempo.units) * speed / F64(pattern.tempo) - 100.0
     if percent.abs() > F64(brief.limits.stretch) { continue }
     for shift in -brief.limits.shift..=brief.limits.shift {
-      counts.push(model_clashes(pattern, speed, shift, brief.song.chart))
+      clashes = model_clashes(pattern, speed, shift, brief.song.chart)
+      rates.push(F64(clashes) / F64(model_beats(pattern, speed, brief.song.chart)))
     }
   }
 
-  counts.min()
+  rates.min()
 }
 
 const bars = ["Am", "F", "C G", "Bb7", "F#m7b5 B7", "Ebmaj7 / / D/F#", "Gsus4 G C"]
@@ -61,7 +68,8 @@ test "the search finds what a slow model does" (
   expect found.size
     == library.count(pattern => model_fewest_clashes(pattern.value, brief) is not none)
   for fit in found {
-    expect fit.score.clashes == model_fewest_clashes(fit.pattern.value, brief)
+    expect F64(fit.score.clashes) / F64(fit.part.bars * 4)
+      == model_fewest_clashes(fit.pattern.value, brief)
   }
 }
 
@@ -87,7 +95,7 @@ fn model_ticks(pattern: Pattern, version: Version, chart: Chart) -> List<List<In
   ticks
 }
 
-data ModelFit { version: Version, clashes: Int, penalties: Penalties, points: Int }
+data ModelFit { version: Version, clashes: Int, bars: Int, penalties: Penalties, points: Int }
 
 // Scores a version by listening to it a tick at a time, or gives none if it's outside the limits.
 fn model_fit(pattern: Pattern, version: Version, brief: Brief) -> ModelFit? {
@@ -127,8 +135,10 @@ fn model_fit(pattern: Pattern, version: Version, brief: Brief) -> ModelFit? {
   }
 
   total = lost.clashes + lost.off_chord + lost.off_key + lost.roots + lost.stretch + lost.shift
-  ModelFit { version, clashes, penalties: lost, points: max(0, 100 - total) }
+  ModelFit { version, clashes, bars: ticks.size / 32, penalties: lost, points: max(0, 100 - total) }
 }
+
+fn ModelFit.clashes_a_bar(self) -> F64 { F64(@clashes) / F64(@bars) }
 
 fn percent_of(part: Int, whole: Int) -> Int { (100 * part).ceil_div(whole) }
 
@@ -142,7 +152,7 @@ fn model_choices(pattern: Pattern, brief: Brief, pick: Version?) -> List<ModelFi
   }
 
   if allowed.first_where(it => pick == it.version) is some(picked) { return [picked] }
-  cleanest = allowed.filter(it => allowed.all(other => it.clashes <= other.clashes))
+  cleanest = allowed.filter(it => allowed.all(other => it.clashes_a_bar() <= other.clashes_a_bar()))
   cleanest.filter(it => cleanest.all(other => it.points >= other.points))
 }
 
@@ -174,6 +184,7 @@ test "the search gives the slow model's versions and points, in order, whatever 
       expect choices.has(ModelFit {
         version: fit.version,
         clashes: fit.score.clashes,
+        bars: fit.part.bars,
         penalties: fit.score.penalties,
         points: fit.score.points(),
       })

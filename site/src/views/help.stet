@@ -25,7 +25,7 @@ pub view Help(on.close) {
     <h2>"How it works"</h2>
     <p>
       "Enter your song’s tempo and chords. Every loop is then tried in half, normal and double time, "
-      "at each pitch that your limits allow. You see and hear its version with the fewest clashes."
+      "at each pitch that your limits allow. You see and hear its version that clashes least often."
     </p>
     <h3>"Clashes"</h3>
     <p>

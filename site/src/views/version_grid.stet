@@ -68,7 +68,7 @@ view VersionButton(fit: Fit, is_open: Bool, on.pick) {
     style.background-color="rgb(255 107 125 / {heat})"
     aria-label={label}
     aria-pressed={is_open}
-    data-tip="{label}, and a fit of {fit.score.points()}"
+    data-tip="{label} in {fit.part.bars.with_noun("bar", "bars")}, and a fit of {fit.score.points()}"
     on.click={on.pick()}
   >
     "{clashes}"
