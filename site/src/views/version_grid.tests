@@ -1,5 +1,5 @@
 import random
-import test_tabs { css, open_tab }
+import test_tabs { css, open_tab, wait }
 import ./transport { heard }
 
 with test_tabs
@@ -16,6 +16,14 @@ test "the grid counts each version's clashes, and the sheet adds up to the score
     "Clashes 0 of 8 costs 0", "Off chord 10% costs 3", "Off key 0% costs 0",
     "Roots missed 0% costs 0", "Shift −2 st costs 2", "Stretch +1.1% costs 1",
   ]
+}
+
+test "the keyboard can find out what a line of the sheet means" {
+  tab = open_tab("/")
+  tab.focus("Double time, +3 st: 8 clashes")
+  tab.press("tab")
+  wait(1s)
+  expect tab.is_visible("Strong beats on which a note clashes with the chord")
 }
 
 test "a picked version is the one that's scored and heard, while the limits allow it" {
