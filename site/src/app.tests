@@ -142,6 +142,25 @@ test "typing chords runs no shortcuts, and Enter plays them" {
   expect tab.is_visible("Stop")
 }
 
+test "nothing can be found out only by resting the pointer on it" {
+  tab = open_tab("/")
+  tab.click("Star this loop")
+  tab.click("Soul")
+  tab.click("Keys")
+  tab.click("Rusty Ballad")
+  tab.resize(1160, 800)
+
+  // Every tooltip is on something that takes the focus, except for two kinds.
+  expect tab.texts(css("[data-tip]:not(button, [tabindex='0'], .verdicts span, .barred)")) == []
+
+  // Those only repeat what can be read in full on the page.
+  expect tab.has_text(css(".versions header"), "Stripes aren’t allowed.")
+  for index in 0..tab.count(css(".verdicts span")) {
+    beat = "[aria-label='Bar {index / 2 + 1}'] .verdicts :nth-child({index % 2 + 1})"
+    expect not tab.overflows_horizontally(css(beat))
+  }
+}
+
 test "help opens and closes" {
   tab = open_tab("/")
   tab.press("?")
