@@ -154,7 +154,7 @@ test "nothing can be found out only by resting the pointer on it" {
   expect tab.texts(css("[data-tip]:not(button, [tabindex='0'], .verdicts span, .barred)")) == []
 
   // Those only repeat what can be read in full on the page.
-  expect tab.has_text(css(".versions header"), "Stripes aren’t allowed.")
+  expect tab.has_text(css(".versions header"), "Striped ones aren’t allowed.")
   for index in 0..tab.count(css(".verdicts span")) {
     beat = "[aria-label='Bar {index / 2 + 1}'] .verdicts :nth-child({index % 2 + 1})"
     expect not tab.overflows_horizontally(css(beat))

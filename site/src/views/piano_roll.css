@@ -30,9 +30,6 @@ svg { display: block; width: 100%; height: var(--height) }
   font-weight: 600;
   color: var(--verdict);
   background: color-mix(in srgb, var(--verdict) 14%, transparent);
-  overflow: hidden;
-  text-overflow: ellipsis;
-  white-space: nowrap;
 }
 
 figcaption { display: flex; flex-wrap: wrap; gap: 0.1rem 0.9rem; margin-top: 0.45rem; font-size: 0.75rem; color: var(--muted-foreground) }

@@ -53,7 +53,7 @@ pub view ScoreSheet(fit: Fit) {
 }
 
 view Entry(name: Str, amount: Str, penalty: Int, meaning: Str) {
-  <div data-tip={meaning}>
+  <div tabindex="0" data-tip={meaning}>
     <dt>{name}</dt>
     <dd>{amount}</dd>
     <dd class="cost" class.free={penalty == 0}>"costs {penalty}"</dd>

@@ -18,7 +18,7 @@ pub view VersionGrid(fit: Fit) {
     <header>
       <h3>"{@tried.size.with_noun("version", "versions")} tried"</h3>
       if fit.version == @best {
-        <p>"Numbers are clashes. Choose any to use it instead."</p>
+        <p>"Numbers are clashes. Choose any to use it instead. Striped ones aren’t allowed."</p>
       } else {
         <p>
           "This is your pick. "

@@ -20,6 +20,9 @@ test "the grid counts each version's clashes, and the sheet adds up to the score
 
 test "the keyboard can find out what a line of the sheet means" {
   tab = open_tab("/")
+
+  // The sheet is in view at this size. A Tab that scrolls the panel also dismisses the tooltip.
+  tab.resize(1440, 900)
   tab.focus("Double time, +3 st: 8 clashes")
   tab.press("tab")
   wait(1s)
