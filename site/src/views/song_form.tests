@@ -21,6 +21,12 @@ test "a mistake gets advice, which goes once it's mended" {
   expect tab.count(css("[aria-invalid=true]")) == 0
 }
 
+test "a tempo that's too fine is told so" {
+  tab = open_tab("/")
+  tab.type("Tempo", "117.453")
+  expect tab.texts(css("#tempo-hint")) == ["Use at most two decimals. Still using 117.45."]
+}
+
 test "one click on an example doesn't wipe out the song" {
   tab = open_tab("/")
   tab.type("Chords", "Dm7 G7 | C")
