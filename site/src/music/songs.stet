@@ -5,9 +5,13 @@ import ./scales { Scale }
 pub type Bpm = Decimal(2)
 pub type Tempo = Bpm where 30 <= it <= 300
 
-pub const tempo_advice = "Enter a tempo from 30 to 300."
-
 pub fn parse_tempo(text: Str) -> Tempo? { Tempo.of(try Bpm.read(text.trim().replace(",", "."))) }
+
+// This is none if the tempo can be read.
+pub fn advice_on_tempo(text: Str) -> Text? {
+  if parse_tempo(text) is not none { return none }
+  "Enter a tempo from 30 to 300."
+}
 
 // Writes a tempo with no more decimals than it needs.
 pub fn tempo_text(tempo: Tempo) -> Text {

@@ -10,3 +10,17 @@ test "a tempo may have decimals, after a point or a comma" {
 test "other tempos are refused" {
   expect parse_tempo(each("", "fast", "0", "-90", "29.99", "300.01", "1e99")) is none
 }
+
+type TenThousandths = Int where 0 <= it <= 4_000_000
+
+test "advice on a tempo names a rule that it breaks" (number: TenThousandths) {
+  typed = "{number / 10_000}{each(".", ",")}{(number % 10_000).zero_pad(4)}"
+  expect advice_on_tempo(typed)
+    == if not (300_000 <= number <= 3_000_000) {
+      some("Enter a tempo from 30 to 300.")
+    } else if number % 100 != 0 {
+      some("Use at most two decimals.")
+    } else {
+      none
+    }
+}

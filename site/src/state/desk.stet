@@ -59,12 +59,7 @@ var readable_chords = if advice_on(opening().chords) is none {
 pub live chart: Chart = parse_chart(@readable_chords) catch _ { panic("these chords were checked") }
 pub live brief = Brief { song: Frozen.of(Song(@tempo, @chart)), limits: @limits }
 
-pub live tempo_advice = if parse_tempo(@tempo_text) is none {
-  some(songs.tempo_advice)
-} else {
-  none
-}
-
+pub live tempo_advice = songs.advice_on_tempo(@tempo_text)
 pub live chords_advice = advice_on(@chords_text)
 
 fn advice_on(text: Str) -> Text? {
