@@ -5,12 +5,18 @@ import ./scales { Scale }
 pub type Bpm = Decimal(2)
 pub type Tempo = Bpm where 30 <= it <= 300
 
-pub fn parse_tempo(text: Str) -> Tempo? { Tempo.of(try Bpm.read(text.trim().replace(",", "."))) }
+pub fn parse_tempo(text: Str) -> Tempo? { Tempo.of(try Bpm.read(plain_number(text))) }
+
+fn plain_number(text: Str) -> Text { text.trim().replace(",", ".") }
 
 // This is none if the tempo can be read.
 pub fn advice_on_tempo(text: Str) -> Text? {
   if parse_tempo(text) is not none { return none }
-  "Enter a tempo from 30 to 300."
+  if plain_number(text).to_float() is some(number) and 30.0 <= number <= 300.0 {
+    "Use at most two decimals."
+  } else {
+    "Enter a tempo from 30 to 300."
+  }
 }
 
 // Writes a tempo with no more decimals than it needs.
