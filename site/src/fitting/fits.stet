@@ -36,6 +36,15 @@ pub fn Fit.stretch_in_tenths(self) -> Int {
   // Not even rounding shows a stretch that's over the limit.
   claim result.abs() <= 10 * @brief.limits.stretch
 
+  // It's the real stretch, to the nearest tenth. These are in thousandths of a beat a minute.
+  spec played = @brief.song.tempo.units * match @version.feel {
+    :half => 5
+    :normal => 10
+    :double => 20
+  }
+
+  claim 2 * ((1000 + result) * @pattern.tempo - played).abs() <= @pattern.tempo
+
   stretch_in_tenths(@pattern.value, @brief.song.tempo, @version.feel)
 }
 

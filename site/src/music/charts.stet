@@ -10,7 +10,11 @@ pub const max_bars = 32
 pub data Chart { beats: List<Chord> }
   where 0 < beats.size <= max_bars * beats_per_bar and beats.size % beats_per_bar == 0
 
-pub fn Chart.bars(self) -> Int { @beats.size / beats_per_bar }
+pub fn Chart.bars(self) -> Int {
+  claim result * beats_per_bar == @beats.size
+
+  @beats.size / beats_per_bar
+}
 
 // The chords go round again once they run out.
 pub fn Chart.chord_on(self, beat: Int) -> read Chord { @beats[beat.floor_mod(@beats.size)] }
