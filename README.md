@@ -7,7 +7,7 @@ A loop browser that starts from your song. It tries each of 800 generated loops 
 3. **Play a result** over the chords. The panel shows it bar by bar, with every version that was tried, and you can pick another.
 4. **Star your finalists,** and switch between them with the keys 1 to 9 without losing the beat. Layer one to keep it playing under the others, and download the winner as MIDI.
 
-Press `?` on the page for the other keys. The song, the limits, the picks and the finalists are kept in the browser.
+Press `?` on the page for the other keys. The song, the limits, the picks and the finalists are kept in the browser. Each tab has its own song and limits, and all tabs share the picks and the finalists.
 
     stet run --watch     # serves it on this computer
     stet prove           # proves the claims
@@ -17,32 +17,47 @@ Press `?` on the page for the other keys. The song, the limits, the picks and th
 
 It's written in Stet, whose pages are experimental, and has been tried only in Chromium. Sound needs https, or a server on your own computer.
 
+## Questions for the owner
+
+1. **Should the stretch limit be on speed or on length?** It's on speed, so ±10% lets a loop get 11% longer, and ±50% twice as long. A limit on both would list fewer loops.
+2. **Should a loop that rests on every strong beat count as clash-free?** It does, however wrong its other notes are, and only its fit shows that. Its next note could be judged in place of the rest.
+3. **Should these charts be read otherwise?** Each is accepted, and only the count of bars or the roll shows how it was read.
+   - `C / / / G / / /` has no bar lines, so it's eight bars, and not two.
+   - `C | | F` is two bars, since an empty bar is skipped and not held.
+   - A pasted line break is a space, so `Am | F` above `C | G` is three bars, and not four.
+   - `Cm7 b5` is Cm7 and then B5, since a chord may be in lower case.
+   - `C(9)` is C9, with its seventh, and not Cadd9.
+4. **Should a finalist be frozen when it's starred?** Unless it has a pick, it follows its best version, so a new limit or tempo can change its pitch or feel. Choosing the version that's already the best makes no pick.
+5. **Should more be kept?** A reload forgets the layers, the filters and which loop is open. Once their tabs are closed, only the song that was last changed is left.
+
 ## What the brief left open
 
 - **Stretch is the change of speed,** after any halving or doubling. So ±10% takes a loop at 100 down to 90, though that makes it 11% longer.
 - **A clash** is a first or third beat on which a note sounds that's outside the chord, and a semitone from one of its notes. In the bass, any note outside the chord clashes. A held note counts, and a beat counts once.
-- **A loop's best version** has the fewest clashes a bar, and then the highest fit. So 4 clashes in 8 bars of half time beat 3 in 4 bars. A pick replaces it while the chords are the same and the limits allow it.
+- **A loop's best version** has the fewest clashes a bar, and then the highest fit. So 4 clashes in 8 bars of half time beat 3 in 4 bars. A pick replaces it while the limits allow that. Picks are kept for each set of chords, and come back with them.
 - **Fit** is 100, less points for clashes, time off the chord or the key, roots that a bass misses, stretch and shift, and is never under 0. The weights are a matter of taste, and are in `fitting/scoring.stet`. The key is a guess, which affects the fit but never the clashes.
 - **A short loop** repeats, and starts again with the chords. Under a long one, the chords repeat until it has all been heard.
-- **A switch during play** picks up the notes that have already begun, but a drum waits for its next hit. If two layers have the very same note, it sounds once.
+- **A switch during play** picks up the notes that have already begun, but a drum waits for its next hit. Two loops that have the same note both play it.
 - **Busyness** is hits a bar as they're heard, so double time doubles it.
-- **A song** is up to 32 bars of 4/4, at 30 to 300 BPM.
+- **A song** is up to 32 bars of 4/4, at 30 to 300 BPM, with up to two decimals.
 
 ## The rules, and what's proved
 
 | Rule | Proved | Only tested |
 |-|-|-|
-| Every result is within both limits | No result can be made outside the limits that it was searched with. The search leaves out no loop that could be brought within them | That the page passes on the tempo and limits that you entered, and shows what the search found |
+| Every result is within both limits | No result can be made outside the limits that it was searched with. The search leaves out no loop that could be brought within them. A result's stretch is the real one, to a tenth of a percent | That the page passes on the tempo and limits that you entered, and shows what the search found |
 | Drums are never transposed | Every note of a drum result has the pitch that it was written with, and the synthesizer chooses the drum of that pitch | That each drum sounds like itself |
 | A shift moves every note by the same whole number of semitones | A result has all of its loop's notes, in order, each moved by its shift | That each instrument is in tune |
-| The audition plays exactly the version that was scored | A result's score is that of its own notes. A mix has those same notes at the song's tempo, in step with the chords that they were scored over. Wherever it has got to, the synthesizer holds a voice for every note that's due and for no other, even after a switch | That the voices become the right samples at the right time. That the page mixes the open loop and its layers, plays them at the sound card's rate, and passes on each change |
+| The audition plays exactly the version that was scored | A result's score is that of its own notes. A mix has those same notes at the song's tempo, in step with the chords that they were scored over. Wherever it has got to, the synthesizer holds a voice for every note that's due and for no other, even after a switch, and no two loops share a voice | That a note has only one voice, and that the voices become the right samples at the right time. That the page mixes the open loop and its layers, plays them at the sound card's rate, and passes on each change |
 | A loop repeats to fill the chart | Every repeat has the loop's rhythm and accents, at the feel's speed. The repeats fill the fewest rounds of the chords that hold the whole loop, and no note runs past their end | |
 | Clashes are counted on strong beats | A strong beat counts exactly when a note that's sounding on it clashes with that beat's chord, as defined above. Drums never clash | Reading the chords that you type |
-| A loop is listed as its pick, or else its best | The search lists a loop once, as its pick if the limits allow that. Otherwise no allowed version has fewer clashes a bar, or as few and a higher fit. The results are in order of fit, and then of clashes | The points that make up a fit, and that a pick lasts only while the chords are the same |
+| A loop is listed as its pick, or else its best | The search lists a loop once, as its pick if the limits allow that. Otherwise no allowed version has fewer clashes a bar, or as few and a higher fit. The results are in order of fit, and then of clashes | The points that make up a fit, and that a pick is kept, and used only over its own chords |
+| An example never replaces your song unasked | An example is loaded only if the page has found one in the form already, or you've agreed | Telling an example from your song |
 
-The proofs cover calls that return, and don't rule out a panic. That a mix's loops were scored for its song is checked on every call. Guessing the key, the filters, saving and MIDI files are only tested.
+The proofs cover calls that return, and don't rule out a panic. That a mix's loops were scored for its song, and that none is in it twice, is checked on every call. Guessing the key, the filters, saving and MIDI files are only tested.
 
 - **The search** is compared with a slow model on generated songs, for its versions, clashes, points, picks and order.
+- **Chords** are compared with a model that spells them in degrees, and generated lines are read back.
 - **The synthesizer's** samples are measured, and a whole band is compared with its notes recorded one at a time.
 - **Every library loop's MIDI file** is read back, and compared with the scored notes.
 - **Page tests** see the synthesizer's voices, but only on its first tick.
