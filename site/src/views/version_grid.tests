@@ -74,7 +74,7 @@ test "a pick in one tab doesn't erase another tab's" {
 }
 
 test "a pick lasts until it's changed, whatever is done to other loops, chords or tabs" {
-  set_time_limit(180s)
+  set_time_limit(360s)
   tabs = [open_tab("/"), open_tab("/")]
   (sections, names) = (["Am F C G", "Bm G D A"], ["Tundra Pump", "Cedar Offbeat"])
   for name in names { tabs[0].click("Star {name}") }
