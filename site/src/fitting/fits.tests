@@ -1,7 +1,12 @@
 import ./samples { brief_for, line_of }
+import ../library/catalog
 
 fn best_version(pattern: Pattern, brief: Brief) -> Version? {
   best_fit(Frozen.of(pattern), brief)?.version
+}
+
+fn named(name: Str) -> Frozen<Pattern> {
+  catalog.generate().first_where(it => it.name == name) else panic("it's in the library")
 }
 
 // The roots of Gm, E♭, B♭ and F, with a bar for each.
@@ -45,4 +50,11 @@ test "drums are tried unshifted only" {
   expect try_every_version(drums, brief_for("F#"))
       .map(fit => fit.part.notes.map(note => note.pitch))
     == [[36, 38]]
+}
+
+test "a bass line that's wrong just after the strong beats isn't clash-free" {
+  fit = best_fit(named("Rooftop Offbeat"), brief_for("Am F C G", tempo: 117, stretch: 8, shift: 3))
+    else panic("it's within the limits")
+  expect (fit.version.shift, fit.score.clashes, fit.score.points()) == (-1, 2, 50)
+  expect fit.score.strong_beats[4..6] == [:clash, :clash]
 }
