@@ -8,7 +8,7 @@ pub const ticks_per_beat = 8
 pub const ticks_per_bar = ticks_per_beat * beats_per_bar
 
 // A note in the song's time, which sounds from the tick `start` until just before `end`.
-pub data Note { start: Int, end: Int, pitch: Int, velocity: Velocity }
+pub data Note { start: Int, end: Int, pitch: Int, velocity: Velocity } where start < end
 
 // What one instrument plays, in order. After `bars` of the song's bars it begins again. The song's
 // own chords have no `loop_id`.

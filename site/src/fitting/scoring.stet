@@ -59,6 +59,16 @@ pub fn judge_strong_beats(part: Part, chart: Chart) -> List<Verdict> {
     (result[beat] == :clash) == has_clash(part.notes, beat, part.instrument, chart)
   }
 
+  claim every beat in 0..result.size {
+    is_heard = any note in part.notes { sounds_on(note, beat) or stands_in(note, part.notes, beat) }
+    (result[beat] == :rest) == (part.instrument == :drums or not is_heard)
+  }
+
+  // However a line times its notes, it can't get through half a bar on wrong ones alone.
+  claim every beat in 0..result.size {
+    if is_all_wrong(part, beat, chart) { result[beat] == :clash }
+  }
+
   var verdicts = List.filled(part.bars * strong_beats_per_bar, Verdict.rest)
   for note in part.notes {
     for beat in note.start.ceil_div(ticks_per_strong_beat)..note.end.ceil_div(
@@ -74,9 +84,38 @@ pub fn judge_strong_beats(part: Part, chart: Chart) -> List<Verdict> {
 
 spec fn has_clash(notes: [Note], strong_beat: Int, instrument: Instrument, chart: Chart) -> Bool {
   any note in notes {
-    note.start <= strong_beat * ticks_per_strong_beat < note.end
-      and judge_on(strong_beat, note, instrument, chart) == :clash
+    on_the_beat = chord_at(strong_beat * ticks_per_strong_beat, chart)
+    (sounds_on(note, strong_beat) and judge(note.pitch, on_the_beat, instrument) == :clash)
+      or (stands_in(note, notes, strong_beat)
+        and judge(note.pitch, chord_at(note.start, chart), instrument) == :clash)
   }
+}
+
+spec fn sounds_on(note: Note, strong_beat: Int) -> Bool {
+  note.start <= strong_beat * ticks_per_strong_beat < note.end
+}
+
+// Nothing sounds on the beat, and nothing is struck sooner after it than this note.
+spec fn stands_in(note: Note, notes: [Note], strong_beat: Int) -> Bool {
+  tick = strong_beat * ticks_per_strong_beat
+  tick < note.start < tick + ticks_per_strong_beat and every other in notes {
+    not sounds_on(other, strong_beat) and not (tick < other.start < note.start)
+  }
+}
+
+// Something is played between this strong beat and the next, and all of it clashes all the while.
+spec fn is_all_wrong(part: Part, strong_beat: Int, chart: Chart) -> Bool {
+  (from, to) = (strong_beat * ticks_per_strong_beat, (strong_beat + 1) * ticks_per_strong_beat)
+  is_played = any note in part.notes { note.start < to and from < note.end }
+  is_played and every note in part.notes {
+    every tick in max(from, note.start)..min(to, note.end) {
+      judge(note.pitch, chord_at(tick, chart), part.instrument) == :clash
+    }
+  }
+}
+
+spec fn chord_at(tick: Int, chart: Chart) -> read Chord {
+  chart.beats[tick / ticks_per_beat % chart.beats.size]
 }
 
 // The points that a version loses, out of 100.

@@ -6,16 +6,24 @@ import ../music/charts { Chart }
 import ../music/songs { Tempo }
 
 // A slow model, which works in beats from the written notes, and asks at each strong beat which of
-// them is sounding. `speed` is how many of the loop's beats pass in one of the song's.
+// them is sounding, or else is struck next. `speed` is how many of the loop's beats pass in one of
+// the song's.
 fn model_clashes(pattern: Pattern, speed: F64, shift: Int, chart: Chart) -> Int {
   if pattern.instrument == :drums { return 0 }
 
   var clashes = 0
   for beat in 0..model_beats(pattern, speed, chart) by 2 {
-    step = (F64(beat) * speed * 4.0).to_int_clamped(0, 10_000) % (pattern.bars * 16)
-    tones = chart.beats[beat % chart.beats.size].tones
-    sounding = pattern.notes.filter(note => note.step <= step < note.step + note.steps)
-    is_clash = sounding.any(note => {
+    on_beat = (F64(beat) * speed * 4.0).to_int_clamped(0, 10_000)
+    step = on_beat % (pattern.bars * 16)
+    var judged = pattern.notes.filter(note => note.step <= step < note.step + note.steps), late = 0
+    while judged.is_empty() and F64(late + 1) < 8.0 * speed {
+      late += 1
+      judged = pattern.notes.filter(note => note.step == (on_beat + late) % (pattern.bars * 16))
+    }
+
+    struck_in = if F64(late) < 4.0 * speed { beat } else { beat + 1 }
+    tones = chart.beats[struck_in % chart.beats.size].tones
+    is_clash = judged.any(note => {
       gaps = tones.map(tone => (note.pitch + shift - tone) % 12)
       not gaps.has(0) and (pattern.instrument == :bass or gaps.has(1) or gaps.has(11))
     })
@@ -112,7 +120,7 @@ fn model_fit(pattern: Pattern, version: Version, brief: Brief) -> ModelFit? {
     chord = chart.beats[beat]
     if tick % 32 == 0 or (tick % 8 == 0 and chord != chart.beats[beat - 1]) { has_root.push(false) }
     if pitches.any(pitch => pitch % 12 == chord.bass) { has_root[has_root.size - 1] = true }
-    if tick % 16 == 0 and pitches.is_empty() { rests += 1 }
+    if tick % 16 == 0 and ticks[tick..tick + 16].all(it => it.is_empty()) { rests += 1 }
     for pitch in pitches {
       heard += 1
       if pattern.instrument == :drums or chord.tones.has(pitch % 12) { continue }
