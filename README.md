@@ -20,7 +20,6 @@ It's written in Stet, whose pages are experimental, and has been tried only in C
 ## Questions for the owner
 
 1. **Should the stretch limit be on speed or on length?** It's on speed, so ±10% lets a loop get 11% longer, and ±50% twice as long. A limit on both would list fewer loops.
-2. **Should a loop that rests on every strong beat count as clash-free?** It does, however wrong its other notes are, and only its fit shows that. Its next note could be judged in place of the rest.
 3. **Should these charts be read otherwise?** Each is accepted, and only the count of bars or the roll shows how it was read.
    - `C / / / G / / /` has no bar lines, so it's eight bars, and not two.
    - `C | | F` is two bars, since an empty bar is skipped and not held.
@@ -34,6 +33,7 @@ It's written in Stet, whose pages are experimental, and has been tried only in C
 
 - **Stretch is the change of speed,** after any halving or doubling. So ±10% takes a loop at 100 down to 90, though that makes it 11% longer.
 - **A clash** is a first or third beat on which a note sounds that's outside the chord, and a semitone from one of its notes. In the bass, any note outside the chord clashes. A held note counts, and a beat counts once.
+- **If no note sounds on a strong beat,** whatever the loop strikes first before the next one stands in for it. Those notes are judged in the same way, against the chord that's playing when they're struck. The beat is a rest only if nothing stands in.
 - **A loop's best version** has the fewest clashes a bar, and then the highest fit. So 4 clashes in 8 bars of half time beat 3 in 4 bars. A pick replaces it while the limits allow that. Picks are kept for each set of chords, and come back with them.
 - **Fit** is 100, less points for clashes, time off the chord or the key, roots that a bass misses, stretch and shift, and is never under 0. The weights are a matter of taste, and are in `fitting/scoring.stet`. The key is a guess, which affects the fit but never the clashes.
 - **A short loop** repeats, and starts again with the chords. Under a long one, the chords repeat until it has all been heard.
@@ -50,7 +50,7 @@ It's written in Stet, whose pages are experimental, and has been tried only in C
 | A shift moves every note by the same whole number of semitones | A result has all of its loop's notes, in order, each moved by its shift | That each instrument is in tune |
 | The audition plays exactly the version that was scored | A result's score is that of its own notes. A mix has those same notes at the song's tempo, in step with the chords that they were scored over. Wherever it has got to, the synthesizer holds a voice for every note that's due and for no other, even after a switch, and no two loops share a voice | That a note has only one voice, and that the voices become the right samples at the right time. That the page mixes the open loop and its layers, plays them at the sound card's rate, and passes on each change |
 | A loop repeats to fill the chart | Every repeat has the loop's rhythm and accents, at the feel's speed. The repeats fill the fewest rounds of the chords that hold the whole loop, and no note runs past their end | |
-| Clashes are counted on strong beats | A strong beat counts exactly when a note that's sounding on it clashes with that beat's chord, as defined above. Drums never clash | Reading the chords that you type |
+| Clashes are counted on strong beats | A strong beat counts exactly when a note that sounds on it, or stands in for it, clashes, as defined above. In a pitched loop, it's a rest exactly when there's no such note. So half a bar of nothing but clashing notes always counts, however they're timed. Drums never clash | Reading the chords that you type, and what the lamps, the roll, the grid and the filter show |
 | A loop is listed as its pick, or else its best | The search lists a loop once, as its pick if the limits allow that. Otherwise no allowed version has fewer clashes a bar, or as few and a higher fit. The results are in order of fit, and then of clashes | The points that make up a fit, and that a pick is kept, and used only over its own chords |
 | An example never replaces your song unasked | An example is loaded only if the page has found one in the form already, or you've agreed | Telling an example from your song |
 

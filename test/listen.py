@@ -82,7 +82,7 @@ def the_scored_version_is_played_and_follows_each_change():
         tab.type("Tempo", "104.5")
         expect_change(tab, tempo=104.5, shift=-1)
 
-        tab.click("Normal, +2 st: No clashes")
+        tab.click("Normal, +2 st: 6 clashes")
         expect_change(tab, tempo=104.5, shift=2)
 
         def is_silent():

@@ -58,3 +58,11 @@ test "a bass line that's wrong just after the strong beats isn't clash-free" {
   expect (fit.version.shift, fit.score.clashes, fit.score.points()) == (-1, 2, 50)
   expect fit.score.strong_beats[4..6] == [:clash, :clash]
 }
+
+test "a line on beats two and four is judged against those beats' chords" {
+  (chords, clashes) = each(("| C Bb C Bb |", 7), ("| Bb C Bb C |", 16))
+  fit = best_fit(named("Rooftop Offbeat"), brief_for(chords, tempo: 230, stretch: 0, shift: 0))
+    else panic("it needs no stretch in half time")
+  expect fit.version.feel == :half
+  expect (fit.score.clashes, fit.score.strong_beats.size) == (clashes, 16)
+}

@@ -40,19 +40,63 @@ pub fn judge(pitch: Int, chord: Chord, instrument: Instrument) -> Verdict {
   }
 }
 
-// `strong_beat` counts only the strong beats, from 0.
-pub fn judge_on(strong_beat: Int, note: Note, instrument: Instrument, chart: Chart) -> Verdict {
-  // It's judged against the chord that's playing at that moment.
-  spec beat = strong_beat * ticks_per_strong_beat / ticks_per_beat
-  claim if beat >= 0 {
-    result == judge(note.pitch, chart.beats[beat % chart.beats.size], instrument)
+pub fn judge_at(tick: Int, note: Note, instrument: Instrument, chart: Chart) -> Verdict {
+  claim if tick >= 0 {
+    result == judge(note.pitch, chord_at(tick, chart), instrument)
   }
 
-  judge(note.pitch, chart.chord_on(strong_beat * 2), instrument)
+  judge(note.pitch, chart.chord_on(tick / ticks_per_beat), instrument)
+}
+
+// Each strong beat is judged by the notes that sound at one tick. That's the beat itself, or if
+// it's silent, the first tick before the next strong beat at which something is struck. A rest has
+// none.
+pub fn judged_ticks(part: Part) -> List<Int?> {
+  claim result.size == part.bars * strong_beats_per_bar
+  claim every beat in 0..result.size { is_first_sound(result[beat], part.notes, beat) }
+
+  var ticks: List<Int?> = List.filled(part.bars * strong_beats_per_bar, none)
+  for index, note in part.notes {
+    invariant ticks.size == part.bars * strong_beats_per_bar
+    invariant every beat in 0..ticks.size { is_first_sound(ticks[beat], part.notes[..index], beat) }
+
+    for beat in note.start / ticks_per_strong_beat..note.end.ceil_div(ticks_per_strong_beat) {
+      invariant ticks.size == part.bars * strong_beats_per_bar
+      invariant every other in 0..ticks.size {
+        is_first_sound(
+          ticks[other],
+          part.notes[..if other < beat { index + 1 } else { index }],
+          other,
+        )
+      }
+
+      tick = max(note.start, beat * ticks_per_strong_beat)
+      ticks[beat] = min(tick, ticks[beat] else tick)
+    }
+  }
+
+  ticks
+}
+
+spec fn is_first_sound(found: Int?, notes: [Note], strong_beat: Int) -> Bool {
+  tick = found else return every note in notes { not is_heard_from(note, strong_beat) }
+  from = strong_beat * ticks_per_strong_beat
+  (any note in notes {
+    is_heard_from(note, strong_beat) and max(note.start, from) == tick
+  })
+    and every note in notes {
+      if is_heard_from(note, strong_beat) { tick <= max(note.start, from) }
+    }
+}
+
+// Some of the note is between this strong beat and the next.
+spec fn is_heard_from(note: Note, strong_beat: Int) -> Bool {
+  note.start < (strong_beat + 1) * ticks_per_strong_beat
+    and strong_beat * ticks_per_strong_beat < note.end
 }
 
 // Gives each strong beat the worst verdict of the notes that sound on it, even if they were struck
-// earlier.
+// earlier, or else of those that stand in for it.
 pub fn judge_strong_beats(part: Part, chart: Chart) -> List<Verdict> {
   claim result.size == part.bars * strong_beats_per_bar
   claim every beat in 0..result.size {
@@ -69,17 +113,45 @@ pub fn judge_strong_beats(part: Part, chart: Chart) -> List<Verdict> {
     if is_all_wrong(part, beat, chart) { result[beat] == :clash }
   }
 
-  var verdicts = List.filled(part.bars * strong_beats_per_bar, Verdict.rest)
-  for note in part.notes {
-    for beat in note.start.ceil_div(ticks_per_strong_beat)..note.end.ceil_div(
-      ticks_per_strong_beat
-    ) {
-      verdict = judge_on(beat, note, part.instrument, chart)
+  ticks = judged_ticks(part)
+  var verdicts = List.filled(ticks.size, Verdict.rest)
+  for index, note in part.notes {
+    invariant verdicts.size == ticks.size
+    invariant every beat in 0..ticks.size {
+      is_worst(verdicts[beat], part.notes[..index], ticks[beat], part.instrument, chart)
+    }
+
+    for beat in note.start / ticks_per_strong_beat..note.end.ceil_div(ticks_per_strong_beat) {
+      invariant verdicts.size == ticks.size
+      invariant every other in 0..ticks.size {
+        done = part.notes[..if other < beat { index + 1 } else { index }]
+        is_worst(verdicts[other], done, ticks[other], part.instrument, chart)
+      }
+
+      tick = max(note.start, beat * ticks_per_strong_beat)
+      if ticks[beat] != tick { continue }
+      verdict = judge_at(tick, note, part.instrument, chart)
       if Int(verdict) > Int(verdicts[beat]) { verdicts[beat] = verdict }
     }
   }
 
   verdicts
+}
+
+spec fn is_worst(
+  verdict: Verdict,
+  notes: [Note],
+  judged_tick: Int?,
+  instrument: Instrument,
+  chart: Chart,
+) -> Bool {
+  tick = judged_tick else return verdict == :rest
+  sounds = any note in notes { note.start <= tick < note.end }
+  clashes = any note in notes {
+    note.start <= tick < note.end and judge_at(tick, note, instrument, chart) == :clash
+  }
+
+  (verdict == :clash) == clashes and (verdict == :rest) == (instrument == :drums or not sounds)
 }
 
 spec fn has_clash(notes: [Note], strong_beat: Int, instrument: Instrument, chart: Chart) -> Bool {
@@ -169,9 +241,8 @@ pub fn score_part(part: Part, song: Song, stretch_in_tenths: Int, shift: Int) ->
   }
 }
 
-// Each percent costs a quarter of a point. A loop that plays around the strong beats can't clash,
-// however wrong its notes are, so the more of them it rests on, the nearer that gets to three
-// quarters.
+// Each percent costs a quarter of a point. A loop can't clash where it rests, so the more strong
+// beats that are rests, the nearer that gets to three quarters.
 fn off_chord_penalty(percent: Int, strong_beats: [Verdict]) -> Int {
   rests = strong_beats.count(verdict => verdict == :rest)
   (percent * (strong_beats.size + 2 * rests)).ceil_div(4 * strong_beats.size)

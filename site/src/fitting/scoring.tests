@@ -74,5 +74,32 @@ test "a bass line loses points for each chord whose root it never plays" {
 test "wrong notes don't score well just by dodging the strong beats" {
   notes = [4, 12].map(step => WrittenNote { step, steps: 2, pitch: 65 })
   score = scored(Pattern { ..line_of([60], instrument: :guitar), notes }, "C")
-  expect score.clashes == 0 and score.points() == 25
+  expect score.clashes == 2 and score.points() == 0
+}
+
+// A bar of keys, in which each note is its step, its length and its pitch.
+fn beats_over(
+  chords: Str,
+  notes: [(Int, Int, Int)],
+  instrument: Instrument = :keys,
+) -> List<Verdict> {
+  written = notes.map(((step, steps, pitch)) => WrittenNote { step, steps, pitch })
+  scored(Pattern { ..line_of([60], instrument: instrument), notes: written }, chords).strong_beats
+}
+
+test "only what's struck first stands in for a silent beat, and all of that does" {
+  expect beats_over("C", [(1, 1, 60), (2, 1, 61), (15, 1, 62)]) == [:in_chord, :tension]
+  expect beats_over("C", [(7, 1, 60), (7, 1, 61), (7, 1, 66)]) == [:clash, :rest]
+  expect beats_over("C", [(8, 1, 61)]) == [:rest, :clash]
+  expect beats_over("C", [(2, 1, 37)], instrument: :drums) == [:rest, :rest]
+}
+
+test "nothing stands in for a beat that a note is held over" {
+  expect beats_over("C", [(6, 3, 60), (10, 1, 61)]) == [:in_chord, :in_chord]
+  expect beats_over("C", [(6, 2, 60), (10, 1, 61)]) == [:in_chord, :clash]
+}
+
+test "a note that stands in is judged against the chord that it's struck over" {
+  expect beats_over("C Db C Db |", [(4, 1, 61), (12, 1, 60)]) == [:in_chord, :clash]
+  expect beats_over("C Db C Db |", [(3, 2, 61), (11, 2, 60)]) == [:clash, :in_chord]
 }

@@ -32,6 +32,10 @@ pub view Help(on.close) {
       "Beats one and three are strong. One clashes if a note on it is outside the chord and a semitone "
       "from one of the chord’s notes. Other outside notes are only tension, unless they’re in the bass."
     </p>
+    <p>
+      "If no note sounds on a strong beat, whatever is struck first before the next one stands in for "
+      "it, and is judged against the chord that’s playing then. With nothing to stand in, it’s a rest."
+    </p>
     <h3>"Writing chords"</h3>
     <p>
       <code>"Am F C/E G7"</code>

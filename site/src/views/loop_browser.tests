@@ -64,3 +64,36 @@ test "the page searches with just the tempo and the limits that were entered" {
     expect tab.count(css(".version")) == feels * (2 * shift + 1)
   }
 }
+
+test "an offbeat line's clashes show in its row and its roll, and Clash-free hides it" {
+  tab = open_tab("/")
+  tab.type("Tempo", "117")
+  figures = css("tr:has([aria-current=true]) :is(.points, .clashes, .shift)")
+  tab.click("Basement Offbeat")
+  expect tab.texts(figures) == ["93", "No clashes", "+3 st"]
+  tab.click("Rooftop Offbeat")
+  expect tab.texts(figures) == ["50", "2 clashes", "−1 st"]
+  expect tab.count(css("tr:has([aria-current=true]) .lamps .is-clash")) == 2
+  expect tab.texts(css("[aria-label='Bar 3'] .verdicts span")) == ["✕ D", "✕ D"]
+  expect tab.count(css(".note.is-clash")) == 2
+
+  tab.click("Clash-free")
+  names = tab.texts(css(".row-link"))
+  expect names.has("Basement Offbeat") and not names.has("Rooftop Offbeat")
+}
+
+test "an offbeat line's best version is the one whose stand-ins clash least" {
+  tab = open_tab("/")
+  tab.type("Tempo", "100")
+  tab.type("Chords", "D C G G")
+  tab.click("Velvet Offbeat")
+  expect tab.texts(css(".version")) == ["4", "8", "6", "6", "8", "2", "8"]
+  expect tab.texts(css("tr:has([aria-current=true]) :is(.points, .shift)")) == ["52", "+2 st"]
+}
+
+test "no bass line gets through the blues without a clash" {
+  tab = open_tab("/")
+  tab.click("Blues")
+  tab.click("Clash-free")
+  expect tab.is_visible("No loop within your limits passes these filters.")
+}

@@ -1,7 +1,9 @@
 // Works out what the piano roll shows in each bar.
 import ../fitting/arranging { Note, Part, ticks_per_bar, ticks_per_beat }
 import ../fitting/fits { Fit }
-import ../fitting/scoring { Verdict, judge_on, strong_beats_per_bar, ticks_per_strong_beat }
+import ../fitting/scoring {
+  Verdict, judge_at, judged_ticks, strong_beats_per_bar, ticks_per_strong_beat,
+}
 import ../music/charts { Change, Chart, beats_per_bar }
 import ../music/patterns { Drum, Instrument, drum_at }
 import ../music/pitches { class_of, name_of, name_with_octave }
@@ -21,44 +23,53 @@ pub data Bar {
 
 pub fn bars_of(fit: Fit) -> List<Bar> {
   changes = fit.brief.song.chart.changes(fit.part.bars)
+  ticks = judged_ticks(fit.part)
   List.filled_by(fit.part.bars, index => Bar {
     index,
     changes: changes.filter(change => change.beat / beats_per_bar == index),
-    marks: marks_in(index, fit),
-    strong_beats: List.filled_by(strong_beats_per_bar, half => strong_beat(index, half, fit)),
+    marks: marks_in(index, fit, ticks),
+    strong_beats: List.filled_by(
+      strong_beats_per_bar,
+      half => strong_beat(index, half, fit, ticks),
+    ),
   })
 }
 
-fn marks_in(bar: Int, fit: Fit) -> List<Mark> {
+fn marks_in(bar: Int, fit: Fit, ticks: [Int?]) -> List<Mark> {
   (from, to) = (bar * ticks_per_bar, (bar + 1) * ticks_per_bar)
   fit.part.notes.filter(note => note.start < to and note.end > from).map(note => {
     piece = Note { ..note, start: max(note.start, from), end: min(note.end, to) }
-    verdict = shade(piece, fit.part.instrument, fit.brief.song.chart)
+    verdict = shade(piece, fit.part.instrument, fit.brief.song.chart, ticks)
     Mark { start: piece.start - from, end: piece.end - from, pitch: note.pitch, verdict }
   })
 }
 
-// A note is shaded by its worst strong beat. One that has none is either in its chord or passing,
-// and a passing note is shaded as a rest is.
-fn shade(note: Note, instrument: Instrument, chart: Chart) -> Verdict {
+// A note is shaded by the worst strong beat that it sounds on or stands in for. One that has none
+// is either in its chord or passing, and a passing note is shaded as a rest is.
+fn shade(note: Note, instrument: Instrument, chart: Chart, ticks: [Int?]) -> Verdict {
   if instrument == :drums { return :rest }
 
   is_in_chord = chart.chord_on(note.start / ticks_per_beat).has(note.pitch)
   var worst = if is_in_chord { Verdict.in_chord } else { Verdict.rest }
-  for beat in note.start.ceil_div(ticks_per_strong_beat)..note.end.ceil_div(ticks_per_strong_beat) {
-    verdict = judge_on(beat, note, instrument, chart)
+  for beat in note.start / ticks_per_strong_beat..note.end.ceil_div(ticks_per_strong_beat) {
+    verdict = verdict_at(ticks[beat], note, instrument, chart) else continue
     if Int(verdict) > Int(worst) { worst = verdict }
   }
 
   worst
 }
 
-fn strong_beat(bar: Int, half: Int, fit: Fit) -> StrongBeat {
+// This is none if the note isn't one of those that a strong beat is judged by.
+fn verdict_at(judged_tick: Int?, note: Note, instrument: Instrument, chart: Chart) -> Verdict? {
+  tick = try judged_tick
+  if note.start <= tick < note.end { judge_at(tick, note, instrument, chart) } else { none }
+}
+
+fn strong_beat(bar: Int, half: Int, fit: Fit, ticks: [Int?]) -> StrongBeat {
   index = bar * strong_beats_per_bar + half
-  sounding = fit.part.notes.filter(note => note.start <= index * ticks_per_strong_beat < note.end)
   verdict = fit.score.strong_beats[index]
-  causes = sounding.filter(
-    note => judge_on(index, note, fit.part.instrument, fit.brief.song.chart) == verdict
+  causes = fit.part.notes.filter(
+    note => verdict_at(ticks[index], note, fit.part.instrument, fit.brief.song.chart) == verdict
   )
   StrongBeat {
     number: 1 + 2 * half,

@@ -20,6 +20,16 @@ test "a wrong note between the strong beats is only passing" {
   expect bars_of(fit)[0].marks.map(mark => mark.verdict) == [:in_chord, :rest, :clash, :in_chord]
 }
 
+test "a note that stands in for a beat is shaded and named, and the next is only passing" {
+  notes = [(2, 38), (6, 37), (14, 41)].map(((step, pitch)) => WrittenNote { step, steps: 2, pitch })
+  pattern = Frozen.of(Pattern { ..line_of([36]), notes })
+  fit = fits.best_fit(pattern, brief_for("C / / F |", shift: 0)) else panic("it needs no stretch")
+  bar = bars_of(fit)[0]
+  expect bar.marks.map(mark => mark.verdict) == [:clash, :rest, :in_chord]
+  expect bar.strong_beats.map(beat => "{beat.notes} {beat.verdict.name}")
+    == ["D clash", "F in_chord"]
+}
+
 test "a beat names only the note of a chord that clashes" {
   notes = [60, 63, 67].map(pitch => WrittenNote { step: 0, steps: 4, pitch })
   pattern = Frozen.of(Pattern { ..line_of([60], instrument: :keys), notes })

@@ -67,7 +67,7 @@ test "a pick in one tab doesn't erase another tab's" {
   first.click("Star this loop")
   first.click("Double time, +2 st: 2 clashes")
   second.click("Cedar Offbeat")
-  second.click("Normal, +2 st: No clashes")
+  second.click("Normal, +2 st: 6 clashes")
   first.reload()
   first.click("Hear Tundra Pump")
   expect first.texts(css("hgroup b")) == ["Double time · +1.1% speed · +2 st"]
@@ -99,7 +99,7 @@ test "each loop keeps its own pick, and is heard as that in a layer" {
   tab.click("Star this loop")
   tab.click("Layer Tundra Pump")
   tab.click("Audition Cedar Offbeat")
-  tab.click("Normal, +2 st: No clashes")
+  tab.click("Normal, +2 st: 6 clashes")
 
   // Cedar Offbeat begins with a rest.
   expect heard(tab) == "C♯2" and tab.texts(css("hgroup b")) == ["−4.0% speed · +2 st"]
