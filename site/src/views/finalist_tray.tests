@@ -73,3 +73,24 @@ test "every layer is heard, even when no loop is open" {
   tab.click("Lunar Backbeat")
   expect heard(tab) == "A1 C2 C2 F♯2"
 }
+
+test "a wider limit doesn't move a finalist from the version that was starred" {
+  set_time_limit(120s)
+  tab = open_tab("/")
+  figures = css("tr:has([aria-current=true]) :is(.points, .shift, .picked)")
+  tab.click("Gravel Octaves")
+  expect tab.texts(figures) == ["76", "0 st"]
+  tab.click("Star Gravel Octaves")
+  tab.type("Pitch limit", "6")
+  expect tab.texts(figures) == ["76", "0 st", "your pick"]
+
+  tab.reload()
+  tab.click("Gravel Octaves")
+  expect tab.texts(figures) == ["76", "0 st", "your pick"]
+  expect tab.texts(css("hgroup b"))[0].ends_with(" · 0 st")
+  tab.click("Download MIDI")
+  expect tab.downloads().map(file => file.name) == ["Gravel Octaves, 96 BPM, 0 st.mid"]
+
+  tab.click("Back to the best")
+  expect tab.texts(figures) == ["87", "−4 st"]
+}
