@@ -1,3 +1,4 @@
+import random
 import test_tabs { css, open_tab }
 import ./transport { heard }
 
@@ -93,4 +94,46 @@ test "a wider limit doesn't move a finalist from the version that was starred" {
 
   tab.click("Back to the best")
   expect tab.texts(figures) == ["87", "−4 st"]
+}
+
+test "however a version was settled on, it stays wherever the limits and the tempo allow it" {
+  set_time_limit(360s)
+  tab = open_tab("/")
+  open_version = css(".version[aria-pressed=true]")
+
+  // This one is a finalist already, from other chords.
+  tab.type("Chords", "C")
+  tab.click("Star Honey Gallop")
+  tab.type("Chords", "Am F C G")
+
+  // Each of these has another best version at a pitch limit of 6.
+  var settled = Map<Text, Text>()
+  for way, name in ["Gravel Octaves", "Honey Pump", "Velvet Tresillo", "Honey Gallop"] {
+    tab.click(name)
+    settled[name] = tab.attribute(open_version, "aria-label") else panic("it has a label")
+    match way {
+      0 => tab.click("Star {name}")
+      1 => tab.click("Star this loop")
+      2 => tab.press("s")
+      else => tab.click(open_version)
+    }
+  }
+
+  // These loops can reach every one of the tempos, in one feel or in two.
+  var rng = random.new(1), checks = 0
+  for shift in rng.sample([0, 1, 2, 3, 4, 5, 6], 7) {
+    (tempo, stretch) = [(96, 8), (99, 12), (130, 50), (192, 8)][rng.below(4)]
+    tab.type("Tempo", "{tempo}")
+    tab.type("Stretch limit", "{stretch}")
+    tab.type("Pitch limit", "{shift}")
+    for name, label in settled {
+      tab.click("Hear {name}")
+      tab.press("space")
+      if tab.count(css(".version[aria-label='{label}']")) == 0 { continue }
+      expect (name, tab.attribute(open_version, "aria-label")) == (name, some(label))
+      checks += 1
+    }
+  }
+
+  expect checks >= 12
 }
