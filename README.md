@@ -26,7 +26,6 @@ It's written in Stet, whose pages are experimental, and has been tried only in C
    - A pasted line break is a space, so `Am | F` above `C | G` is three bars, and not four.
    - `Cm7 b5` is Cm7 and then B5, since a chord may be in lower case.
    - `C(9)` is C9, with its seventh, and not Cadd9.
-4. **Should a finalist be frozen when it's starred?** Unless it has a pick, it follows its best version, so a new limit or tempo can change its pitch or feel. Choosing the version that's already the best makes no pick.
 5. **Should more be kept?** A reload forgets the layers, the filters and which loop is open. Once their tabs are closed, only the song that was last changed is left.
 
 ## What the brief left open
@@ -34,7 +33,9 @@ It's written in Stet, whose pages are experimental, and has been tried only in C
 - **Stretch is the change of speed,** after any halving or doubling. So ±10% takes a loop at 100 down to 90, though that makes it 11% longer.
 - **A clash** is a first or third beat on which a note sounds that's outside the chord, and a semitone from one of its notes. In the bass, any note outside the chord clashes. A held note counts, and a beat counts once.
 - **If no note sounds on a strong beat,** whatever the loop strikes first before the next one stands in for it. Those notes are judged in the same way, against the chord that's playing when they're struck. The beat is a rest only if nothing stands in.
-- **A loop's best version** has the fewest clashes a bar, and then the highest fit. So 4 clashes in 8 bars of half time beat 3 in 4 bars. A pick replaces it while the limits allow that. Picks are kept for each set of chords, and come back with them.
+- **A loop's best version** has the fewest clashes a bar, and then the highest fit. So 4 clashes in 8 bars of half time beat 3 in 4 bars.
+- **A pick** replaces the best version. Starring a loop picks the version that's shown, and so does choosing one in the grid, even the best. Removing a star leaves the pick, and "Back to the best" drops it. Picks are kept for each set of chords, and come back with them, so a finalist with no pick for these chords follows its best.
+- **While the limits or the tempo rule a pick out,** the best version is used, and a finalist's card says so. The pick returns once it's allowed again.
 - **Fit** is 100, less points for clashes, time off the chord or the key, roots that a bass misses, stretch and shift, and is never under 0. The weights are a matter of taste, and are in `fitting/scoring.stet`. The key is a guess, which affects the fit but never the clashes.
 - **A short loop** repeats, and starts again with the chords. Under a long one, the chords repeat until it has all been heard.
 - **A switch during play** picks up the notes that have already begun, but a drum waits for its next hit. Two loops that have the same note both play it.
@@ -51,7 +52,7 @@ It's written in Stet, whose pages are experimental, and has been tried only in C
 | The audition plays exactly the version that was scored | A result's score is that of its own notes. A mix has those same notes at the song's tempo, in step with the chords that they were scored over. Wherever it has got to, the synthesizer holds a voice for every note that's due and for no other, even after a switch, and no two loops share a voice | That a note has only one voice, and that the voices become the right samples at the right time. That the page mixes the open loop and its layers, plays them at the sound card's rate, and passes on each change |
 | A loop repeats to fill the chart | Every repeat has the loop's rhythm and accents, at the feel's speed. The repeats fill the fewest rounds of the chords that hold the whole loop, and no note runs past their end | |
 | Clashes are counted on strong beats | A strong beat counts exactly when a note that sounds on it, or stands in for it, clashes, as defined above. In a pitched loop, it's a rest exactly when there's no such note. So half a bar of nothing but clashing notes always counts, however they're timed. Drums never clash | Reading the chords that you type, and what the lamps, the roll, the grid and the filter show |
-| A loop is listed as its pick, or else its best | The search lists a loop once, as its pick if the limits allow that. Otherwise no allowed version has fewer clashes a bar, or as few and a higher fit. The results are in order of fit, and then of clashes | The points that make up a fit, and that a pick is kept, and used only over its own chords |
+| A loop is listed as its pick, or else its best | The search lists a loop once, as its pick if the limits allow that. Otherwise no allowed version has fewer clashes a bar, or as few and a higher fit. The results are in order of fit, and then of clashes | The points that make up a fit. That a star or the grid makes a pick, which is kept, and used only over its own chords |
 | An example never replaces your song unasked | An example is loaded only if the page has found one in the form already, or you've agreed | Telling an example from your song |
 
 The proofs cover calls that return, and don't rule out a panic. That a mix's loops were scored for its song, and that none is in it twice, is checked on every call. Guessing the key, the filters, saving and MIDI files are only tested.

@@ -1,4 +1,4 @@
-// The short list. It keeps only ids, so each finalist is always fitted to the song as it is now.
+// The short list. It keeps only ids, and a finalist's version is its pick for the song's chords.
 import json { Json }
 import storage
 import ./results
@@ -21,6 +21,9 @@ pub live layers = @ids
 pub fn toggle(id: Int) {
   @saved.change(it => toggle_in(edit it.ids, id))
   @layered_ids.retain(other => other != id)
+
+  // A star picks the version that's shown, since a new limit or tempo could change the best.
+  if @ids.has(id) and results.fit_of(id) is some(fit) { results.pick(id, fit.version) }
 }
 
 pub fn toggle_layer(id: Int) { toggle_in(edit @layered_ids, id) }

@@ -34,6 +34,11 @@ pub live found = search(@library, desk.brief, picks: @picks)
 // This is none if no version of that loop is within the limits.
 pub fn fit_of(id: Int) -> Fit? { @found.first_where(fit => fit.pattern.id == id) }
 
+// Whether the loop has a pick that the limits or the tempo don't allow, so that this is its best.
+pub fn replaces_pick(fit: Fit) -> Bool {
+  @picks.get(fit.pattern.id) is some(picked) and picked != fit.version
+}
+
 // The version takes the place of the loop's best everywhere, and none brings the best back.
 pub fn pick(id: Int, version: Version?) {
   heard_over = @chords

@@ -8,6 +8,7 @@ li { display: flex; align-items: center; margin: 0 }
 .hear { display: grid; grid-template-columns: auto auto; gap: 0 0.5rem; align-items: center; padding: 0.3rem 0.5rem; line-height: 1.25; text-align: start; outline-offset: -2px }
 .hear b { font-size: 0.85rem; font-weight: 600 }
 .hear small { font-size: 0.7rem; color: var(--muted-foreground) }
+.not-picked { color: var(--primary-text) }
 .place { grid-row: span 2; width: 1.6rem; font: 600 0.85rem/1.6rem var(--digits); text-align: center; background: var(--well); border-radius: 5px }
 .hear[aria-pressed="true"] .place { color: var(--primary-foreground); background: var(--primary) }
 

@@ -121,8 +121,9 @@ test "however a version was settled on, it stays wherever the limits and the tem
 
   // These loops can reach every one of the tempos, in one feel or in two.
   var rng = random.new(1), checks = 0
-  for shift in rng.sample([0, 1, 2, 3, 4, 5, 6], 7) {
-    (tempo, stretch) = [(96, 8), (99, 12), (130, 50), (192, 8)][rng.below(4)]
+  speeds = [(96, 8), (99, 12), (130, 50), (192, 8)]
+  drawn = rng.sample([0, 1, 2, 3, 4, 5, 6], 7).map(shift => (speeds[rng.below(4)], shift))
+  for ((tempo, stretch), shift) in drawn + [((96, 8), 6)] {
     tab.type("Tempo", "{tempo}")
     tab.type("Stretch limit", "{stretch}")
     tab.type("Pitch limit", "{shift}")
@@ -136,4 +137,50 @@ test "however a version was settled on, it stays wherever the limits and the tem
   }
 
   expect checks >= 12
+}
+
+test "a card says when its pick is ruled out, and the pick returns once it's allowed" {
+  set_time_limit(120s)
+  tab = open_tab("/")
+  tab.click("Gravel Octaves")
+  tab.click("Star this loop")
+  tab.type("Pitch limit", "6")
+  tab.click("Back to the best")
+  expect not tab.is_visible("Back to the best")
+  tab.click("Normal, −4 st: No clashes")
+  expect tab.has_text(css(".versions header"), "This is your pick. Back to the best")
+
+  shown = css("tr:has([aria-current=true]) :is(.shift, .picked), .hear small")
+  tab.type("Pitch limit", "3")
+  expect tab.texts(shown) == ["0 st", "76 · No clashes · Not the version you picked"]
+  expect tab.has_text(css(".versions header"), "Nor is your pick. Back to the best")
+  tab.type("Pitch limit", "4")
+  expect tab.texts(shown) == ["−4 st", "your pick", "87 · No clashes"]
+
+  // At half the tempo, it's only within reach in double time.
+  tab.type("Tempo", "48")
+  expect tab.is_visible("Not the version you picked")
+  tab.click("Back to the best")
+  expect not tab.is_visible("Not the version you picked")
+  tab.type("Tempo", "96")
+  expect tab.texts(shown) == ["−4 st", "87 · No clashes"]
+}
+
+test "removing a star neither drops a pick nor makes one, and a star picks only for its chords" {
+  set_time_limit(120s)
+  tab = open_tab("/")
+  shown = css("tr:has([aria-current=true]) :is(.shift, .picked)")
+  tab.click("Gravel Octaves")
+  tab.click("Star this loop")
+  tab.type("Pitch limit", "6")
+  tab.type("Chords", "Bm G D A")
+  expect tab.texts(shown) == ["−2 st"] and not tab.is_visible("Back to the best")
+  tab.click("Remove Gravel Octaves")
+  expect tab.texts(shown) == ["−2 st"]
+
+  tab.type("Chords", "Am F C G")
+  for _ in 0..3 {
+    expect tab.texts(shown) == ["0 st", "your pick"]
+    tab.click("Star this loop")
+  }
 }

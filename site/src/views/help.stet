@@ -25,7 +25,8 @@ pub view Help(on.close) {
     <h2>"How it works"</h2>
     <p>
       "Enter your song’s tempo and chords. Every loop is then tried in half, normal and double time, "
-      "at each pitch that your limits allow. You see and hear its version that clashes least often."
+      "at each pitch that your limits allow. You see and hear its version that clashes least often, "
+      "until you star the loop or choose a version. That’s then your pick for these chords."
     </p>
     <h3>"Clashes"</h3>
     <p>

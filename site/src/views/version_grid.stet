@@ -1,29 +1,29 @@
 // Shows every version of a loop that was tried, and lets another be picked.
 import ./wording { clashes_text, signed, stretch_text }
-import ../fitting/fits { Fit, best_fit, try_every_version }
+import ../fitting/fits { Fit, try_every_version }
 import ../fitting/versions { Feel, Version, shifts, stretch_in_tenths }
 import ../state/results
 import ../state/selection
 
 pub view VersionGrid(fit: Fit) {
   live tried = try_every_version(fit.pattern, fit.brief)
-  live best = best_fit(fit.pattern, fit.brief)?.version
 
   fn pick(version: Version?) {
     selection.choose(fit.pattern.id)
-    results.pick(fit.pattern.id, if version == @best { none } else { version })
+    results.pick(fit.pattern.id, version)
   }
 
   <section class="versions" tabindex="-1">
     <header>
       <h3>"{@tried.size.with_noun("version", "versions")} tried"</h3>
-      if fit.version == @best {
-        <p>"Numbers are clashes. Choose any to use it instead. Striped ones aren’t allowed."</p>
-      } else {
+      if results.picks.has(fit.pattern.id) {
         <p>
-          "This is your pick. "
+          "Numbers are clashes. Striped ones aren’t allowed. "
+          if results.replaces_pick(fit) { "Nor is your pick. " } else { "This is your pick. " }
           <button class="link" on.click={pick(none)}>"Back to the best"</button>
         </p>
+      } else {
+        <p>"Numbers are clashes. Choose any to use it instead. Striped ones aren’t allowed."</p>
       }
     </header>
     <div class="cells">

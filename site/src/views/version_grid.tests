@@ -39,7 +39,7 @@ test "a picked version is the one that's scored and heard, while the limits allo
   expect tab.texts(css("tr:has(.picked) :is(.clashes, .shift)")) == ["2 clashes", "+2 st"]
 
   tab.type("Pitch limit", "1")
-  expect heard(tab) == "C2" and not tab.is_visible("Back to the best")
+  expect heard(tab) == "C2" and tab.is_visible("Back to the best")
   tab.type("Pitch limit", "2")
   expect heard(tab) == "C♯2"
   tab.click("Back to the best")
