@@ -1,4 +1,4 @@
-import test_tabs { css, open_tab, wait }
+import test_tabs { BrowserTab, css, open_tab, wait }
 
 with test_tabs
 
@@ -7,6 +7,24 @@ test "the form says how it has read the chords" {
   expect tab.texts(css("#chords-hint b")) == ["4 bars, likely in A minor."]
   tab.type("Chords", "D A | G")
   expect tab.texts(css("#chords-hint b")) == ["2 bars, likely in D major."]
+}
+
+fn paste_over(tab: BrowserTab, text: Str) {
+  tab.press_in("Chords", "ctrl+a")
+  tab.paste("Chords", text)
+}
+
+test "a chart that's pasted as two lines keeps its four bars" {
+  set_time_limit(120s)
+  tab = open_tab("/")
+  results = css("#chords-hint b, .roll .names b, td :is(.row-link, .points, .shift)")
+  typed = tab.texts(results)
+  for text in ["Am | F\nC | G", "| Am | F |\n| C | G |", "Am F\nC G"] {
+    tab.type("Chords", "D")
+    paste_over(tab, text)
+    expect tab.texts(css("#chords-hint b")) == ["4 bars, likely in A minor."]
+    expect tab.texts(results) == typed
+  }
 }
 
 test "a mistake gets advice, which goes once it's mended" {
