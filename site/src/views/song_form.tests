@@ -1,3 +1,4 @@
+import random
 import test_tabs { BrowserTab, css, open_tab, wait }
 
 with test_tabs
@@ -24,6 +25,29 @@ test "a chart that's pasted as two lines keeps its four bars" {
     paste_over(tab, text)
     expect tab.texts(css("#chords-hint b")) == ["4 bars, likely in A minor."]
     expect tab.texts(results) == typed
+  }
+}
+
+test "a chart has the bars that were written, however its lines end and wherever they're pasted" {
+  set_time_limit(240s)
+  tab = open_tab("/")
+  var rng = random.new(1)
+  for line_end in ["\n", "\r\n", "\r", " \n\n ", " |\n", "\n| ", " |\r\n| "] {
+    // The bar line is either in what's pasted, or in the field already, on either side.
+    for side in 0..3 {
+      bars = rng.sample(["Am", "F G", "C", "Dm7 G7", "E7 Am D"], 4)
+      (before, pasted, after) = match side {
+        0 => ("", "{bars[0]} | {bars[1..].join(line_end)}{line_end}", "")
+        1 => ("{bars[0]} | {bars[1]}", "{line_end}{bars[2..].join(line_end)}", "")
+        else => ("", "{bars[..2].join(line_end)}{line_end}", "{bars[2]} | {bars[3]}")
+      }
+
+      paste_over(tab, "{before} {after}")
+      if before.is_empty() { tab.press("home") }
+      tab.paste("Chords", pasted)
+      expect tab.texts(css(".roll .names"))[..4].join(" | ") == bars.join(" | ")
+      expect tab.texts(css("#chords-hint b"))[0].starts_with("4 bars")
+    }
   }
 }
 
