@@ -23,7 +23,6 @@ It's written in Stet, whose pages are experimental, and has been tried only in C
 3. **Should these charts be read otherwise?** Each is accepted, and only the count of bars or the roll shows how it was read.
    - `C / / / G / / /` has no bar lines, so it's eight bars, and not two.
    - `C | | F` is two bars, since an empty bar is skipped and not held.
-   - A pasted line break is a space, so `Am | F` above `C | G` is three bars, and not four.
    - `Cm7 b5` is Cm7 and then B5, since a chord may be in lower case.
    - `C(9)` is C9, with its seventh, and not Cadd9.
 5. **Should more be kept?** A reload forgets the layers, the filters and which loop is open. Once their tabs are closed, only the song that was last changed is left.
@@ -40,6 +39,7 @@ It's written in Stet, whose pages are experimental, and has been tried only in C
 - **A short loop** repeats, and starts again with the chords. Under a long one, the chords repeat until it has all been heard.
 - **A switch during play** picks up the notes that have already begun, but a drum waits for its next hit. Two loops that have the same note both play it.
 - **Busyness** is hits a bar as they're heard, so double time doubles it.
+- **A line break** that's pasted or dropped ends a bar if the chart has bar lines, and is a space if it doesn't.
 - **A song** is up to 32 bars of 4/4, at 30 to 300 BPM, with up to two decimals.
 
 ## The rules, and what's proved

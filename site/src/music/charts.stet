@@ -81,6 +81,18 @@ pub fn parse_chart(text: Str) -> Chart {
   Chart { beats }
 }
 
+// Puts lines of bars on one line, with a bar line wherever a break doesn't have one beside it.
+pub fn join_lines(text: Str) -> Text {
+  var joined = ""
+  for index, line in text.replace("\r", "\n").split('\n').list() {
+    has_bar_line = joined.trim().ends_with("|") or line.trim().starts_with("|")
+    if index > 0 { joined.add(if has_bar_line { " " } else { " | " }) }
+    joined.add(line)
+  }
+
+  joined
+}
+
 // Returns the words of each bar. Without bar lines, each word is a bar.
 fn split_bars(text: Str) -> List<List<Text>> {
   if not text.has('|') { return words_in(text).map(word => [word]) }

@@ -1,6 +1,8 @@
 // The strip along the top, where the song and the limits are entered.
+import browser
 import widgets/dialog
 import ../fitting/versions { Limits, max_shift, max_stretch }
+import ../music/charts { join_lines }
 import ../music/songs { tempo_text }
 import ../music/tapping { Tapper }
 import ../state/desk { Example }
@@ -63,6 +65,20 @@ action try_example(example: Example) {
   }
 }
 
+// The field would turn a line break that's pasted or dropped into a space, which is right only in a
+// chart without bar lines.
+fn keep_line_breaks(event: TextEvent) {
+  joined = join_lines(event.text)
+  if joined == event.text { return }
+  (from, to) = event.selection else return
+  chart = "{desk.chords_text[..from]}{event.text}{desk.chords_text[to..]}"
+  if not chart.has('|') { return }
+
+  // The browser makes the edit, so that it places the caret and can undo it.
+  event.prevent_default()
+  _ = document.exec_command(:insert_text, joined)
+}
+
 view ChordsField() {
   song = desk.brief.song
 
@@ -86,6 +102,8 @@ view ChordsField() {
       aria-invalid={desk.chords_advice is not none}
       value={desk.chords_text}
       on.input={desk.type_chords(value)}
+      on.paste={keep_line_breaks(event)}
+      on.beforeinput={keep_line_breaks(event)}
       on.keydown.enter={if desk.chords_advice is none { playback.play() }}
     />
     <small id="chords-hint" aria-live="polite" class.danger={desk.chords_advice is not none}>

@@ -51,6 +51,24 @@ test "a chart has the bars that were written, however its lines end and wherever
   }
 }
 
+test "a paste of several lines replaces the selection, leaves the caret after it, and is undone" {
+  tab = open_tab("/")
+  tab.type("Chords", "B♭ | G")
+  tab.press("shift+left")
+  tab.paste("Chords", "F\nC")
+  tab.press("7")
+  expect tab.value("Chords") == "B♭ | F | C7"
+  expect tab.texts(css("#chords-hint b"))[0].starts_with("3 bars")
+
+  paste_over(tab, "Am | F\nC | G")
+  tab.press("ctrl+z")
+  expect tab.value("Chords") == "B♭ | F | C7"
+
+  // The bar lines that are replaced don't count.
+  paste_over(tab, "Am F\nC G")
+  expect tab.value("Chords") == "Am F C G"
+}
+
 test "a mistake gets advice, which goes once it's mended" {
   tab = open_tab("/")
   tab.type("Chords", "Am H")
