@@ -86,7 +86,10 @@ pub fn join_lines(text: Str) -> Text {
   var joined = ""
   for index, line in text.replace("\r", "\n").split('\n').list() {
     has_bar_line = joined.trim().ends_with("|") or line.trim().starts_with("|")
-    if index > 0 { joined.add(if has_bar_line { " " } else { " | " }) }
+    if index > 0 {
+      joined.add(if has_bar_line { " " } else { " | " })
+    }
+
     joined.add(line)
   }
 

@@ -31,6 +31,24 @@ test "mistakes are named" {
   expect parse_chart("C ".repeat(33)) fails :too_long
 }
 
+fn advice_on(text: Str) -> Text? {
+  _ = parse_chart(text) catch mistake { return mistake.advice() }
+  none
+}
+
+test "a slash without bar lines is refused, since how long it holds is a guess" {
+  expect advice_on(each("C / / / G / / /", "Am / F / C / G"))
+    == "A lone / needs bar lines. Add them, as in C / / / | G, or use % to repeat a bar."
+  expect parse_chart(each("C / / / | G / / /", "C/E G", "C6/9 %", "C | | F")).bars() == 2
+}
+
+test "an alteration that's come away from its chord isn't read as a B" {
+  expect advice_on("Cm7 b5")
+    == "Join “b5” to its chord, or write a capital B if it’s a chord itself."
+  expect parse_chart(each("Cm7 B5", "Cm7b5 G7(b9, b13)", "b7 bb9")).bars() == 2
+  expect parse_chart("am f c g").bars() == 4
+}
+
 test "changes hold a chord to the end of its bar, and go round again" {
   changes = parse_chart("C | C / / G").changes(3)
   expect changes.map(it => "{it.chord.name} {it.beat}+{it.beats}")
