@@ -92,3 +92,21 @@ test "a line has just the chords that were written, however they're punctuated" 
   expect chart.changes(chart.bars()).map(it => it.chord.tones)
     == symbols.filter_map(it => parse_chord(it.written(:plain))?.tones)
 }
+
+// What a player might write after a chord, and which isn't another chord.
+const marks = "/ b5 #5 b9 #9 #11 b13 ♭ ♭5 ♭6 ♭7 ♭9 ♭13 ♯9 (b9) b13) 7 sus4 add9".words().list()
+
+test "a stray mark is refused, or else adds no bar and no root to the song" (
+  symbols: Symbols,
+  place: u8,
+) {
+  (mark, gap) = (marks[each(0..marks.size)], each(" ", ", ", " - "))
+  words = symbols.map(it => it.written(it.style))
+  var marked = copy words
+  marked[Int(place) % words.size] += "{gap}{mark}"
+
+  separator = each(" ", " | ")
+  chart = parse_chart(marked.join(separator) + separator) catch _ { return }
+  expect chart.beats.map(chord => chord.root)
+    == parse_chart(words.join(separator)).beats.map(chord => chord.root)
+}
