@@ -57,12 +57,22 @@ pub spec fn covers(changes: [Change], chart: Chart, beats: Int) -> Bool {
 
 pub spec fn Change.is_on(self, beat: Int) -> Bool { @beat <= beat < @beat + @beats }
 
-pub type ChartError = empty | not_a_chord(Text) | crowded_bar(Int) | nothing_to_repeat | too_long
+pub type ChartError =
+  | empty
+  | not_a_chord(Text)
+  | stray_flat(Text)
+  | lone_slash
+  | crowded_bar(Int)
+  | nothing_to_repeat
+  | too_long
 
 pub fn ChartError.advice(self) -> Text {
   match self {
     :empty => "Type some chords, such as Am F C G."
     :not_a_chord(word) => "Can’t read “{word}” as a chord."
+    :stray_flat(word) => "Join “{word}” to its chord, or write a capital B if it’s a chord itself."
+    :lone_slash =>
+      "A lone / needs bar lines. Add them, as in C / / / | G, or use % to repeat a bar."
     :crowded_bar(number) => "Bar {number} has more than four chords."
     :nothing_to_repeat => "Begin with a chord, since % and / repeat what came before."
     :too_long => "That’s more than {max_bars} bars, so enter one section at a time."
@@ -96,9 +106,15 @@ pub fn join_lines(text: Str) -> Text {
   joined
 }
 
-// Returns the words of each bar. Without bar lines, each word is a bar.
+// Returns the words of each bar. Without bar lines, each word is a bar, and a slash could as well
+// mean a beat or a bar line.
 fn split_bars(text: Str) -> List<List<Text>> {
-  if not text.has('|') { return words_in(text).map(word => [word]) }
+  if not text.has('|') {
+    words = words_in(text)
+    if words.has("/") { fail ChartError.lone_slash }
+    return words.map(word => [word])
+  }
+
   text.split('|').list().map(bar => words_in(bar)).filter(words => not words.is_empty())
 }
 
@@ -143,7 +159,13 @@ fn read_word(word: Str, beats_before: [Chord]) -> Chord {
     return beats_before.last() else fail ChartError.nothing_to_repeat
   }
 
+  if is_stray_flat(word) { fail ChartError.stray_flat(word) }
   parse_chord(word) else fail ChartError.not_a_chord(word)
+}
+
+// These belong to the chord before, but would be read as a B, since a chord may be in lower case.
+fn is_stray_flat(word: Str) -> Bool {
+  word.starts_with("♭") or word.replace(")", "") is "b5" | "b9" | "b13"
 }
 
 // How a bar's four beats are shared among its chords.

@@ -81,6 +81,37 @@ test "a mistake gets advice, which goes once it's mended" {
   expect tab.count(css("[aria-invalid=true]")) == 0
 }
 
+test "a chart that would be a guess gets advice, and the last chords stay in use" {
+  set_time_limit(120s)
+  tab = open_tab("/")
+  tab.type("Chords", "D G")
+  for (text, advice) in [
+    ("C / / / G / / /", "A lone / needs bar lines."),
+    ("Am / F / C / G", "use % to repeat a bar. Still using the last chords."),
+    ("Cm7 b5", "Join “b5” to its chord"),
+  ] {
+    paste_over(tab, text)
+    expect tab.has_text(css("#chords-hint"), advice)
+    expect tab.texts(css(".roll .names b"))[..2] == ["D", "G"]
+  }
+}
+
+test "a chart that was saved before it was refused stays in its field, with the advice" {
+  set_time_limit(120s)
+  other = open_tab("/")
+  other.store(
+    :local,
+    "desk",
+    `{"tempo":"96","chords":"Cm7 b5","limits":{"stretch":8,"shift":3},"typed_tempo":"96","typed_chords":"Cm7 b5"}`,
+  )
+  tab = open_tab("/")
+  for _ in 0..2 {
+    expect tab.value("Chords") == "Cm7 b5" and tab.has_text(css("#chords-hint"), "Join “b5”")
+    tab.type("Pitch limit", "4")
+    tab.reload()
+  }
+}
+
 test "a tempo that's too fine is told so" {
   tab = open_tab("/")
   tab.type("Tempo", "117.453")
