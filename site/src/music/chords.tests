@@ -29,6 +29,11 @@ test "an alteration doesn't take away another degree that falls on the same note
   expect spelled("C7sus4(#11)") == "C G B♭ F F♯"
 }
 
+test "a nine in brackets is added, and brings no seventh" {
+  expect spelled("C(9)") == "C E G D"
+  expect spelled("Cm(9)") == "C E♭ G D"
+}
+
 test "every quality and alteration has its notes, however it's written" {
   for (symbols, notes) in [
     ("C Cmaj CM", "C E G"),
