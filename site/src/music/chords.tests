@@ -132,3 +132,16 @@ test "a chord has each of its degrees once, less only those that its endings rep
     }
   }
 }
+
+test "a nine in brackets means add9, whatever the triad's spelling and whatever follows it" {
+  (root, quality) = (each("C", "f#", "B♭"), each("", "m", "min", "-"))
+  for (ending, _, _) in endings {
+    for bass in ["", "/E"] {
+      added = parse_chord("{root}{quality}add9{ending}{bass}") else panic("it's a chord")
+      for nine in ["(9){ending}", "(9,{ending})", "(9)({ending})"] {
+        symbol = "{root}{quality}{nine}{bass}"
+        expect (symbol, parse_chord(symbol)?.tones) == (symbol, some(added.tones))
+      }
+    }
+  }
+}
