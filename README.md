@@ -22,7 +22,6 @@ It's written in Stet, whose pages are experimental, and has been tried only in C
 1. **Should the stretch limit be on speed or on length?** It's on speed, so ±10% lets a loop get 11% longer, and ±50% twice as long. A limit on both would list fewer loops.
 3. **Should these charts be read otherwise?** Each is accepted, and only the count of bars or the roll shows how it was read.
    - `C | | F` is two bars, since an empty bar is skipped and not held.
-   - `C(9)` is C9, with its seventh, and not Cadd9.
 5. **Should more be kept?** A reload forgets the layers, the filters and which loop is open. Once their tabs are closed, only the song that was last changed is left.
 
 ## What the brief left open
@@ -39,6 +38,7 @@ It's written in Stet, whose pages are experimental, and has been tried only in C
 - **Busyness** is hits a bar as they're heard, so double time doubles it.
 - **A line break** that's pasted or dropped ends a bar if the chart has bar lines, and is a space if it doesn't.
 - **A chart that would be a guess is refused,** with advice, and the last chords stay in use. That's one with a lone `/` and no bar lines, or with `b5`, `b9` or `b13` as a word of its own, or a word that begins with `♭`. Other chords may be in lower case. A saved chart that's refused stays in its field, and the first visit's chords are used until it's mended.
+- **`C(9)` is Cadd9,** and `Cm(9)` is Cmadd9. Other brackets change nothing, so `Cmaj(9)`, `C(11)` and `C(13)` have their sevenths.
 - **A song** is up to 32 bars of 4/4, at 30 to 300 BPM, with up to two decimals.
 
 ## The rules, and what's proved

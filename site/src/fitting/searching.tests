@@ -202,3 +202,13 @@ test "the search gives the slow model's versions and points, in order, whatever 
   ranks = found.map(fit => (100 - fit.score.points(), fit.score.clashes))
   expect ranks == ranks.sorted()
 }
+
+test "a nine in brackets gives the results of add9" {
+  library = catalog.generate()
+  [bracketed, added] = ["C(9) Cm(9)", "Cadd9 Cmadd9"].map(chords => {
+    found = search(library, brief_for(chords, tempo: 96, stretch: 8, shift: 3))
+    found.map(fit => (fit.pattern.id, fit.version, fit.score))
+  }) else panic("there are two charts")
+
+  expect bracketed == added and not added.is_empty()
+}

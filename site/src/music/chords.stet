@@ -10,7 +10,7 @@ pub fn parse_chord(symbol: Str) -> Chord? {
   plain = symbol.replace("♯", "#").replace("♭", "b").replace("6/9", "69")
   (upper, under_slash) = plain.cut('/')
   (root, suffix) = try split_note(upper)
-  intervals = try parse_suffix(suffix.replace("(", "").replace(")", "").replace(",", ""))
+  intervals = try parse_suffix(without_brackets(suffix))
   var chord = Chord {
     name: capitalized(upper),
     root,
@@ -27,6 +27,13 @@ pub fn parse_chord(symbol: Str) -> Chord? {
   }
 
   chord
+}
+
+// Brackets change nothing, except that C(9) is Cadd9, without the seventh of C9.
+fn without_brackets(suffix: Str) -> Text {
+  is_added = suffix.cut_text("(9") is ("" | "m" | "min" | "-", some(_))
+  spelled = if is_added { suffix.replace("(9", "add9") } else { suffix }
+  spelled.replace("(", "").replace(")", "").replace(",", "")
 }
 
 // The text has to begin with a note's letter.

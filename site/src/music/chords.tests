@@ -32,6 +32,8 @@ test "an alteration doesn't take away another degree that falls on the same note
 test "a nine in brackets is added, and brings no seventh" {
   expect spelled("C(9)") == "C E G D"
   expect spelled("Cm(9)") == "C E♭ G D"
+  expect spelled("C6(9)") == "C E G A D"
+  expect spelled(each("C(maj9)", "Cmaj(9)")) == "C E G B D"
 }
 
 test "every quality and alteration has its notes, however it's written" {
