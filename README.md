@@ -7,7 +7,7 @@ A loop browser that starts from your song. It tries each of 800 generated loops 
 3. **Play a result** over the chords. The panel shows it bar by bar, with every version that was tried, and you can pick another.
 4. **Star your finalists,** and switch between them with the keys 1 to 9 without losing the beat. Layer one to keep it playing under the others, and download the winner as MIDI.
 
-Press `?` on the page for the other keys. The song, the limits, the picks and the finalists are kept in the browser. Each tab has its own song and limits, and all tabs share the picks and the finalists.
+Press `v` to go to the open version in the panel's grid, and `?` for the other keys. The song, the limits, the picks and the finalists are kept in the browser. Each tab has its own song and limits, and all tabs share the picks and the finalists.
 
     stet run --watch     # serves it on this computer
     stet prove           # proves the claims

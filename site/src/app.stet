@@ -15,6 +15,7 @@ import ./views/help { Help, Shortcut, commands }
 import ./views/loop_browser { LoopBrowser }
 import ./views/song_form { SongForm }
 import ./views/transport { Transport }
+import ./views/version_grid { focus_open_version }
 
 // An example never takes the place of the engineer's own song unless he has said that it may.
 claim before desk.load(_) {
@@ -30,6 +31,7 @@ fn run(shortcut: Shortcut) {
     :next => selection.step(1)
     :previous => selection.step(-1)
     :star => finalists.toggle(selection.current_id else return)
+    :versions => focus_open_version()
     :chords => playback.set_has_chords(not playback.has_chords)
     :finalist(number) => hear_finalist(number)
     :help => @shows_help = true

@@ -142,6 +142,31 @@ test "typing chords runs no shortcuts, and Enter plays them" {
   expect tab.is_visible("Stop")
 }
 
+test "v goes to the open version in the grid, unless it's typed or no loop is open" {
+  set_time_limit(120s)
+  tab = open_tab("/")
+  tab.resize(390, 700)
+  tab.click("Tundra Pump")
+  tab.press("v")
+  expect tab.is_focused("Double time, −2 st: No clashes") and not tab.is_visible("your pick")
+  cell = tab.bounding_box("Double time, −2 st: No clashes")
+  expect cell.y >= 0.0 and cell.y + cell.height <= tab.bounding_box(css(".dock")).y
+
+  // It follows the open loop.
+  tab.press("j")
+  tab.press("v")
+  expect tab.is_focused("Normal, −3 st: No clashes")
+
+  tab.press_in("Chords", "end")
+  tab.press("v")
+  expect tab.value("Chords") == "Am F C Gv" and tab.is_focused("Chords")
+
+  tab.type("Tempo", "180.25")
+  tab.type("Stretch limit", "0")
+  tab.press_in("Bass", "v")
+  expect tab.count(css("h2")) == 0 and tab.is_focused("Bass")
+}
+
 test "nothing can be found out only by resting the pointer on it" {
   tab = open_tab("/")
   tab.click("Star this loop")
@@ -164,7 +189,8 @@ test "nothing can be found out only by resting the pointer on it" {
 test "help opens and closes" {
   tab = open_tab("/")
   tab.press("?")
-  expect tab.is_visible("Writing chords")
+  expect tab.is_visible("Writing chords") and tab.is_visible("Go to the open version in the grid")
+  expect tab.has_text(css(".help"), "whatever is struck first before the next one stands in")
   tab.click("Close")
   expect not tab.is_visible("Writing chords")
 }

@@ -2,13 +2,14 @@
 import widgets/dialog
 import widgets/shortcuts { Command }
 
-pub type Shortcut = play | next | previous | star | chords | finalist(Int) | help
+pub type Shortcut = play | next | previous | star | versions | chords | finalist(Int) | help
 
 const listed: List<Command<Shortcut>> = [
   Command { id: :play, label: "Play or stop", keys: "space" },
   Command { id: :next, label: "Next result", keys: "j" },
   Command { id: :previous, label: "Previous result", keys: "k" },
   Command { id: :star, label: "Star the open loop", keys: "s" },
+  Command { id: :versions, label: "Go to the open version in the grid", keys: "v" },
   Command { id: :chords, label: "Turn the chords on or off", keys: "c" },
   Command { id: :finalist(1), label: "Hear the first finalist, and so on up to 9", keys: "1" },
   Command { id: :help, label: "Show this help", keys: "?" },

@@ -10,6 +10,8 @@ small { font-size: 0.7rem; text-align: center }
 .version, .barred { height: 1.6rem; border-radius: 4px }
 .barred { background: repeating-linear-gradient(135deg, #ffffff0d 0 2px, transparent 2px 6px) }
 .version { display: block; font: 600 0.8rem var(--digits); text-align: center }
+/* The dock can lie over the foot of the window, and mustn't hide a version that takes the focus. */
+.version { scroll-margin-bottom: 9rem }
 .version:hover { filter: brightness(1.25) }
 .version.clean { color: var(--well); background-image: linear-gradient(var(--in-chord), var(--in-chord)) }
 .version[aria-pressed="true"] { box-shadow: 0 0 0 2px white }

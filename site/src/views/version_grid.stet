@@ -52,6 +52,9 @@ pub view VersionGrid(fit: Fit) {
   </section>
 }
 
+// With no loop open there's no grid, and the focus stays where it is.
+pub fn focus_open_version() { Window.focus_match(".version[aria-pressed=true]", 0) }
+
 fn why_barred(fit: Fit, shift: Int) -> Text {
   if fit.pattern.instrument == :drums and shift != 0 { return "Drums are never shifted" }
   "Outside your limits"
