@@ -7,22 +7,15 @@ A loop browser that starts from your song. It tries each of 800 generated loops 
 3. **Play a result** over the chords. The panel shows it bar by bar, with every version that was tried, and you can pick another.
 4. **Star your finalists,** and switch between them with the keys 1 to 9 without losing the beat. Layer one to keep it playing under the others, and download the winner as MIDI.
 
-Press `v` to go to the open version in the panel's grid, and `?` for the other keys. The song, the limits, the picks and the finalists are kept in the browser. Each tab has its own song and limits, and all tabs share the picks and the finalists.
+Press `v` to go to the open version in the panel's grid, and `?` for the other keys. The song, the limits, the picks and the finalists are kept in the browser. Each tab has its own song and limits, and all tabs share the picks and the finalists. Once their tabs are closed, only the song that was last changed is left. A reload forgets the layers, the filters and which loop is open.
 
     stet run --watch     # serves it on this computer
     stet prove           # proves the claims
     stet test            # runs the tests, of which the page's need Chromium
-    stet test --scripts  # also listens to the built page, which needs Python 3.10
+    stet test --scripts  # also runs the built page, which needs Python 3.10
     stet release         # writes the site to site/dist
 
 It's written in Stet, whose pages are experimental, and has been tried only in Chromium. Sound needs https, or a server on your own computer.
-
-## Questions for the owner
-
-1. **Should the stretch limit be on speed or on length?** It's on speed, so ±10% lets a loop get 11% longer, and ±50% twice as long. A limit on both would list fewer loops.
-3. **Should these charts be read otherwise?** Each is accepted, and only the count of bars or the roll shows how it was read.
-   - `C | | F` is two bars, since an empty bar is skipped and not held.
-5. **Should more be kept?** A reload forgets the layers, the filters and which loop is open. Once their tabs are closed, only the song that was last changed is left.
 
 ## What the brief left open
 
@@ -36,6 +29,7 @@ It's written in Stet, whose pages are experimental, and has been tried only in C
 - **A short loop** repeats, and starts again with the chords. Under a long one, the chords repeat until it has all been heard.
 - **A switch during play** picks up the notes that have already begun, but a drum waits for its next hit. Two loops that have the same note both play it.
 - **Busyness** is hits a bar as they're heard, so double time doubles it.
+- **An empty bar** is skipped, so `C | | F` is two bars.
 - **A line break** that's pasted or dropped ends a bar if the chart has bar lines, and is a space if it doesn't.
 - **A chart that would be a guess is refused,** with advice, and the last chords stay in use. That's one with a lone `/` and no bar lines, or with `b5`, `b9` or `b13` as a word of its own, or a word that begins with `♭`. Other chords may be in lower case. A saved chart that's refused stays in its field, and the first visit's chords are used until it's mended.
 - **`C(9)` is Cadd9,** and `Cm(9)` is Cmadd9. Other brackets change nothing, so `Cmaj(9)`, `C(11)` and `C(13)` have their sevenths.
@@ -50,18 +44,19 @@ It's written in Stet, whose pages are experimental, and has been tried only in C
 | A shift moves every note by the same whole number of semitones | A result has all of its loop's notes, in order, each moved by its shift | That each instrument is in tune |
 | The audition plays exactly the version that was scored | A result's score is that of its own notes. A mix has those same notes at the song's tempo, in step with the chords that they were scored over. Wherever it has got to, the synthesizer holds a voice for every note that's due and for no other, even after a switch, and no two loops share a voice | That a note has only one voice, and that the voices become the right samples at the right time. That the page mixes the open loop and its layers, plays them at the sound card's rate, and passes on each change |
 | A loop repeats to fill the chart | Every repeat has the loop's rhythm and accents, at the feel's speed. The repeats fill the fewest rounds of the chords that hold the whole loop, and no note runs past their end | |
-| Clashes are counted on strong beats | A strong beat counts exactly when a note that sounds on it, or stands in for it, clashes, as defined above. In a pitched loop, it's a rest exactly when there's no such note. So half a bar of nothing but clashing notes always counts, however they're timed. Drums never clash | Reading the chords that you type, and what the lamps, the roll, the grid and the filter show |
+| Clashes are counted on strong beats | A strong beat counts exactly when a note that sounds on it, or stands in for it, clashes, as defined above. In a pitched loop, it's a rest exactly when there's no such note. So half a bar of nothing but clashing notes always counts, however they're timed. Drums never clash | Reading the chords that you type or paste, and what the lamps, the roll, the grid and the filter show |
 | A loop is listed as its pick, or else its best | The search lists a loop once, as its pick if the limits allow that. Otherwise no allowed version has fewer clashes a bar, or as few and a higher fit. The results are in order of fit, and then of clashes | The points that make up a fit. That a star or the grid makes a pick, which is kept, and used only over its own chords |
 | An example never replaces your song unasked | An example is loaded only if the page has found one in the form already, or you've agreed | Telling an example from your song |
 
 The proofs cover calls that return, and don't rule out a panic. That a mix's loops were scored for its song, and that none is in it twice, is checked on every call. Guessing the key, the filters, saving and MIDI files are only tested.
 
 - **The search** is compared with a slow model on generated songs, for its versions, clashes, points, picks and order.
-- **Chords** are compared with a model that spells them in degrees, and generated lines are read back.
+- **Chords** are compared with a model that spells them in degrees, and generated lines are read back, with and without stray marks.
 - **The synthesizer's** samples are measured, and a whole band is compared with its notes recorded one at a time.
 - **Every library loop's MIDI file** is read back, and compared with the scored notes.
 - **Page tests** see the synthesizer's voices, but only on its first tick.
 - **`test/listen.py`** records the built page in Chromium. It checks a bass line's pitches and times, through a new tempo and a new pick, the chords at a second sample rate, and that a busy page loses none of the first beat.
+- **`test/drop.py`** drops two lines of chords on the built page.
 
 ## The code
 
