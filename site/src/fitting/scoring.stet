@@ -57,19 +57,9 @@ pub fn judged_ticks(part: Part) -> List<Int?> {
 
   var ticks: List<Int?> = List.filled(part.bars * strong_beats_per_bar, none)
   for index, note in part.notes {
-    invariant ticks.size == part.bars * strong_beats_per_bar
     invariant every beat in 0..ticks.size { is_first_sound(ticks[beat], part.notes[..index], beat) }
 
     for beat in note.start / ticks_per_strong_beat..note.end.ceil_div(ticks_per_strong_beat) {
-      invariant ticks.size == part.bars * strong_beats_per_bar
-      invariant every other in 0..ticks.size {
-        is_first_sound(
-          ticks[other],
-          part.notes[..if other < beat { index + 1 } else { index }],
-          other,
-        )
-      }
-
       tick = max(note.start, beat * ticks_per_strong_beat)
       ticks[beat] = min(tick, ticks[beat] else tick)
     }
@@ -78,6 +68,7 @@ pub fn judged_ticks(part: Part) -> List<Int?> {
   ticks
 }
 
+// `found` is the first tick from this strong beat to the next at which any of the notes sounds.
 spec fn is_first_sound(found: Int?, notes: [Note], strong_beat: Int) -> Bool {
   tick = found else return every note in notes { not is_heard_from(note, strong_beat) }
   from = strong_beat * ticks_per_strong_beat
@@ -116,13 +107,11 @@ pub fn judge_strong_beats(part: Part, chart: Chart) -> List<Verdict> {
   ticks = judged_ticks(part)
   var verdicts = List.filled(ticks.size, Verdict.rest)
   for index, note in part.notes {
-    invariant verdicts.size == ticks.size
     invariant every beat in 0..ticks.size {
       is_worst(verdicts[beat], part.notes[..index], ticks[beat], part.instrument, chart)
     }
 
     for beat in note.start / ticks_per_strong_beat..note.end.ceil_div(ticks_per_strong_beat) {
-      invariant verdicts.size == ticks.size
       invariant every other in 0..ticks.size {
         done = part.notes[..if other < beat { index + 1 } else { index }]
         is_worst(verdicts[other], done, ticks[other], part.instrument, chart)
@@ -138,6 +127,7 @@ pub fn judge_strong_beats(part: Part, chart: Chart) -> List<Verdict> {
   verdicts
 }
 
+// The verdict is a clash, or a rest, just when the notes that sound at that tick make it one.
 spec fn is_worst(
   verdict: Verdict,
   notes: [Note],
