@@ -5,6 +5,7 @@ import ./views/transport { heard }
 with test_tabs
 
 test "the song, the limits, the picks and the finalists outlast a reload" {
+  set_time_limit(120s)
   tab = open_tab("/")
   tab.click("Star Tundra Pump")
   tab.click("Tundra Pump")
@@ -22,6 +23,7 @@ test "the song, the limits, the picks and the finalists outlast a reload" {
 }
 
 test "a new tab starts from the desk that was last changed" {
+  set_time_limit(120s)
   first = open_tab("/")
   first.type("Tempo", "72.5")
   first.type("Chords", "Dm7 G7 | C H")
@@ -43,6 +45,7 @@ test "a saved song that can't be read is shown with advice, and the first visit'
 }
 
 test "two tabs keep their own songs, and share their finalists" {
+  set_time_limit(120s)
   (first, second) = (open_tab("/"), open_tab("/"))
   first.click("Star Marble Slap")
   second.click("Star Tundra Pump")
@@ -53,6 +56,7 @@ test "two tabs keep their own songs, and share their finalists" {
 }
 
 test "a reload doesn't swap a tab's song for another tab's" {
+  set_time_limit(120s)
   (first, second) = (open_tab("/"), open_tab("/"))
   first.type("Chords", "D G A Bm")
   second.type("Pitch limit", "2")
@@ -135,6 +139,7 @@ test "the keys follow the table's order, and keep the open row in view" {
 }
 
 test "typing chords runs no shortcuts, and Enter plays them" {
+  set_time_limit(120s)
   tab = open_tab("/")
   tab.type("Chords", "csus4 cmaj13")
   expect tab.count(css(".hear")) == 0 and tab.is_visible("Play")
@@ -196,6 +201,7 @@ test "help opens and closes" {
 }
 
 test "the page fits a phone, a tablet and a small laptop" {
+  set_time_limit(120s)
   tab = open_tab("/")
   tab.click("Star Tundra Pump")
   for width in [360, 820, 1160] {

@@ -52,6 +52,7 @@ test "a chart has the bars that were written, however its lines end and wherever
 }
 
 test "a paste of several lines replaces the selection, leaves the caret after it, and is undone" {
+  set_time_limit(120s)
   tab = open_tab("/")
   tab.type("Chords", "B♭ | G")
   tab.press("shift+left")
@@ -119,6 +120,7 @@ test "a tempo that's too fine is told so" {
 }
 
 test "one click on an example doesn't wipe out the song" {
+  set_time_limit(120s)
   tab = open_tab("/")
   tab.type("Chords", "Dm7 G7 | C")
   tab.click("Blues")

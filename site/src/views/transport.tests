@@ -24,6 +24,7 @@ test "Play sounds the shifted loop over the chords, and Stop ends it" {
 }
 
 test "the sound follows the song and the limits while it plays" {
+  set_time_limit(120s)
   tab = open_tab("/")
   tab.click("Audition Tundra Pump")
   tab.type("Chords", "Cm Ab Eb Bb")

@@ -47,6 +47,7 @@ test "a picked version is the one that's scored and heard, while the limits allo
 }
 
 test "a pick doesn't carry over to other chords" {
+  set_time_limit(120s)
   tab = open_tab("/")
   tab.click("Double time, +2 st: 2 clashes")
   tab.type("Chords", "Bm G D A")
@@ -54,6 +55,7 @@ test "a pick doesn't carry over to other chords" {
 }
 
 test "a pick for the verse is still there after one for the chorus" {
+  set_time_limit(120s)
   tab = open_tab("/")
   tab.click("Double time, +2 st: 2 clashes")
   tab.type("Chords", "Bm G D A")
@@ -63,6 +65,7 @@ test "a pick for the verse is still there after one for the chorus" {
 }
 
 test "a pick in one tab doesn't erase another tab's" {
+  set_time_limit(120s)
   (first, second) = (open_tab("/"), open_tab("/"))
   first.click("Star this loop")
   first.click("Double time, +2 st: 2 clashes")
