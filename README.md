@@ -3,7 +3,7 @@
 A loop browser that starts from your song. It tries each of 800 generated loops in half, normal and double time, at every pitch that you allow, and ranks them by how they sit on your chords. It runs in the browser, with no server.
 
 1. **Enter the tempo and chords.** `Am F C/E G7` gives each chord a bar. In `Am | F G | C / / E7 | %`, chords share their bar, `/` holds a chord and `%` repeats a bar.
-2. **Set the limits** on stretch and pitch, and narrow by instrument and busyness.
+2. **Set the limits** on stretch and pitch, and narrow by instrument and busyness. If nothing is clash-free, allow recutting, which reorders a loop's bars to follow your chords.
 3. **Play a result** over the chords. The panel shows it bar by bar, with every version that was tried, and you can pick another.
 4. **Star your finalists,** and switch between them with the keys 1 to 9 without losing the beat. Layer one to keep it playing under the others, and download the winner as MIDI.
 
@@ -17,6 +17,18 @@ Press `v` to go to the open version in the panel's grid, and `?` for the other k
 
 It's written in Stet, whose pages are experimental, and has been tried only in Chromium. Sound needs https, or a server on your own computer.
 
+## Recutting
+
+"Allow recutting" is a third limit, and starts off. While it's on, each allowed feel and shift of a pitched loop is tried both as written and recut. Drums are never recut.
+
+- **A recut lasts as long as the version as written.** That time is cut into pieces at the song's bar lines, at the loop's bar lines, and on a third beat where the chord differs from the second beat's.
+- **Each piece is filled from the same place in one of the loop's bars,** so the groove stays. Over that piece alone, the bar has the fewest clashes, then for a bass the fewest missed roots, and then the least note time off the chord. A tie goes to the bar that would have played there as written, or else to the earliest.
+- **A note that's held across a cut** carries on if both pieces come from the same bar. Otherwise it ends there, and a piece that begins in the middle of a note strikes it afresh. A bar that's played twice running begins again, so nothing is held across one of the loop's bar lines.
+- **A recut is scored from its own notes,** and costs 3 more points of fit, even if no piece moved. The best version is chosen from both kinds, and a tie goes to one as written.
+- **A pick remembers its kind.** Turning the switch on never changes a pick, and turning it off rules a recut pick out until it's on again.
+- **The list offers to turn it on** when the chosen instrument has results and none is clash-free, whatever the other filters hide. "All" counts every result, drums included.
+- **The roll** numbers each piece with the loop's bar that it came from, counting from 1. The row, the panel, the finalist's card and the MIDI file's name say "recut".
+
 ## What the brief left open
 
 - **Stretch is the change of speed,** after any halving or doubling. So ±10% takes a loop at 100 down to 90, though that makes it 11% longer.
@@ -25,13 +37,13 @@ It's written in Stet, whose pages are experimental, and has been tried only in C
 - **A loop's best version** has the fewest clashes a bar, and then the highest fit. So 4 clashes in 8 bars of half time beat 3 in 4 bars.
 - **A pick** replaces the best version. Starring a loop picks the version that's shown, and so does choosing one in the grid, even the best. Removing a star leaves the pick, and "Back to the best" drops it. Picks are kept for each set of chords, and come back with them, so a finalist with no pick for these chords follows its best.
 - **While the limits or the tempo rule a pick out,** the best version is used, and a finalist's card says so. The pick returns once it's allowed again.
-- **Fit** is 100, less points for clashes, time off the chord or the key, roots that a bass misses, stretch and shift, and is never under 0. The weights are a matter of taste, and are in `fitting/scoring.stet`. The key is a guess, which affects the fit but never the clashes.
+- **Fit** is 100, less points for clashes, time off the chord or the key, roots that a bass misses, stretch, shift and recutting, and is never under 0. The weights are a matter of taste, and are in `fitting/scoring.stet`. The key is a guess, which affects the fit but never the clashes.
 - **A short loop** repeats, and starts again with the chords. Under a long one, the chords repeat until it has all been heard.
 - **A switch during play** picks up the notes that have already begun, but a drum waits for its next hit. Two loops that have the same note both play it.
 - **Busyness** is hits a bar as they're heard, so double time doubles it.
 - **An empty bar** is skipped, so `C | | F` is two bars.
 - **A line break** that's pasted or dropped ends a bar if the chart has bar lines, and is a space if it doesn't.
-- **A chart that would be a guess is refused,** with advice, and the last chords stay in use. That's one with a lone `/` and no bar lines, or with `b5`, `b9` or `b13` as a word of its own, or a word that begins with `♭`. Other chords may be in lower case. A saved chart that's refused stays in its field, and the first visit's chords are used until it's mended.
+- **A chart that would be a guess is refused,** with advice, and the last chords stay in use. That's one with a lone `/` and no bar lines, or with `b5`, `b9` or `b13` as a word of its own, or a word that begins with `♭`. Other chords may be in lower case. A saved chart that's refused stays in its field, and the first visit's chords are used until it's mended. Its hint names them.
 - **`C(9)` is Cadd9,** and `Cm(9)` is Cmadd9. Other brackets change nothing, so `Cmaj(9)`, `C(11)` and `C(13)` have their sevenths.
 - **A song** is up to 32 bars of 4/4, at 30 to 300 BPM, with up to two decimals.
 
