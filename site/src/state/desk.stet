@@ -16,8 +16,8 @@ pub table Example | label: Str | tempo: Str | chords: Str {
 
 expect Example.all.all(it => parse_tempo(it.tempo) is not none and advice_on(it.chords) is none)
 
-// `tempo` and `chords` are the last that could be read, and the fields may have been left
-// otherwise.
+// `tempo` and `chords` are the last that could be read when they were entered, and the fields may
+// have been left otherwise.
 data Saved is Json {
   tempo: Text,
   chords: Text,
@@ -50,13 +50,15 @@ pub var tempo: Tempo = parse_tempo(opening().tempo)
   else parse_tempo(first_visit.tempo)
   else panic("an example's tempo can be read")
 
-var readable_chords = if advice_on(opening().chords) is none {
-  opening().chords
-} else {
-  first_visit.chords
+var last_chords = opening().chords
+
+// These are used while the last chords are a saved chart that's now refused.
+pub live fallback_chords: Text? = advice_on(@last_chords).map(_ => first_visit.chords)
+
+pub live chart: Chart = parse_chart(@fallback_chords else @last_chords) catch _ {
+  panic("these chords were checked")
 }
 
-pub live chart: Chart = parse_chart(@readable_chords) catch _ { panic("these chords were checked") }
 pub live brief = Brief { song: Frozen.of(Song(@tempo, @chart)), limits: @limits }
 
 pub live tempo_advice = songs.advice_on_tempo(@tempo_text)
@@ -75,7 +77,7 @@ pub fn type_tempo(text: Str) {
 
 pub fn type_chords(text: Str) {
   @chords_text = text
-  if advice_on(text) is none { @readable_chords = text }
+  if advice_on(text) is none { @last_chords = text }
   save()
 }
 
@@ -96,7 +98,7 @@ pub fn set_limits(changed: Limits) {
 fn save() {
   saved = Saved {
     tempo: songs.tempo_text(@tempo),
-    chords: @readable_chords,
+    chords: @last_chords,
     limits: @limits,
     typed_tempo: @tempo_text,
     typed_chords: @chords_text,

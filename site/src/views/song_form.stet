@@ -108,7 +108,7 @@ view ChordsField() {
     />
     <small id="chords-hint" aria-live="polite" class.danger={desk.chords_advice is not none}>
       if desk.chords_advice is some(advice) {
-        "{advice} Still using the last chords."
+        "{advice} Still using {desk.fallback_chords else "the last chords"}."
       } else {
         <b>"{song.chart.bars().with_noun("bar", "bars")}, likely in {song.scale.name()}."</b>
         " To split bars, use bar lines: " <span>"Am | F G | C"</span>

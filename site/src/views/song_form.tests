@@ -97,7 +97,7 @@ test "a chart that would be a guess gets advice, and the last chords stay in use
   }
 }
 
-test "a chart that was saved before it was refused stays in its field, with the advice" {
+test "a chart that was saved before it was refused stays in its field, and names what's in use" {
   set_time_limit(120s)
   other = open_tab("/")
   other.store(
@@ -108,9 +108,19 @@ test "a chart that was saved before it was refused stays in its field, with the 
   tab = open_tab("/")
   for _ in 0..2 {
     expect tab.value("Chords") == "Cm7 b5" and tab.has_text(css("#chords-hint"), "Join “b5”")
+    expect tab.has_text(css("#chords-hint"), "Still using Am F C G.")
+    expect tab.texts(css(".roll .names b"))[..4] == ["Am", "F", "C", "G"]
     tab.type("Pitch limit", "4")
     tab.reload()
   }
+
+  // That lasts until a chart can be read.
+  paste_over(tab, "Cm7 b9")
+  expect tab.has_text(css("#chords-hint"), "Still using Am F C G.")
+  paste_over(tab, "Cm7")
+  paste_over(tab, "Cm7 b9")
+  expect tab.has_text(css("#chords-hint"), "Still using the last chords.")
+  expect tab.texts(css(".roll .names b"))[0] == "Cm7"
 }
 
 test "a tempo that's too fine is told so" {
