@@ -1,5 +1,5 @@
-// Lays a version of a loop over the song's bars. Only notes that come from here are scored, drawn
-// or played as a loop.
+// Lays a version of a loop over the song's bars, as it was written. Only notes that come from here
+// or from splicing.stet are scored, drawn or played as a loop.
 import ./versions { Feel, Version }
 import ../music/charts { Chart, beats_per_bar }
 import ../music/patterns { Instrument, Pattern, Velocity, steps_per_bar }
@@ -11,8 +11,15 @@ pub const ticks_per_bar = ticks_per_beat * beats_per_bar
 pub data Note { start: Int, end: Int, pitch: Int, velocity: Velocity } where start < end
 
 // What one instrument plays, in order. After `bars` of the song's bars it begins again. The song's
-// own chords have no `loop_id`.
-pub data Part { loop_id: Int?, instrument: Instrument, bars: Int, notes: List<Note> }
+// own chords have no `loop_id`. Only a recut has `sources`, which say for each half of a bar which
+// of the loop's bars fills it, counting from 0.
+pub data Part {
+  loop_id: Int?,
+  instrument: Instrument,
+  bars: Int,
+  notes: List<Note>,
+  sources: List<Int> = [],
+}
 
 // A loop that's shorter than the chart repeats, and is cut off where the chart ends. One that's
 // longer has the chords go round until all of it has been heard.
