@@ -50,7 +50,7 @@ pub fn arrange(pattern: Pattern, version: Version, chart: Chart) -> Part {
   claim every note in result.notes { 0 <= note.start < note.end <= part_ticks }
 
   pattern_ticks = pattern.bars * steps_per_bar * version.feel.ticks_per_step
-  bars = pattern_ticks.ceil_div(chart.bars() * ticks_per_bar) * chart.bars()
+  bars = length_in_bars(pattern, version.feel, chart)
   last_tick = bars * ticks_per_bar
   var notes = List<Note>()
   loop {
@@ -67,6 +67,12 @@ pub fn arrange(pattern: Pattern, version: Version, chart: Chart) -> Part {
   }
 
   Part { loop_id: pattern.id, instrument: pattern.instrument, bars, notes }
+}
+
+// How many of the song's bars a version lasts for.
+pub fn length_in_bars(pattern: Pattern, feel: Feel, chart: Chart) -> Int {
+  pattern_ticks = pattern.bars * steps_per_bar * feel.ticks_per_step
+  pattern_ticks.ceil_div(chart.bars() * ticks_per_bar) * chart.bars()
 }
 
 // Every note of the loop is there, in order, and each has moved by the same number of semitones.

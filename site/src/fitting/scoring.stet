@@ -144,6 +144,20 @@ spec fn is_worst(
   (verdict == :clash) == clashes and (verdict == :rest) == (instrument == :drums or not sounds)
 }
 
+// Judges one strong beat by itself, for when a few notes are to be tried on it.
+pub fn clashes_on(strong_beat: Int, notes: [Note], instrument: Instrument, chart: Chart) -> Bool {
+  from = strong_beat * ticks_per_strong_beat
+  to = from + ticks_per_strong_beat
+  var tick = to
+  for note in notes {
+    if from < note.end { tick = min(tick, max(note.start, from)) }
+  }
+
+  tick < to and notes.any(note => {
+    note.start <= tick < note.end and judge_at(tick, note, instrument, chart) == :clash
+  })
+}
+
 spec fn has_clash(notes: [Note], strong_beat: Int, instrument: Instrument, chart: Chart) -> Bool {
   any note in notes {
     on_the_beat = chord_at(strong_beat * ticks_per_strong_beat, chart)
