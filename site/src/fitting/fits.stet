@@ -1,7 +1,9 @@
 // Tries every version of a loop that the limits allow, and picks the best.
 import ./arranging { Part, arrange, is_shifted }
+import ./recutting { recut }
 import ./scoring { Score, judge_strong_beats, score_part }
 import ./versions { Limits, Version, every_version, keeps_to, stretch_in_tenths }
+import ../music/charts { Chart }
 import ../music/patterns { Pattern }
 import ../music/songs { Song }
 
@@ -22,10 +24,10 @@ pub type Fit {
   pub readonly score: Score,
 }
   claim @brief.permits(@pattern.value, @version)
-  claim is_shifted(@part.notes, @pattern.value, @version.shift)
+  claim if not @version.is_recut { is_shifted(@part.notes, @pattern.value, @version.shift) }
   // Whatever the version says, a kick drum never turns into a snare.
   claim if @pattern.instrument == :drums { is_shifted(@part.notes, @pattern.value, 0) }
-  claim @part == arrange(@pattern.value, @version, @brief.song.chart)
+  claim @part == part_of(@pattern.value, @version, @brief.song.chart)
   claim @part.loop_id == @pattern.id
   claim @part.bars > 0 and @part.bars % @brief.song.chart.bars() == 0
   claim @score == score_of(@part, @pattern.value, @version, @brief.song.value)
@@ -48,8 +50,12 @@ pub fn Fit.stretch_in_tenths(self) -> Int {
   stretch_in_tenths(@pattern.value, @brief.song.tempo, @version.feel)
 }
 
+fn part_of(pattern: Pattern, version: Version, chart: Chart) -> Part {
+  if version.is_recut { recut(pattern, version, chart) } else { arrange(pattern, version, chart) }
+}
+
 fn score_of(part: Part, pattern: Pattern, version: Version, song: Song) -> Score {
-  score_part(part, song, stretch_in_tenths(pattern, song.tempo, version.feel), version.shift)
+  score_part(part, song, stretch_in_tenths(pattern, song.tempo, version.feel), version)
 }
 
 pub fn try_version(pattern: Frozen<Pattern>, version: Version, brief: Brief) -> Fit? {
@@ -57,7 +63,7 @@ pub fn try_version(pattern: Frozen<Pattern>, version: Version, brief: Brief) -> 
   claim if result is some(fit) { fit.is_for(pattern, brief) and fit.version == version }
 
   if not brief.limits.allow(pattern.value, brief.song.tempo, version) { return none }
-  part = arrange(pattern.value, version, brief.song.chart)
+  part = part_of(pattern.value, version, brief.song.chart)
   score = score_of(part, pattern.value, version, brief.song.value)
   Fit { brief, pattern, version, part, score }
 }
@@ -77,7 +83,8 @@ pub fn try_every_version(pattern: Frozen<Pattern>, brief: Brief) -> List<Fit> {
   every_version().filter_map(version => try_version(pattern, version, brief))
 }
 
-// The best version clashes least often, and then has the most points.
+// The best version clashes least often, and then has the most points. A tie goes to the one that
+// was tried first, so never to a recut over one as written.
 pub fn best_fit(pattern: Frozen<Pattern>, brief: Brief) -> Fit? {
   claim (result is none) == every version: Version { not brief.permits(pattern.value, version) }
 

@@ -34,6 +34,8 @@ pub fn brief_for(
   tempo: Tempo = 100,
   stretch: StretchLimit = 10,
   shift: ShiftLimit = 6,
+  allows_recut: Bool = false,
 ) -> Brief {
-  Brief { song: Frozen.of(song_of(chords, tempo: tempo)), limits: Limits { stretch, shift } }
+  limits = Limits { stretch, shift, allows_recut }
+  Brief { song: Frozen.of(song_of(chords, tempo: tempo)), limits }
 }

@@ -1,5 +1,6 @@
 // Judges an arranged loop against the song's chords.
 import ./arranging { Note, Part, ticks_per_beat }
+import ./versions { Version }
 import ../music/charts { Chart, beats_per_bar }
 import ../music/chords { Chord }
 import ../music/patterns { Instrument }
@@ -194,6 +195,8 @@ spec fn chord_at(tick: Int, chart: Chart) -> read Chord {
   chart.beats[tick / ticks_per_beat % chart.beats.size]
 }
 
+const recut_penalty = 3
+
 // The points that a version loses, out of 100.
 pub data Penalties {
   clashes: Int,
@@ -202,6 +205,7 @@ pub data Penalties {
   roots: Int,
   stretch: Int,
   shift: Int,
+  recut: Int = 0,
 }
 
 pub data Score {
@@ -214,11 +218,11 @@ pub data Score {
 }
 
 pub fn Score.points(self) -> Int {
-  Penalties { clashes, off_chord, off_key, roots, stretch, shift } = @penalties
-  max(0, 100 - clashes - off_chord - off_key - roots - stretch - shift)
+  Penalties { clashes, off_chord, off_key, roots, stretch, shift, recut } = @penalties
+  max(0, 100 - clashes - off_chord - off_key - roots - stretch - shift - recut)
 }
 
-pub fn score_part(part: Part, song: Song, stretch_in_tenths: Int, shift: Int) -> Score {
+pub fn score_part(part: Part, song: Song, stretch_in_tenths: Int, version: Version) -> Score {
   claim result.strong_beats == judge_strong_beats(part, song.chart)
   claim result.clashes == result.strong_beats.count(verdict => verdict == :clash)
 
@@ -232,7 +236,8 @@ pub fn score_part(part: Part, song: Song, stretch_in_tenths: Int, shift: Int) ->
     off_key: percent_off_key.ceil_div(2),
     roots: percent_roots_missed.ceil_div(5),
     stretch: stretch_in_tenths.abs().ceil_div(20),
-    shift: shift.abs(),
+    shift: version.shift.abs(),
+    recut: if version.is_recut { recut_penalty } else { 0 },
   }
 
   Score {
@@ -255,7 +260,8 @@ fn off_chord_penalty(percent: Int, strong_beats: [Verdict]) -> Int {
 // Returns the percentage of the notes' time that's outside the chord, and the percentage that's
 // outside the song's key as well. Both are rounded up, so that 0 means none.
 fn straying(part: Part, song: Song) -> (Int, Int) {
-  if part.instrument == :drums { return (0, 0) }
+  // A loop with a silent bar could be recut to nothing.
+  if part.instrument == :drums or part.notes.is_empty() { return (0, 0) }
 
   var total = 0, off_chord = 0, off_key = 0
   for note in part.notes {

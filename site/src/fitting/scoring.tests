@@ -1,12 +1,11 @@
 import ./samples { line_of, song_of }
-import ./versions { Version }
 import ../music/patterns { Pattern, WrittenNote }
 import ../music/pitches
 
 fn scored(pattern: Pattern, chords: Str, stretch_in_tenths: Int = 0, shift: Int = 0) -> Score {
   song = song_of(chords)
-  part = arranging.arrange(pattern, Version { feel: :normal, shift }, song.chart)
-  score_part(part, song, stretch_in_tenths, shift)
+  version = Version { feel: :normal, shift }
+  score_part(arranging.arrange(pattern, version, song.chart), song, stretch_in_tenths, version)
 }
 
 fn notes_over_c(instrument: Instrument, verdict: Verdict) -> Text {

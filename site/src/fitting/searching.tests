@@ -212,3 +212,28 @@ test "a nine in brackets gives the results of add9" {
 
   expect bracketed == added and not added.is_empty()
 }
+
+// How many basses are clash-free, and how many are listed.
+fn clean_basses(chords: Str, tempo: Tempo, shift: ShiftLimit, allows_recut: Bool) -> (Int, Int) {
+  brief = brief_for(chords, tempo: tempo, stretch: 8, shift: shift, allows_recut: allows_recut)
+  basses = search(catalog.generate(), brief).filter(fit => fit.pattern.instrument == :bass)
+  (basses.count(fit => fit.score.clashes == 0), basses.size)
+}
+
+test clean_basses {
+  "D C G G", 100, 3, false                       => (0, 64)
+  "D C G G", 100, 3, true                        => (53, 64)
+  "D C G G", 100, 0, true                        => (24, 64)
+  "E7 % % % A7 % E7 % B7 A7 E7 B7", 108, 3, true => (53, 66)
+  "E A B A", 150, 3, true                        => (38, 63)
+}
+
+test "the drum results are the same whether or not recutting is allowed" {
+  [off, on] = [false, true].map(allows_recut => {
+    brief = brief_for("D C G G", stretch: 8, shift: 3, allows_recut: allows_recut)
+    drums = search(catalog.generate(), brief).filter(fit => fit.pattern.instrument == :drums)
+    drums.map(fit => (fit.version, fit.part, fit.score))
+  }) else panic("there are two searches")
+
+  expect on == off and on.size == 27
+}

@@ -11,8 +11,8 @@ pub table Feel | label: Str    | ticks_per_step: Int {
   double       | "Double time" | 1
 }
 
-// `shift` is in semitones.
-pub data Version is Json { feel: Feel, shift: Int }
+// `shift` is in semitones. A version that isn't recut has the loop's bars as they were written.
+pub data Version is Json { feel: Feel, shift: Int, is_recut: Bool = false }
 
 pub const max_stretch = 50
 
@@ -21,26 +21,29 @@ pub const max_shift = 6
 
 pub const shifts = List.filled_by(2 * max_shift + 1, i => i - max_shift)
 
+// Those that are as written come first.
 pub fn every_version() -> List<Version> {
   claim every version: Version {
     if version.shift.abs() <= max_shift { result.has(version) }
   }
 
-  Feel.all.flat_map(feel => shifts.map(shift => Version { feel, shift }))
+  as_written = Feel.all.flat_map(feel => shifts.map(shift => Version { feel, shift }))
+  as_written + as_written.map(version => Version { ..version, is_recut: true })
 }
 
 pub type StretchLimit = Int where 0 <= it <= max_stretch
 pub type ShiftLimit = Int where 0 <= it <= max_shift
 
 // `stretch` is how many percent faster or slower a loop may be played.
-pub data Limits is Json { stretch: StretchLimit, shift: ShiftLimit }
+pub data Limits is Json { stretch: StretchLimit, shift: ShiftLimit, allows_recut: Bool = false }
 
 pub fn Limits.allow(self, pattern: Pattern, tempo: Tempo, version: Version) -> Bool {
   claim result == keeps_to(self, pattern, tempo, version)
 
   shift_limit = if pattern.instrument == :drums { 0 } else { @shift }
   natural = natural_tempo(pattern, version.feel)
-  -shift_limit <= version.shift <= shift_limit
+  (not version.is_recut or (@allows_recut and pattern.instrument != :drums))
+    and -shift_limit <= version.shift <= shift_limit
     and (tempo.units - natural).abs() * 100 <= @stretch * natural
 }
 
@@ -58,6 +61,7 @@ pub spec fn keeps_to(limits: Limits, pattern: Pattern, tempo: Tempo, version: Ve
   is_within_stretch
     and -limits.shift <= version.shift <= limits.shift
     and (pattern.instrument != :drums or version.shift == 0)
+    and (if version.is_recut { limits.allows_recut and pattern.instrument != :drums } else { true })
 }
 
 // The song tempo at which the loop would need no stretching, in hundredths of a beat a minute.

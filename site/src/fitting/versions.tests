@@ -26,3 +26,12 @@ test "the stretch is what's left after halving or doubling" {
   expect stretch_in_tenths(line_of([36], tempo: 72), 140, :half) == -28
   expect stretch_in_tenths(line_of([36], tempo: 170), 85, :double) == 0
 }
+
+test "a recut needs its switch as well as the other limits, and is never of drums" {
+  (bass, drums) = (line_of([36]), line_of([36], instrument: :drums))
+  recut = Version { feel: :normal, shift: 0, is_recut: true }
+  switched_on = Limits { ..limits, allows_recut: true }
+  expect switched_on.allow(bass, 100, recut) and not limits.allow(bass, 100, recut)
+  expect not switched_on.allow(drums, 100, recut) and not switched_on.allow(bass, 111, recut)
+  expect not switched_on.allow(bass, 100, Version { ..recut, shift: 3 })
+}
