@@ -120,7 +120,7 @@ test "every library loop's file reads back as its scored notes, in each feel and
   tempo: Tempo = each(30, 71.43, 140, 300)
 
   // Three bars cut some loops off, and have to go round under others.
-  brief = brief_for("Am | F G | E7", tempo: tempo, stretch: 50)
+  brief = brief_for("Am | F G | E7", tempo: tempo, stretch: 50, allows_recut: true)
   loops = catalog.generate().filter(pattern => pattern.instrument == instrument)
   for pattern in loops {
     tried = try_every_version(pattern, brief).filter(fit => fit.version.shift is -6 | 0 | 6)

@@ -1,8 +1,10 @@
+import ./recutting { model_recut }
 import ./samples { brief_for }
 import ./scoring { Penalties }
 import ./versions { Feel, ShiftLimit, StretchLimit }
 import ../library/catalog
 import ../music/charts { Chart }
+import ../music/patterns { WrittenNote }
 import ../music/songs { Tempo }
 
 // A slow model, which works in beats from the written notes, and asks at each strong beat which of
@@ -103,6 +105,15 @@ fn model_ticks(pattern: Pattern, version: Version, chart: Chart) -> List<List<In
   ticks
 }
 
+// A recut is written out as a loop of its own, to be played in double time, where a step is a tick.
+fn model_played(pattern: Pattern, version: Version, chart: Chart) -> (Pattern, Version) {
+  if not version.is_recut { return (pattern, version) }
+  part = model_recut(pattern, version, chart)
+  notes =
+    part.notes.map(it => WrittenNote { step: it.start, steps: it.end - it.start, pitch: it.pitch })
+  (Pattern { ..pattern, bars: 2 * part.bars, notes }, Version { feel: :double, shift: 0 })
+}
+
 data ModelFit { version: Version, clashes: Int, bars: Int, penalties: Penalties, points: Int }
 
 // Scores a version by listening to it a tick at a time, or gives none if it's outside the limits.
@@ -112,8 +123,12 @@ fn model_fit(pattern: Pattern, version: Version, brief: Brief) -> ModelFit? {
   if tenths.abs() > 10.0 * F64(brief.limits.stretch) { return none }
   if version.shift.abs() > brief.limits.shift { return none }
   if pattern.instrument == :drums and version.shift != 0 { return none }
+  if version.is_recut and (pattern.instrument == :drums or not brief.limits.allows_recut) {
+    return none
+  }
 
-  ticks = model_ticks(pattern, version, chart)
+  (played, played_as) = model_played(pattern, version, chart)
+  ticks = model_ticks(played, played_as, chart)
   var heard = 0, off_chord = 0, off_key = 0, rests = 0, has_root = List<Bool>()
   for tick, pitches in ticks {
     beat = tick / 8 % chart.beats.size
@@ -129,7 +144,8 @@ fn model_fit(pattern: Pattern, version: Version, brief: Brief) -> ModelFit? {
     }
   }
 
-  (clashes, strong_beats) = (model_clashes(pattern, speed, version.shift, chart), ticks.size / 16)
+  clashes = model_clashes(played, speed_of(played_as.feel), played_as.shift, chart)
+  strong_beats = ticks.size / 16
   missed = if pattern.instrument == :bass { has_root.count(it => not it) } else { 0 }
   lost = Penalties {
     clashes: percent_of(clashes, strong_beats),
@@ -140,9 +156,16 @@ fn model_fit(pattern: Pattern, version: Version, brief: Brief) -> ModelFit? {
     roots: percent_of(missed, has_root.size).ceil_div(5),
     stretch: ((tenths + 0.5).floor().abs() / 20.0).ceil().to_int_clamped(0, 100),
     shift: version.shift.abs(),
+    recut: if version.is_recut { 3 } else { 0 },
   }
 
-  total = lost.clashes + lost.off_chord + lost.off_key + lost.roots + lost.stretch + lost.shift
+  total = lost.clashes
+    + lost.off_chord
+    + lost.off_key
+    + lost.roots
+    + lost.stretch
+    + lost.shift
+    + lost.recut
   ModelFit { version, clashes, bars: ticks.size / 32, penalties: lost, points: max(0, 100 - total) }
 }
 
@@ -155,13 +178,15 @@ fn model_choices(pattern: Pattern, brief: Brief, pick: Version?) -> List<ModelFi
   var allowed = List<ModelFit>()
   for feel in Feel.all {
     for shift in -7..=7 {
-      if model_fit(pattern, Version { feel, shift }, brief) is some(fit) { allowed.push(fit) }
+      kinds = [false, true].map(is_recut => Version { feel, shift, is_recut })
+      allowed.append(kinds.filter_map(version => model_fit(pattern, version, brief)))
     }
   }
 
   if allowed.first_where(it => pick == it.version) is some(picked) { return [picked] }
   cleanest = allowed.filter(it => allowed.all(other => it.clashes_a_bar() <= other.clashes_a_bar()))
-  cleanest.filter(it => cleanest.all(other => it.points >= other.points))
+  tied = cleanest.filter(it => cleanest.all(other => it.points >= other.points))
+  tied.filter(it => not it.version.is_recut or tied.all(other => other.version.is_recut))
 }
 
 type Section = List<BarChoice> where 1 <= it.size <= 8
@@ -175,12 +200,17 @@ test "the search gives the slow model's versions and points, in order, whatever 
 ) {
   chords = section.map(choice => "{bars[choice]} |").join(" ")
   library = catalog.generate().filter(pattern => pattern.id % 23 == Int(share) % 23)
-  brief = brief_for(chords, tempo: tempo, stretch: stretch, shift: shift)
+  allows_recut = each(false, true)
+  brief =
+    brief_for(chords, tempo: tempo, stretch: stretch, shift: shift, allows_recut: allows_recut)
 
   // Every other loop has a pick, which the limits may or may not allow.
   picks = Map.of(
     library.filter(it => it.id % 2 == 0),
-    it => (it.id, Version { feel: Feel.all[it.id % 3], shift: it.id % 7 - 3 }),
+    it => (
+      it.id,
+      Version { feel: Feel.all[it.id % 3], shift: it.id % 7 - 3, is_recut: it.id % 4 == 0 },
+    ),
   )
 
   found = search(library, brief, picks: picks)

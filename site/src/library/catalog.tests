@@ -11,6 +11,13 @@ test "no loop has a note twice, which would be scored twice but heard once" {
   for pattern in generate() { expect Set.of(pattern.notes).size == pattern.notes.size }
 }
 
+test "no loop has a silent bar for a recut to hide in, or a note that's tied over a bar line" {
+  for pattern in generate() {
+    expect Set.of(pattern.notes.map(note => note.step / 16)).size == pattern.bars
+    expect pattern.notes.all(note => note.step % 16 + note.steps <= 16)
+  }
+}
+
 test "a pitched loop keeps to its key, and a drum loop to the kit" {
   for pattern in generate() {
     expect (pattern.scale is none) == (pattern.instrument == :drums)
