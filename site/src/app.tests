@@ -204,8 +204,14 @@ test "the page fits a phone, a tablet and a small laptop" {
   set_time_limit(120s)
   tab = open_tab("/")
   tab.click("Star Tundra Pump")
-  for width in [360, 820, 1160] {
+  if each(false, true) {
+    tab.click("Allow recutting")
+    tab.click("Blues")
+  }
+
+  for width in [360, 820, 970, 1160] {
     tab.resize(width, 800)
+    expect not tab.overflows_horizontally(css(".chords .caption"))
     expect not tab.overflows_horizontally(css("html"))
     expect not tab.overflows_horizontally(css(".audition"))
     expect not tab.overflows_horizontally(css("#results"))

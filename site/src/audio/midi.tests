@@ -98,6 +98,8 @@ fn read_back(bytes: [u8]) -> Track {
   Track { ..found, end: now }
 }
 
+pub fn pitches_in(file: [u8]) -> List<Int> { read_back(file).notes.map(note => note.pitch) }
+
 fn expect_reads_back(fit: Fit) {
   found = read_back(encode(fit))
   channel = if fit.pattern.instrument == :drums { 9 } else { 0 }

@@ -95,6 +95,8 @@ pub fn set_limits(changed: Limits) {
   save()
 }
 
+pub fn allow_recut(is_on: Bool) { set_limits(Limits { ..@limits, allows_recut: is_on }) }
+
 fn save() {
   saved = Saved {
     tempo: songs.tempo_text(@tempo),

@@ -39,7 +39,9 @@ view Heading(fit: Fit) {
 }
 
 fn download(fit: Fit) {
-  name = "{fit.pattern.name}, {tempo_text(fit.brief.song.tempo)} BPM, {fit.version.shift} st.mid"
+  tempo = tempo_text(fit.brief.song.tempo)
+  kind = if fit.version.is_recut { ", recut" } else { "" }
+  name = "{fit.pattern.name}, {tempo} BPM, {fit.version.shift} st{kind}.mid"
   Files.download(File([Uint8Array(midi.encode(fit))], name, type: "audio/midi"))
 }
 

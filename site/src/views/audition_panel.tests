@@ -1,4 +1,6 @@
 import test_tabs { css, open_tab }
+import ./transport { heard }
+import ../audio/midi { pitches_in }
 
 with test_tabs
 
@@ -57,4 +59,41 @@ test "the MIDI file is the version that's showing" {
 
   // The tempo's last byte is followed by the first note, which is B1 + 2.
   expect file.body.contains([0x68, 0, 0x90, 37])
+}
+
+test "a recut says so in its row, its panel, its sheet and its file, and is what's heard" {
+  set_time_limit(120s)
+  tab = open_tab("/")
+  tab.type("Tempo", "100")
+  tab.type("Chords", "D C G G")
+  tab.click("Allow recutting")
+  expect tab.texts(css("tr:has([aria-current=true]) :is(.row-link, small, .points, .shift)")) == [
+    "Velvet Tresillo",
+    "Recut",
+    "Bass · 98 BPM · G major",
+    "96",
+    "No clashes",
+    "0 st",
+    "in G major",
+    "a bar",
+  ]
+  expect tab.texts(css("hgroup b")) == ["+2.0% speed · 0 st · Recut"]
+  expect tab.texts(css(".score-sheet dl > div"))[4..]
+    == ["Shift 0 st costs 0", "Recut Yes costs 3", "Stretch +2.0% costs 1"]
+  expect tab.count(css("tr:has([aria-current=true]) .lamps .is-in_chord")) == 8
+
+  tab.click("Download MIDI")
+  [file] = tab.downloads() else panic("there should be one download")
+  expect file.name == "Velvet Tresillo, 100 BPM, 0 st, recut.mid"
+  expect pitches_in(file.body) == [38, 45, 45, 36, 48, 43, 43, 55, 50, 43, 55, 50]
+
+  // As written, it would begin on a G.
+  tab.click("With chords")
+  tab.click("Star this loop")
+  tab.click("Layer Velvet Tresillo")
+  tab.click("Play")
+  expect heard(tab) == "D2" and tab.texts(css(".hear small")) == ["96 · No clashes · Recut"]
+  tab.click("Drums")
+  tab.click("Lunar Backbeat")
+  expect heard(tab) == "C2 D2 F♯2" and tab.count(css(".recut")) == 0
 }

@@ -37,6 +37,7 @@ view Finalist(pattern: Pattern, number: Int) {
       <small>
         if @fit is some(fit) {
           "{fit.score.points()} · {clashes_text(fit.score.clashes)}"
+          if fit.version.is_recut { " · Recut" }
           if results.replaces_pick(fit) {
             " · " <span class="not-picked">"Not the version you picked"</span>
           }

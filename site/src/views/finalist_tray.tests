@@ -184,3 +184,29 @@ test "removing a star neither drops a pick nor makes one, and a star picks only 
     tab.click("Star this loop")
   }
 }
+
+test "a pick keeps its kind, and a recut one is ruled out while the switch is off" {
+  set_time_limit(120s)
+  tab = open_tab("/")
+  shown = css("tr:has([aria-current=true]) :is(.recut, .shift, .picked), .hear small")
+  tab.click("With chords")
+  tab.click("Gravel Octaves")
+  tab.click("Star this loop")
+  tab.click("Allow recutting")
+  expect tab.texts(shown) == ["0 st", "your pick", "76 · No clashes"]
+  tab.click("Back to the best")
+  expect tab.texts(shown) == ["Recut", "−2 st", "81 · No clashes · Recut"]
+
+  tab.click("Normal, recut, +3 st: No clashes")
+  picked: List<Text> = ["Recut", "+3 st", "your pick", "80 · No clashes · Recut"]
+  tab.click("Play")
+  expect tab.texts(shown) == picked and heard(tab) == "C2"
+  tab.click("Allow recutting")
+  expect tab.texts(shown) == ["0 st", "76 · No clashes · Not the version you picked"]
+  expect heard(tab) == "E2" and tab.count(css(".recut")) == 0
+
+  tab.reload()
+  tab.click("Allow recutting")
+  tab.click("Gravel Octaves")
+  expect tab.texts(shown) == picked
+}

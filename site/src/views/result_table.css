@@ -2,10 +2,11 @@
 
 .cell { display: grid; gap: 0.1rem; line-height: 1.2; white-space: nowrap }
 .name { display: flex; gap: 0.6rem; align-items: center }
+.title { display: flex; gap: 0.4rem; align-items: baseline }
 .row-link { font-weight: 600; text-align: start }
 .row-link[aria-current="true"] { color: var(--primary-text) }
 small { font-size: 0.72rem; font-weight: 400; color: var(--muted-foreground) }
-.feel, .picked { color: var(--primary-text) }
+.feel, .picked, .recut { color: var(--primary-text) }
 .points { font: 700 1.15rem var(--digits) }
 .points.clean { color: var(--in-chord) }
 

@@ -65,7 +65,7 @@ pub view ResultTable(fits: [Fit], children: view()) {
 view Cell(fit: Fit, field: Str) {
   <div class="cell">
     match field {
-      "name" => <LoopName pattern={fit.pattern.value}/>
+      "name" => <LoopName pattern={fit.pattern.value} is_recut={fit.version.is_recut}/>
       "points" => <b class="points" class.clean={fit.score.clashes == 0}>"{fit.score.points()}"</b>
       "clashes" => <StrongBeats fit={fit}/>
       "stretch" => {
@@ -89,17 +89,20 @@ view Cell(fit: Fit, field: Str) {
   </div>
 }
 
-view LoopName(pattern: Pattern) {
+view LoopName(pattern: Pattern, is_recut: Bool) {
   <div class="name">
     <AuditionButton pattern={pattern}/>
     <div class="cell">
-      <button
-        class="plain row-link"
-        aria-current={selection.current_id == pattern.id}
-        on.click={selection.choose(pattern.id)}
-      >
-        {pattern.name}
-      </button>
+      <div class="title">
+        <button
+          class="plain row-link"
+          aria-current={selection.current_id == pattern.id}
+          on.click={selection.choose(pattern.id)}
+        >
+          {pattern.name}
+        </button>
+        if is_recut { <small class="recut">"Recut"</small> }
+      </div>
       <small class="origin">{origin_text(pattern)}</small>
     </div>
   </div>

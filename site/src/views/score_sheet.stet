@@ -42,6 +42,14 @@ pub view ScoreSheet(fit: Fit) {
           meaning="Semitones by which every note is moved"
         />
       }
+      if fit.version.is_recut {
+        <Entry
+          name="Recut"
+          amount="Yes"
+          penalty={lost.recut}
+          meaning="Every recut costs the same, even if no piece has moved"
+        />
+      }
       <Entry
         name="Stretch"
         amount={stretch_text(fit.stretch_in_tenths())}

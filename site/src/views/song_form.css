@@ -1,11 +1,12 @@
 .song {
   display: grid;
-  grid-template-columns: 9.5rem minmax(0, 1fr) 11.5rem 11.5rem;
+  grid-template-columns: 9.5rem minmax(0, 1fr) 11.5rem 11.5rem auto;
   gap: 0.75rem 1.5rem;
   align-items: start;
 }
 
 .control { display: grid; grid-template: 1.25rem 2.6rem auto / minmax(0, 1fr); gap: 0.25rem; align-items: center }
+.recutting { grid-template-rows: 2.6rem auto; margin-top: 1.5rem }
 .caption { display: flex; justify-content: space-between; align-items: baseline; gap: 0.5rem }
 .examples { display: flex; gap: 0.6rem; align-items: baseline; font-size: 0.78rem; color: var(--muted-foreground) }
 .caption button { font-size: 0.78rem; touch-action: manipulation }
@@ -25,7 +26,13 @@ input { width: 100% }
   background: var(--well);
 }
 
+@media (max-width: 1400px) {
+  .song { grid-template-columns: 7.5rem minmax(0, 1fr) 9rem 9rem auto; column-gap: 1rem }
+}
+
 @media (max-width: 960px) {
   .song { grid-template-columns: repeat(2, minmax(0, 1fr)) }
   .tempo, .chords { grid-column: 1 / -1 }
+  .recutting { display: flex; grid-column: 1 / -1; gap: 0.75rem; margin: 0 }
+  .recutting small { align-self: center }
 }

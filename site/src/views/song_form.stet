@@ -1,6 +1,7 @@
 // The strip along the top, where the song and the limits are entered.
 import browser
 import widgets/dialog
+import ./switch { Switch }
 import ../fitting/versions { Limits, max_shift, max_stretch }
 import ../music/charts { join_lines }
 import ../music/songs { tempo_text }
@@ -13,6 +14,7 @@ pub view SongForm() {
     <TempoField/>
     <ChordsField/>
     <LimitSliders/>
+    <RecutSwitch/>
   </section>
 }
 
@@ -149,5 +151,16 @@ view LimitSliders() {
       on.input={desk.set_limits(Limits { ..desk.limits, shift: value })}
     />
     <small>"Six semitones reach any key"</small>
+  </div>
+}
+
+view RecutSwitch() {
+  <div class="control recutting">
+    <Switch
+      label="Allow recutting"
+      is_on={desk.limits.allows_recut}
+      on.flip={desk.allow_recut(value)}
+    />
+    <small>"Reorders a loop’s bars"</small>
   </div>
 }

@@ -163,3 +163,19 @@ test "taps set the tempo, and a pause begins a new count" {
     expect tab.value("Tempo") == tempo
   }
 }
+
+test "recutting starts off, even on a desk that was saved without it, and is kept as a limit is" {
+  set_time_limit(120s)
+  other = open_tab("/")
+  expect not other.is_checked("Allow recutting")
+  other.store(:local, "desk", `{"tempo":"100","chords":"D C G G","limits":{"stretch":8,"shift":2}}`)
+  tab = open_tab("/")
+  expect tab.value("Pitch limit") == "2" and not tab.is_checked("Allow recutting")
+  expect tab.count(css(".recut")) == 0
+
+  tab.press_in("Allow recutting", "space")
+  tab.type("Pitch limit", "3")
+  tab.reload()
+  expect tab.is_checked("Allow recutting") and tab.texts(css("h2")) == ["Velvet Tresillo"]
+  expect open_tab("/").is_checked("Allow recutting") and not other.is_checked("Allow recutting")
+}

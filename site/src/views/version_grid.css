@@ -6,6 +6,7 @@ header p, small { color: var(--muted-foreground) }
 small { font-size: 0.7rem; text-align: center }
 .corner { text-align: start }
 .feel { display: flex; justify-content: space-between; align-items: baseline; gap: 0 0.5rem; padding-right: 0.4rem; font-size: 0.8rem }
+.recut { padding-left: 0.4rem }
 
 .version, .barred { height: 1.6rem; border-radius: 4px }
 .barred { background: repeating-linear-gradient(135deg, #ffffff0d 0 2px, transparent 2px 6px) }

@@ -36,20 +36,25 @@ pub view VersionGrid(fit: Fit) {
             {stretch_text(stretch_in_tenths(fit.pattern.value, fit.brief.song.tempo, feel))}
           </small>
         </span>
-        for shift in shifts {
-          if @tried.first_where(it => it.version == Version { feel, shift }) is some(other) {
-            <VersionButton
-              fit={other}
-              is_open={other.version == fit.version}
-              on.pick={pick(other.version)}
-            />
-          } else {
-            <span class="barred" data-tip={why_barred(fit, shift)}></span>
-          }
+        <VersionRow fit={fit} tried={@tried} feel={feel} is_recut={false} on.pick={pick(value)}/>
+        if @tried.any(it => it.version.feel == feel and it.version.is_recut) {
+          <span class="feel recut">"↳ Recut"</span>
+          <VersionRow fit={fit} tried={@tried} feel={feel} is_recut={true} on.pick={pick(value)}/>
         }
       }
     </div>
   </section>
+}
+
+view VersionRow(fit: Fit, tried: [Fit], feel: Feel, is_recut: Bool, on.pick: Version) {
+  for shift in shifts {
+    version = Version { feel, shift, is_recut }
+    if tried.first_where(it => it.version == version) is some(other) {
+      <VersionButton fit={other} is_open={version == fit.version} on.pick={on.pick(version)}/>
+    } else {
+      <span class="barred" data-tip={why_barred(fit, shift)}></span>
+    }
+  }
 }
 
 // With no loop open there's no grid, and the focus stays where it is.
@@ -62,7 +67,8 @@ fn why_barred(fit: Fit, shift: Int) -> Text {
 
 view VersionButton(fit: Fit, is_open: Bool, on.pick) {
   clashes = fit.score.clashes
-  label = "{fit.version.feel.label}, {signed(fit.version.shift)} st: {clashes_text(clashes)}"
+  kind = if fit.version.is_recut { ", recut" } else { "" }
+  label = "{fit.version.feel.label}{kind}, {signed(fit.version.shift)} st: {clashes_text(clashes)}"
   heat = 0.12 + 0.6 * F64(clashes) / F64(fit.score.strong_beats.size)
 
   <button

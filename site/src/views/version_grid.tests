@@ -134,3 +134,47 @@ test "a pick from storage can't shift a drum loop, or take a loop past a limit" 
   tab.click("With chords")
   expect heard(tab) == "C2 F♯2" and tab.count(css(".version")) == 1
 }
+
+test "the grid has both kinds while recutting is allowed, except for drums" {
+  set_time_limit(120s)
+  tab = open_tab("/")
+  tab.type("Tempo", "100")
+  tab.type("Chords", "D C G G")
+  tab.click("Velvet Tresillo")
+  expect tab.texts(css(".version")).join(" ") == "7 7 6 3 8 5 8"
+  tab.click("Allow recutting")
+  expect tab.texts(css(".version")).join(" ") == "7 7 6 3 8 5 8 2 4 2 0 8 1 7"
+  expect tab.texts(css(".versions h3")) == ["14 versions tried"]
+  tab.press("v")
+  expect tab.is_focused("Normal, recut, 0 st: No clashes")
+
+  tab.click("Normal, 0 st: 3 clashes")
+  expect tab.texts(css("hgroup b")) == ["+2.0% speed · 0 st"]
+  expect tab.texts(css(".version[aria-pressed=true]")) == ["3"]
+
+  tab.click("Drums")
+  tab.click("Lunar Backbeat")
+  expect tab.count(css(".version")) == 1 and tab.count(css(".versions .feel")) == 3
+}
+
+test "a pick that was saved without a kind is as written, and a drum's is never recut" {
+  set_time_limit(120s)
+  tab = open_tab("/")
+  chords = "Am Am Am Am F F F F C C C C G G G G"
+  versions = `[[120,{"feel":"normal","shift":2}],[685,{"feel":"normal","shift":0,"is_recut":true}]]`
+  tab.store(
+    :local,
+    "picks",
+    each(
+      `{"chords":"` + chords + `","versions":` + versions + `}`,
+      `{"stet_version":2,"by_chords":{"` + chords + `":` + versions + `}}`,
+    ),
+  )
+  tab.reload()
+  tab.click("Allow recutting")
+  tab.click("Cedar Offbeat")
+  expect tab.texts(css("hgroup b")) == ["−4.0% speed · +2 st"]
+  tab.click("Drums")
+  tab.click("Lunar Backbeat")
+  expect tab.texts(css("hgroup b")) == ["0.0% speed"]
+}

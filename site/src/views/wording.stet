@@ -19,7 +19,10 @@ pub fn clashes_text(clashes: Int) -> Text {
 // The key that the loop ends up in.
 pub fn shifted_key(fit: Fit) -> Text {
   scale = fit.pattern.scale else return "never shifted"
-  if fit.version.shift == 0 { return "as written" }
+  if fit.version.shift == 0 {
+    return if fit.version.is_recut { "in {scale.name()}" } else { "as written" }
+  }
+
   "to {scale.shifted(fit.version.shift).name()}"
 }
 
@@ -27,6 +30,7 @@ pub fn version_text(fit: Fit) -> Text {
   var parts: List<Text> = ["{stretch_text(fit.stretch_in_tenths())} speed"]
   if fit.version.feel != :normal { parts.insert(0, fit.version.feel.label) }
   if fit.pattern.instrument != :drums { parts.push("{signed(fit.version.shift)} st") }
+  if fit.version.is_recut { parts.push("Recut") }
   parts.join(" · ")
 }
 
