@@ -32,6 +32,7 @@ test "the best bass line is open from the start, and its row and its roll agree"
 }
 
 test "a chosen loop is scored again when the chords change" {
+  set_time_limit(120s)
   tab = open_tab("/")
   tab.click("Tundra Pump")
   tab.type("Chords", "Am | F | C | G D")
@@ -96,4 +97,36 @@ test "a recut says so in its row, its panel, its sheet and its file, and is what
   tab.click("Drums")
   tab.click("Lunar Backbeat")
   expect heard(tab) == "C2 D2 F♯2" and tab.count(css(".recut")) == 0
+}
+
+test "the roll numbers a recut's pieces, and lays each under its own half or whole bar" {
+  set_time_limit(120s)
+  tab = open_tab("/")
+  tab.click("Allow recutting")
+  tab.click("Juniper Octaves")
+  expect tab.count(css(".sources")) == 0
+  tab.click("Marble Anchor")
+  expect tab.texts(css(".sources b")).join(" ") == "1 2 7 7 3 3 5 5"
+
+  tab.type("Tempo", "100")
+  tab.type("Chords", "C | Am F | G / / C | F")
+  tab.click("Lantern Anchor")
+  expect tab.texts(css(".sources")) == ["bar 1", "bar 1 bar 2", "bar 3", "bar 4"]
+  expect tab.count(css(".note")) == 5
+  piece = tab.bounding_box(css("[aria-label='Bar 2'] .sources > :last-child"))
+  chord = tab.bounding_box(css("[aria-label='Bar 2'] .names > :last-child"))
+  expect (piece.x - chord.x).abs() <= 2.0
+}
+
+test "the pieces of 32 bars in double time can all be read on a phone" {
+  set_time_limit(120s)
+  tab = open_tab("/")
+  tab.click("Marble Anchor")
+  tab.press_in("Chords", "ctrl+a")
+  tab.paste("Chords", "Am F C G ".repeat(8))
+  tab.click("Allow recutting")
+  tab.resize(320, 800)
+  expect tab.count(css(".sources b")) == 64
+  expect not tab.overflows_horizontally(css("[aria-label='Bar 32'] .sources > :last-child"))
+  expect not tab.overflows_horizontally(css("html"))
 }

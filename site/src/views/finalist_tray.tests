@@ -196,6 +196,7 @@ test "a pick keeps its kind, and a recut one is ruled out while the switch is of
   expect tab.texts(shown) == ["0 st", "your pick", "76 · No clashes"]
   tab.click("Back to the best")
   expect tab.texts(shown) == ["Recut", "−2 st", "81 · No clashes · Recut"]
+  expect tab.texts(css(".sources b")) == ["4", "4", "2", "2"]
 
   tab.click("Normal, recut, +3 st: No clashes")
   picked: List<Text> = ["Recut", "+3 st", "your pick", "80 · No clashes · Recut"]

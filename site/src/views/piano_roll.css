@@ -1,16 +1,20 @@
-.roll { --height: clamp(8rem, 100dvh - 38rem, 24rem); --names: 1.7rem; margin: 0 }
+.roll { --height: clamp(8rem, 100dvh - 38rem, 24rem); --names: 1.7rem; --sources: 0rem; margin: 0 }
+.roll.in-pieces { --sources: 1.25rem }
 .roll.long { --height: 5.5rem }
 
 .bars { display: grid; grid-template-columns: auto repeat(var(--across), minmax(0, 1fr)); gap: 0.6rem 3px }
 .bar { container-type: inline-size; background: var(--well); border-radius: 6px; overflow: hidden }
 
-.labels { display: grid; grid-auto-rows: minmax(0, 1fr); align-items: center; height: var(--height); margin: var(--names) 0.2rem 0 0 }
+.labels { display: grid; grid-auto-rows: minmax(0, 1fr); align-items: center; height: var(--height); margin: calc(var(--names) + var(--sources)) 0.2rem 0 0 }
 .labels span { font-size: 0.65rem; line-height: 0; color: var(--muted-foreground) }
 
 .names { display: flex; height: var(--names); background: #ffffff12 }
 .names b { padding-left: 0.3rem; font-size: 0.85rem; line-height: var(--names); overflow: hidden; text-overflow: ellipsis; white-space: nowrap }
 .names b:not(:only-child) { font-size: clamp(0.6rem, 10cqw, 0.85rem) }
 .names b + b { border-left: 1px solid var(--line) }
+
+.sources { display: flex; gap: 2px; height: var(--sources) }
+.sources span { flex: 1; min-width: 0; padding-left: min(0.3rem, 4cqw); font-size: 0.7rem; line-height: var(--sources); white-space: nowrap; color: var(--primary-text); background: #ffb4541f }
 
 svg { display: block; width: 100%; height: var(--height) }
 .lane { fill: #5fd6a416 }

@@ -12,7 +12,7 @@ pub view PianoRoll(fit: Fit) {
   live lanes = lanes_of(fit.part)
   live is_pitched = fit.part.instrument != :drums
 
-  <figure class="roll" class.long={fit.part.bars > bars_per_line} class.drums={not @is_pitched}>
+  <figure class="roll" class.long={fit.part.bars > bars_per_line} class.drums={not @is_pitched} class.in-pieces={fit.version.is_recut}>
     <div class="bars" style.--across={min(fit.part.bars, bars_per_line)}>
       for bar in bars_of(fit) {
         if bar.index % bars_per_line == 0 { <LaneLabels lanes={@lanes}/> }
@@ -25,6 +25,9 @@ pub view PianoRoll(fit: Fit) {
           <span class="is-{verdict.name}"><b>{symbol(verdict)}</b>" {verdict.label}"</span>
         }
         <span>"Gray notes are passing, and lit rows are the chord’s notes."</span>
+        if fit.version.is_recut {
+          <span>"Under the chords is the loop’s own bar that each piece came from."</span>
+        }
       } else {
         "Drums have no pitch, so they can’t clash and are never shifted."
       }
@@ -64,6 +67,13 @@ view BarCell(bar: Bar, bar_count: Int, lanes: [Lane], is_pitched: Bool) {
         </b>
       }
     </div>
+    if not bar.sources.is_empty() {
+      <div class="sources">
+        for index, source in bar.sources key index {
+          <span role="img" aria-label="From the loop’s bar {source}">"bar " <b>"{source}"</b></span>
+        }
+      </div>
+    }
     <svg aria-hidden="true">
       if is_pitched { <ChordLanes bar={bar} lanes={lanes}/> }
       for beat in 1..beats_per_bar {

@@ -1,6 +1,7 @@
 // Works out what the piano roll shows in each bar.
 import ../fitting/arranging { Note, Part, ticks_per_bar, ticks_per_beat }
 import ../fitting/fits { Fit }
+import ../fitting/recutting { begins_piece }
 import ../fitting/scoring {
   Verdict, judge_at, judged_ticks, strong_beats_per_bar, ticks_per_strong_beat,
 }
@@ -14,9 +15,11 @@ pub data Mark { start: Int, end: Int, pitch: Int, verdict: Verdict }
 // `number` is 1 or 3, and `notes` names the notes that earned its verdict.
 pub data StrongBeat { number: Int, verdict: Verdict, notes: Text }
 
+// In a recut, `sources` has the loop's bar that each piece came from, counting from 1.
 pub data Bar {
   key index: Int,
   changes: List<Change>,
+  sources: List<Int>,
   marks: List<Mark>,
   strong_beats: List<StrongBeat>,
 }
@@ -27,12 +30,21 @@ pub fn bars_of(fit: Fit) -> List<Bar> {
   List.filled_by(fit.part.bars, index => Bar {
     index,
     changes: changes.filter(change => change.beat / beats_per_bar == index),
+    sources: sources_in(index, fit),
     marks: marks_in(index, fit, ticks),
     strong_beats: List.filled_by(
       strong_beats_per_bar,
       half => strong_beat(index, half, fit, ticks),
     ),
   })
+}
+
+fn sources_in(bar: Int, fit: Fit) -> List<Int> {
+  if not fit.version.is_recut { return [] }
+
+  [2 * bar, 2 * bar + 1]
+    .filter(half => begins_piece(half, fit.version.feel, fit.brief.song.chart))
+    .map(half => fit.part.sources[half] + 1)
 }
 
 fn marks_in(bar: Int, fit: Fit, ticks: [Int?]) -> List<Mark> {
