@@ -196,6 +196,7 @@ test "help opens and closes" {
   tab.press("?")
   expect tab.is_visible("Writing chords") and tab.is_visible("Go to the open version in the grid")
   expect tab.has_text(css(".help"), "whatever is struck first before the next one stands in")
+  expect tab.has_text(css(".help"), "A recut costs 3 points of fit")
   tab.click("Close")
   expect not tab.is_visible("Writing chords")
 }

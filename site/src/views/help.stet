@@ -38,6 +38,17 @@ pub view Help(on.close) {
       "If no note sounds on a strong beat, whatever is struck first before the next one stands in for "
       "it, and is judged against the chord that’s playing then. With nothing to stand in, it’s a rest."
     </p>
+    <h3>"Recutting"</h3>
+    <p>
+      "Allow recutting, and each pitched loop is also tried with its bars in another order. The song is "
+      "cut at its own bar lines, at the loop’s, and on a third beat where the chord changes. Each piece "
+      "comes from the same place in whichever of the loop’s bars suits it best, so the groove stays. "
+      "The roll shows which bar that was."
+    </p>
+    <p>
+      "A recut costs 3 points of fit, and drums are never recut. While the switch is off, a recut that "
+      "you picked gives way to the best version as written."
+    </p>
     <h3>"Writing chords"</h3>
     <p>
       <code>"Am F C/E G7"</code>

@@ -2,6 +2,7 @@
 import ./filter_bar { FilterBar }
 import ./result_table { ResultTable }
 import ../fitting/narrowing { Filter }
+import ../state/desk
 import ../state/results
 
 pub view LoopBrowser() {
@@ -9,7 +10,10 @@ pub view LoopBrowser() {
   live shown = results.found.filter(fit => @filter.passes(fit))
 
   <section class="browser" aria-label="Results" tabindex="-1">
-    <FilterBar filter={edit @filter}/>
+    <div class="stack">
+      <FilterBar filter={edit @filter}/>
+      if not desk.limits.allows_recut and @filter.has_only_clashes(results.found) { <RecutOffer/> }
+    </div>
     <ResultTable fits={@shown}>
       if results.found.is_empty() {
         <p>"No loop reaches this tempo within the stretch limit. Raise it a little."</p>
@@ -19,4 +23,11 @@ pub view LoopBrowser() {
       }
     </ResultTable>
   </section>
+}
+
+view RecutOffer() {
+  <div class="offer">
+    <p>"None of these is clash-free. Recutting reorders a loop’s bars to follow your chords."</p>
+    <button class="small" on.click={desk.allow_recut(true)}>"Turn on recutting"</button>
+  </div>
 }

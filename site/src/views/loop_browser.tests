@@ -97,3 +97,38 @@ test "no bass line gets through the blues without a clash" {
   tab.click("Clash-free")
   expect tab.is_visible("No loop within your limits passes these filters.")
 }
+
+test "the list offers recutting when no bass is clash-free, until it's turned on" {
+  set_time_limit(120s)
+  tab = open_tab("/")
+  leader = css("tbody tr:has([aria-current=true]) :is(.row-link, .points)")
+  expect not tab.is_visible("Turn on recutting")
+  tab.type("Tempo", "100")
+  tab.type("Chords", "D C G G")
+  expect tab.texts(leader) == ["Slate Octaves", "61"] and tab.is_visible("Turn on recutting")
+  expect tab.texts(css(".count")) == ["64 of 800 loops"]
+  tab.click("Drums")
+  expect not tab.is_visible("Turn on recutting")
+
+  tab.click("Bass")
+  tab.click("Clash-free")
+  expect tab.texts(css(".count")) == ["0 of 800 loops"]
+  tab.click("Turn on recutting")
+  expect tab.is_checked("Allow recutting") and not tab.is_visible("Turn on recutting")
+  expect tab.texts(css(".count")) == ["53 of 800 loops"]
+  expect tab.texts(leader) == ["Velvet Tresillo", "96"]
+  expect tab.texts(css(".sources b")) == ["4", "2", "3", "1"]
+
+  // The keys still work, though the button that had the focus has gone.
+  tab.press("s")
+  expect tab.texts(css(".hear b")) == ["Velvet Tresillo"]
+
+  tab.reload()
+  tab.click("Clash-free")
+  tab.type("Pitch limit", "0")
+  expect tab.texts(css(".count")) == ["24 of 800 loops"]
+
+  // No bar of any bass line suits these chords, but there's nothing left to offer.
+  tab.type("Chords", "C Db D Eb E F")
+  expect tab.texts(css(".count")) == ["0 of 800 loops"] and not tab.is_visible("Turn on recutting")
+}

@@ -27,7 +27,7 @@ input { width: 100% }
 }
 
 @media (max-width: 1400px) {
-  .song { grid-template-columns: 7.5rem minmax(0, 1fr) 9rem 9rem auto; column-gap: 1rem }
+  .song { grid-template-columns: 7.5rem minmax(0, 1fr) 10rem 10rem auto; column-gap: 1rem }
 }
 
 @media (max-width: 960px) {
