@@ -45,8 +45,13 @@ fn best_source(
   for source in 0..loop_bars.size {
     piece = Excerpt { from, to, source }
     notes = piece.notes(loop_bars, feel)
+    clashes = count_clashes(piece, notes, instrument, chart)
+
+    // Most bars go no further, which saves the slower counts.
+    if least is some(fewest) and fewest.0 < clashes { continue }
+
     faults = (
-      count_clashes(piece, notes, instrument, chart),
+      clashes,
       if instrument == :bass { roots_missed(piece, notes, chart) } else { 0 },
       ticks_off_chord(notes, chart),
       source != as_written,
