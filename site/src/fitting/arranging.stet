@@ -98,7 +98,7 @@ spec fn start_of(index: Int, pattern: Pattern, feel: Feel) -> Int {
 }
 
 // What each feel means, which is written apart from the table that the code reads.
-spec fn in_ticks(steps: Int, feel: Feel) -> Int {
+pub spec fn in_ticks(steps: Int, feel: Feel) -> Int {
   as_written = steps * (ticks_per_bar / steps_per_bar)
   match feel {
     :half => as_written * 2

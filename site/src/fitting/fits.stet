@@ -2,6 +2,7 @@
 import ./arranging { Part, arrange, is_shifted }
 import ./recutting { recut }
 import ./scoring { Score, judge_strong_beats, score_part }
+import ./splicing { is_cut_from }
 import ./versions { Limits, Version, every_version, keeps_to, stretch_in_tenths }
 import ../music/charts { Chart }
 import ../music/patterns { Pattern }
@@ -24,7 +25,11 @@ pub type Fit {
   pub readonly score: Score,
 }
   claim @brief.permits(@pattern.value, @version)
-  claim if not @version.is_recut { is_shifted(@part.notes, @pattern.value, @version.shift) }
+  claim if @version.is_recut {
+    @brief.limits.allows_recut and is_cut_from(@part.notes, @pattern.value, @version, @part.sources)
+  } else {
+    is_shifted(@part.notes, @pattern.value, @version.shift) and @part.sources.is_empty()
+  }
   // Whatever the version says, a kick drum never turns into a snare.
   claim if @pattern.instrument == :drums { is_shifted(@part.notes, @pattern.value, 0) }
   claim @part == part_of(@pattern.value, @version, @brief.song.chart)

@@ -22,6 +22,7 @@ pub table Verdict | label: Str {
 // A note outside the chord clashes if it's a semitone from one of the chord's, in any octave. In
 // the bass it always clashes, since it turns the chord into another.
 pub fn judge(pitch: Int, chord: Chord, instrument: Instrument) -> Verdict {
+  claim never panics
   claim if chord.has(pitch) or instrument == :drums { result != :clash }
 
   spec is_outside = every tone in chord.tones { (pitch - tone) % 12 != 0 }
@@ -34,7 +35,7 @@ pub fn judge(pitch: Int, chord: Chord, instrument: Instrument) -> Verdict {
 
   if instrument == :drums { return :rest }
   if chord.has(pitch) { return :in_chord }
-  if instrument == :bass or chord.has(pitch - 1) or chord.has(pitch + 1) {
+  if instrument == :bass or chord.has(class_of(pitch) - 1) or chord.has(class_of(pitch) + 1) {
     :clash
   } else {
     :tension
@@ -147,10 +148,15 @@ spec fn is_worst(
 
 // Judges one strong beat by itself, for when a few notes are to be tried on it.
 pub fn clashes_on(strong_beat: Int, notes: [Note], instrument: Instrument, chart: Chart) -> Bool {
+  claim if strong_beat >= 0 { result == has_clash(notes, strong_beat, instrument, chart) }
+
   from = strong_beat * ticks_per_strong_beat
   to = from + ticks_per_strong_beat
   var tick = to
-  for note in notes {
+  for index, note in notes {
+    invariant is_first_sound(if tick < to { some(tick) } else { none }, notes[..index], strong_beat)
+    invariant from <= tick <= to
+
     if from < note.end { tick = min(tick, max(note.start, from)) }
   }
 
@@ -159,7 +165,12 @@ pub fn clashes_on(strong_beat: Int, notes: [Note], instrument: Instrument, chart
   })
 }
 
-spec fn has_clash(notes: [Note], strong_beat: Int, instrument: Instrument, chart: Chart) -> Bool {
+pub spec fn has_clash(
+  notes: [Note],
+  strong_beat: Int,
+  instrument: Instrument,
+  chart: Chart,
+) -> Bool {
   any note in notes {
     on_the_beat = chord_at(strong_beat * ticks_per_strong_beat, chart)
     (sounds_on(note, strong_beat) and judge(note.pitch, on_the_beat, instrument) == :clash)
@@ -168,12 +179,12 @@ spec fn has_clash(notes: [Note], strong_beat: Int, instrument: Instrument, chart
   }
 }
 
-spec fn sounds_on(note: Note, strong_beat: Int) -> Bool {
+pub spec fn sounds_on(note: Note, strong_beat: Int) -> Bool {
   note.start <= strong_beat * ticks_per_strong_beat < note.end
 }
 
 // Nothing sounds on the beat, and nothing is struck sooner after it than this note.
-spec fn stands_in(note: Note, notes: [Note], strong_beat: Int) -> Bool {
+pub spec fn stands_in(note: Note, notes: [Note], strong_beat: Int) -> Bool {
   tick = strong_beat * ticks_per_strong_beat
   tick < note.start < tick + ticks_per_strong_beat and every other in notes {
     not sounds_on(other, strong_beat) and not (tick < other.start < note.start)
@@ -191,7 +202,7 @@ spec fn is_all_wrong(part: Part, strong_beat: Int, chart: Chart) -> Bool {
   }
 }
 
-spec fn chord_at(tick: Int, chart: Chart) -> read Chord {
+pub spec fn chord_at(tick: Int, chart: Chart) -> read Chord {
   chart.beats[tick / ticks_per_beat % chart.beats.size]
 }
 

@@ -12,7 +12,12 @@ pub view PianoRoll(fit: Fit) {
   live lanes = lanes_of(fit.part)
   live is_pitched = fit.part.instrument != :drums
 
-  <figure class="roll" class.long={fit.part.bars > bars_per_line} class.drums={not @is_pitched} class.in-pieces={fit.version.is_recut}>
+  <figure
+    class="roll"
+    class.long={fit.part.bars > bars_per_line}
+    class.drums={not @is_pitched}
+    class.in-pieces={fit.version.is_recut}
+  >
     <div class="bars" style.--across={min(fit.part.bars, bars_per_line)}>
       for bar in bars_of(fit) {
         if bar.index % bars_per_line == 0 { <LaneLabels lanes={@lanes}/> }
