@@ -28,6 +28,7 @@ pub fn arrange(pattern: Pattern, version: Version, chart: Chart) -> Part {
   claim is_shifted(result.notes, pattern, version.shift)
   claim keeps_rhythm(result.notes, pattern, version.feel)
   claim result.bars % chart.bars() == 0
+    and result.bars == length_in_bars(pattern, version.feel, chart)
 
   // There are enough rounds of the chords for the whole loop, and not one more.
   spec loop_ticks = in_ticks(pattern.bars * steps_per_bar, version.feel)
@@ -92,7 +93,7 @@ spec fn keeps_rhythm(notes: [Note], pattern: Pattern, feel: Feel) -> Bool {
 }
 
 // When the note with this index would start, if the loop went round for ever.
-spec fn start_of(index: Int, pattern: Pattern, feel: Feel) -> Int {
+pub spec fn start_of(index: Int, pattern: Pattern, feel: Feel) -> Int {
   bars_before = index / pattern.notes.size * pattern.bars
   in_ticks(bars_before * steps_per_bar + pattern.notes[index % pattern.notes.size].step, feel)
 }

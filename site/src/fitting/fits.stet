@@ -1,7 +1,7 @@
 // Tries every version of a loop that the limits allow, and picks the best.
 import ./arranging { Part, arrange, is_shifted }
 import ./recutting { recut }
-import ./scoring { Score, judge_strong_beats, score_part }
+import ./scoring { Score, clashes_of, judge_strong_beats, score_part }
 import ./splicing { is_cut_from }
 import ./versions { Limits, Version, every_version, keeps_to, stretch_in_tenths }
 import ../music/charts { Chart }
@@ -38,6 +38,7 @@ pub type Fit {
   claim @score == score_of(@part, @pattern.value, @version, @brief.song.value)
   // The clashes that are reported are those of the very notes that will be played.
   claim @score.clashes == judge_strong_beats(@part, @brief.song.chart).count(it => it == :clash)
+  claim @score.clashes == clashes_of(@part, @brief.song.chart)
 
 pub fn Fit.stretch_in_tenths(self) -> Int {
   // Not even rounding shows a stretch that's over the limit.
@@ -85,6 +86,12 @@ pub fn try_every_version(pattern: Frozen<Pattern>, brief: Brief) -> List<Fit> {
     }
   }
 
+  claim every later in 0..result.size {
+    every earlier in 0..later {
+      result[later].version.is_recut or not result[earlier].version.is_recut
+    }
+  }
+
   every_version().filter_map(version => try_version(pattern, version, brief))
 }
 
@@ -107,11 +114,20 @@ pub fn best_fit(pattern: Frozen<Pattern>, brief: Brief) -> Fit? {
     }
   }
 
+  // A recut is the best only if it beats every version as written.
+  claim every other in try_every_version(pattern, brief) {
+    if result is some(best) and best.version.is_recut and not other.version.is_recut {
+      (ours, theirs) = (best.score.clashes * other.part.bars, other.score.clashes * best.part.bars)
+      ours < theirs or best.score.points() > other.score.points()
+    }
+  }
+
   tried = try_every_version(pattern, brief)
   var best = 0
   for index, fit in tried {
     invariant 0 <= best <= index and (best < index or index == 0)
     invariant every other in tried[..index] { not other.beats(tried[best]) }
+    invariant every other in tried[..best] { tried[best].beats(other) }
 
     if fit.beats(tried[best]) { best = index }
   }

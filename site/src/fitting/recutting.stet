@@ -1,7 +1,7 @@
 // Makes a loop follow the song, by filling each piece of it from the loop's bar that suits it best.
-import ./arranging { Note, Part, arrange, length_in_bars, ticks_per_beat }
+import ./arranging { Note, Part, arrange, in_ticks, length_in_bars, start_of, ticks_per_beat }
 import ./scoring {
-  Verdict, chord_at, clashes_on, has_clash, judge, judge_strong_beats, sounds_on, stands_in,
+  chord_at, clashes_of, clashes_on, clashing_beats, has_clash, judge, sounds_on, stands_in,
   ticks_per_strong_beat,
 }
 import ./splicing {
@@ -24,21 +24,13 @@ pub fn recut(pattern: Pattern, version: Version, chart: Chart) -> Part {
   claim is_cut_from(result.notes, pattern, version, result.sources)
     and follows(result.notes, pattern, version, result.sources)
   claim is_choice(result.sources, pattern, version.feel, chart)
-  claim every half in 0..result.sources.size {
-    if is_cut_at(half, version.feel, chart) {
-      is_cleanest(result.sources[half], half, pattern, version, chart)
-    }
-  }
+  claim are_cleanest(result.sources, pattern, version, chart)
 
   loop_bars = bars_of(pattern, version)
   var sources = List<Int>()
   for half in 0..2 * length_in_bars(pattern, version.feel, chart) {
     invariant sources.size == half and is_choice(sources, pattern, version.feel, chart)
-    invariant every done in 0..half {
-      if is_cut_at(done, version.feel, chart) {
-        is_cleanest(sources[done], done, pattern, version, chart)
-      }
-    }
+    invariant are_cleanest(sources, pattern, version, chart)
 
     if begins_piece(half, version.feel, chart) {
       to = if begins_piece(half + 1, version.feel, chart) { half + 1 } else { half + 2 }
@@ -49,6 +41,42 @@ pub fn recut(pattern: Pattern, version: Version, chart: Chart) -> Part {
   }
 
   splice(pattern, version, sources)
+}
+
+// No other choice of bars gives a recut fewer clashes.
+pub proof fn no_choice_clashes_less(
+  pattern: Pattern,
+  version: Version,
+  chart: Chart,
+  sources: [Int],
+) {
+  require sources.size == 2 * length_in_bars(pattern, version.feel, chart)
+  require is_choice(sources, pattern, version.feel, chart)
+
+  claim if recut(pattern, version, chart) returns ours
+      and splice(pattern, version, sources) returns other {
+    clashes_of(ours, chart) <= clashes_of(other, chart)
+  }
+
+  if recut(pattern, version, chart) returns ours
+      and splice(pattern, version, sources) returns other {
+    clashes_least(ours, other, sources, pattern, version, chart)
+  }
+}
+
+// Recutting never makes a loop clash more than it did as written, with the same feel and shift.
+pub proof fn never_clashes_more(pattern: Pattern, feel: Feel, shift: Int, chart: Chart) {
+  spec version = Version { feel, shift, is_recut: true }
+  claim if recut(pattern, version, chart) returns ours
+      and arrange(pattern, Version { feel, shift }, chart) returns written {
+    ours.bars == written.bars and clashes_of(ours, chart) <= clashes_of(written, chart)
+  }
+
+  if recut(pattern, version, chart) returns ours
+      and arrange(pattern, Version { feel, shift }, chart) returns written {
+    written_is_a_choice(written, pattern, version, chart)
+    clashes_least(ours, written, in_order(2 * written.bars, pattern, feel), pattern, version, chart)
+  }
 }
 
 // A piece begins with each of the song's bars, and on a third beat that has a new bar of the loop

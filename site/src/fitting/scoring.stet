@@ -165,6 +165,16 @@ pub fn clashes_on(strong_beat: Int, notes: [Note], instrument: Instrument, chart
   })
 }
 
+// How many of the strong beats clash, going by the rule alone.
+pub spec fn clashes_of(part: Part, chart: Chart) -> Int {
+  clashing_beats(part, chart).count(it => it)
+}
+
+pub spec fn clashing_beats(part: Part, chart: Chart) -> List<Bool> {
+  range_list(0, part.bars * strong_beats_per_bar)
+    .map(beat => beat >= 0 and has_clash(part.notes, beat, part.instrument, chart))
+}
+
 pub spec fn has_clash(
   notes: [Note],
   strong_beat: Int,
@@ -236,8 +246,10 @@ pub fn Score.points(self) -> Int {
 pub fn score_part(part: Part, song: Song, stretch_in_tenths: Int, version: Version) -> Score {
   claim result.strong_beats == judge_strong_beats(part, song.chart)
   claim result.clashes == result.strong_beats.count(verdict => verdict == :clash)
+  claim result.clashes == clashes_of(part, song.chart)
 
   strong_beats = judge_strong_beats(part, song.chart)
+  prove strong_beats.map(verdict => verdict == :clash) == clashing_beats(part, song.chart)
   clashes = strong_beats.count(verdict => verdict == :clash)
   (percent_off_chord, percent_off_key) = straying(part, song)
   percent_roots_missed = roots_missed(part, song)

@@ -27,6 +27,10 @@ pub fn every_version() -> List<Version> {
     if version.shift.abs() <= max_shift { result.has(version) }
   }
 
+  claim every later in 0..result.size {
+    every earlier in 0..later { result[later].is_recut or not result[earlier].is_recut }
+  }
+
   as_written = Feel.all.flat_map(feel => shifts.map(shift => Version { feel, shift }))
   as_written + as_written.map(version => Version { ..version, is_recut: true })
 }

@@ -1,6 +1,12 @@
 // Why choosing for each piece by itself gives the whole recut the fewest clashes.
 part of recutting
 
+spec fn are_cleanest(sources: [Int], pattern: Pattern, version: Version, chart: Chart) -> Bool {
+  every half, source in sources {
+    if is_cut_at(half, version.feel, chart) { is_cleanest(source, half, pattern, version, chart) }
+  }
+}
+
 // No other bar would clash less in the piece that begins with this half.
 spec fn is_cleanest(
   source: Int,
@@ -116,6 +122,190 @@ proof fn clashes_at_first_sound(notes: [Note], half: Int, instrument: Instrument
   prove every tick in from..from + ticks_per_strong_beat {
     if clashes_first_at(tick, notes, half, instrument, chart) {
       has_clash(notes, half, instrument, chart)
+    }
+  }
+}
+
+// Each bar of the song is one piece or two, so none of ours has more clashes than the other's.
+proof fn clashes_least(
+  ours: Part,
+  other: Part,
+  sources: [Int],
+  pattern: Pattern,
+  version: Version,
+  chart: Chart,
+) {
+  require ours.instrument == pattern.instrument and other.instrument == pattern.instrument
+  require ours.bars == other.bars
+    and ours.sources.size == 2 * ours.bars
+    and sources.size == 2 * ours.bars
+  require follows(ours.notes, pattern, version, ours.sources)
+    and follows(other.notes, pattern, version, sources)
+  require is_choice(ours.sources, pattern, version.feel, chart)
+    and is_choice(sources, pattern, version.feel, chart)
+  require are_cleanest(ours.sources, pattern, version, chart)
+
+  claim clashes_of(ours, chart) <= clashes_of(other, chart)
+
+  spec (these, those) = (clashing_beats(ours, chart), clashing_beats(other, chart))
+  prove every half, source in ours.sources {
+    these[half] == would_clash(source, half, pattern, version, chart)
+  } by {
+    clashes_as_its_bar(ours.notes, source, half, pattern, version, chart)
+  }
+
+  prove every half, source in sources {
+    those[half] == would_clash(source, half, pattern, version, chart)
+  } by {
+    clashes_as_its_bar(other.notes, source, half, pattern, version, chart)
+  }
+
+  prove every bar in 0..ours.bars { clashes_in_bar(these, bar) <= clashes_in_bar(those, bar) } by {
+    prove is_cleanest(ours.sources[2 * bar], 2 * bar, pattern, version, chart)
+    prove clashes_in_piece(ours.sources[2 * bar], 2 * bar, pattern, version, chart)
+      <= clashes_in_piece(sources[2 * bar], 2 * bar, pattern, version, chart)
+    prove if is_cut_at(2 * bar + 1, version.feel, chart) {
+      clashes_in_piece(ours.sources[2 * bar + 1], 2 * bar + 1, pattern, version, chart)
+        <= clashes_in_piece(sources[2 * bar + 1], 2 * bar + 1, pattern, version, chart)
+    }
+  }
+
+  proof bars_add_up(these, those, ours.bars)
+}
+
+spec fn clashes_in_bar(beats: [Bool], bar: Int) -> Int {
+  one_if(beats[2 * bar]) + one_if(beats[2 * bar + 1])
+}
+
+proof fn bars_add_up(these: [Bool], those: [Bool], bars: Int) {
+  require 0 <= 2 * bars <= these.size and these.size == those.size
+  require every bar in 0..bars { clashes_in_bar(these, bar) <= clashes_in_bar(those, bar) }
+
+  claim these[..2 * bars].count(it => it) <= those[..2 * bars].count(it => it)
+
+  if bars > 0 {
+    bars_add_up(these, those, bars - 1)
+    prove these[..2 * bars - 1].count(it => it)
+      == these[..2 * bars - 2].count(it => it) + one_if(these[2 * bars - 2])
+    prove those[..2 * bars - 1].count(it => it)
+      == those[..2 * bars - 2].count(it => it) + one_if(those[2 * bars - 2])
+  }
+}
+
+// The loop's bar for each half, as it was written.
+spec fn in_order(halves: Int, pattern: Pattern, feel: Feel) -> List<Int> {
+  range_list(0, halves).map(half => bar_at(half * ticks_per_strong_beat, feel) % pattern.bars)
+}
+
+spec fn bar_at(tick: Int, feel: Feel) -> Int {
+  match feel {
+    :half => tick / 64
+    :normal => tick / 32
+    :double => tick / 16
+  }
+}
+
+// The loop as written sounds as a recut would in which no piece had moved.
+proof fn written_is_a_choice(written: Part, pattern: Pattern, version: Version, chart: Chart) {
+  require repeats(written.notes, pattern, version, written.bars * 32) and written.bars >= 0
+
+  spec sources = in_order(2 * written.bars, pattern, version.feel)
+  claim sources.size == 2 * written.bars and is_choice(sources, pattern, version.feel, chart)
+  claim follows(written.notes, pattern, version, sources)
+
+  prove every tick in 0..written.bars * 32 {
+    every pitch: Int {
+      sounds(written.notes, pitch, tick)
+        == is_due(pattern, version, bar_at(tick, version.feel) % pattern.bars, pitch, tick)
+    }
+  } by {
+    sounds_in_order(written.notes, pattern, version, written.bars * 32, tick)
+  }
+}
+
+// This is what `arrange` claims of its notes.
+spec fn repeats(notes: [Note], pattern: Pattern, version: Version, last_tick: Int) -> Bool {
+  start_of(notes.size, pattern, version.feel) >= last_tick and every i, note in notes {
+    written = pattern.notes[i % pattern.notes.size]
+    note.start == start_of(i, pattern, version.feel)
+      and note.end == min(note.start + in_ticks(written.steps, version.feel), last_tick)
+      and note.pitch == written.pitch + version.shift
+  }
+}
+
+// A tick is in just one round of the loop, and `notes` has all of that round that begins by then.
+proof fn sounds_in_order(
+  notes: [Note],
+  pattern: Pattern,
+  version: Version,
+  last_tick: Int,
+  tick: Int,
+) {
+  require repeats(notes, pattern, version, last_tick) and 0 <= tick < last_tick
+
+  spec (feel, size) = (version.feel, pattern.notes.size)
+  spec (round, source) = (bar_at(tick, feel) / pattern.bars, bar_at(tick, feel) % pattern.bars)
+  claim every pitch: Int {
+    sounds(notes, pitch, tick) == is_due(pattern, version, source, pitch, tick)
+  }
+
+  spec at = in_ticks(source * 16, feel) + tick_in_bar(tick, feel)
+  prove tick == in_ticks(round * pattern.bars * 16, feel) + at
+      and 0 <= at < in_ticks(pattern.bars * 16, feel)
+      and round >= 0 by {
+    cases feel
+  }
+
+  prove every i, note in notes {
+    if note.start <= tick < note.end {
+      i / size == round and is_due(pattern, version, source, note.pitch, tick)
+    }
+  } by {
+    prove pattern.notes[i % size].step + pattern.notes[i % size].steps <= pattern.bars * 16
+    rounds_are_apart(i / size, round, pattern.bars)
+    cases feel
+  }
+
+  prove every j, written in pattern.notes {
+    if in_ticks(written.step, feel) <= at < in_ticks(written.step + written.steps, feel) {
+      round * size + j < notes.size
+        and notes[round * size + j].start <= tick < notes[round * size + j].end
+        and notes[round * size + j].pitch == written.pitch + version.shift
+    }
+  } by {
+    prove (round * size + j) / size == round and (round * size + j) % size == j
+    prove start_of(round * size + j, pattern, feel)
+      == in_ticks(round * pattern.bars * 16, feel) + in_ticks(written.step, feel)
+    starts_rise(notes.size, round * size + j, pattern, feel)
+  }
+}
+
+proof fn rounds_are_apart(one: Int, other: Int, bars: Int) {
+  require bars > 0
+
+  claim if one < other { one * bars + bars <= other * bars }
+  claim if other < one { other * bars + bars <= one * bars }
+}
+
+proof fn starts_rise(earlier: Int, later: Int, pattern: Pattern, feel: Feel) {
+  require earlier >= 0
+  decreases later - earlier
+
+  claim if earlier <= later {
+    start_of(earlier, pattern, feel) <= start_of(later, pattern, feel)
+  }
+
+  if earlier < later {
+    starts_rise(earlier, later - 1, pattern, feel)
+    spec size = pattern.notes.size
+    prove if later % size == 0 {
+      (later - 1) / size == later / size - 1
+    } else {
+      (later - 1) / size == later / size and (later - 1) % size == later % size - 1
+    }
+
+    prove start_of(later - 1, pattern, feel) <= start_of(later, pattern, feel) by {
+      cases later % size == 0
     }
   }
 }
