@@ -115,6 +115,23 @@ def a_busy_page_loses_none_of_the_first_beat():
             assert abs(note.start - sixteenths * 15 / 96) < 0.001, notes
 
 
+def a_recut_is_played_as_it_was_scored():
+    with open_tab(rate=48_000) as tab:
+        tab.type("Tempo", "100")
+        tab.type("Chords", "D C G G")
+        tab.click("Turn on recutting")
+        tab.click("With chords")
+        tab.click("Audition Velvet Tresillo")
+        tab.listen(9.6)
+
+        # Each bar has three notes, which are six sixteenths apart.
+        pitches = [38, 45, 45, 36, 48, 43, 43, 55, 50, 43, 55, 50]
+        notes = notes_heard(tab)[:12]
+        assert [round(note.pitch) for note in notes] == pitches, notes
+        for index, note in enumerate(notes):
+            assert abs(note.start - (index // 3 * 16 + index % 3 * 6) * 0.15) < 0.001, notes
+
+
 def give_up(*_):
     raise TimeoutError("Chromium has stopped answering")
 
@@ -124,3 +141,4 @@ signal.alarm(240)
 the_scored_version_is_played_and_follows_each_change()
 the_chords_change_on_the_bar_on_another_sound_card()
 a_busy_page_loses_none_of_the_first_beat()
+a_recut_is_played_as_it_was_scored()
