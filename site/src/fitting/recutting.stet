@@ -10,12 +10,19 @@ import ./splicing {
 }
 import ./versions { Feel, Version }
 import ../music/charts { Chart, beats_per_bar }
+import ../music/chords { Chord }
 import ../music/patterns { Instrument, Pattern }
 import ../music/pitches { class_of }
 
 part proofs/recutting
 
 const beats_per_half = beats_per_bar / 2
+
+// The song from the half `from` until just before `to`, with no cut between. It begins `place`
+// halves into a bar of the loop, and has a chord for each beat.
+data Piece { from: Int, to: Int, place: Int, chords: [Chord] }
+
+data Judged { piece: Piece, best_bars: List<Int> }
 
 pub fn recut(pattern: Pattern, version: Version, chart: Chart) -> Part {
   claim result.loop_id == pattern.id and result.instrument == pattern.instrument
@@ -27,17 +34,33 @@ pub fn recut(pattern: Pattern, version: Version, chart: Chart) -> Part {
   claim are_cleanest(result.sources, pattern, version, chart)
 
   loop_bars = bars_of(pattern, version)
-  var sources = List<Int>()
+  var sources = List<Int>(), judged = List<Judged>()
   for half in 0..2 * length_in_bars(pattern, version.feel, chart) {
     invariant sources.size == half and is_choice(sources, pattern, version.feel, chart)
     invariant are_cleanest(sources, pattern, version, chart)
+    invariant every earlier in judged { earlier.is_right(pattern, version, chart) }
 
-    if begins_piece(half, version.feel, chart) {
-      to = if begins_piece(half + 1, version.feel, chart) { half + 1 } else { half + 2 }
-      sources.push(best_source(half, to, loop_bars, pattern, version, chart))
-    } else {
+    if not begins_piece(half, version.feel, chart) {
       sources.push(sources[half - 1])
+      continue
     }
+
+    to = if begins_piece(half + 1, version.feel, chart) { half + 1 } else { half + 2 }
+    piece = piece_between(half, to, version.feel, chart)
+
+    // Songs repeat their chords, so most pieces needn't be judged again.
+    index = judged.find_where(it => it.piece.is_like(piece)) else judged.size
+    if index == judged.size {
+      judged.push(Judged { piece, best_bars: best_bars(piece, loop_bars, pattern, version, chart) })
+    }
+
+    tied = judged[index].best_bars
+    prove every source in tied { is_cleanest(source, half, pattern, version, chart) } by {
+      like_pieces_agree(judged[index].piece, piece, pattern, version, chart)
+    }
+
+    as_written = half / halves_per_bar(version.feel) % pattern.bars
+    sources.push(if tied.has(as_written) { as_written } else { tied[0] })
   }
 
   splice(pattern, version, sources)
@@ -103,63 +126,83 @@ pub spec fn is_choice(sources: [Int], pattern: Pattern, feel: Feel, chart: Chart
   }
 }
 
-// Chooses the loop's bar for the piece from the half `from` until just before `to`.
-fn best_source(
-  from: Int,
-  to: Int,
+fn piece_between(from: Int, to: Int, feel: Feel, chart: Chart) -> Piece {
+  proved require from >= 0
+    and to == if is_cut_at(from + 1, feel, chart) { from + 1 } else { from + 2 }
+
+  claim result.from == from and result.is_whole(feel, chart)
+
+  first = from * beats_per_half % chart.beats.size
+  chords = chart.beats[first..first + (to - from) * beats_per_half]
+  Piece { from, to, place: from % halves_per_bar(feel), chords }
+}
+
+fn Piece.is_like(self, other: Piece) -> Bool { @place == other.place and @chords == other.chords }
+
+// Returns the loop's bars that suit the piece best, from the earliest.
+fn best_bars(
+  piece: Piece,
   loop_bars: [List<Note>],
   pattern: Pattern,
   version: Version,
   chart: Chart,
-) -> Int {
-  proved require are_bars_of(loop_bars, pattern, version)
-  proved require from >= 0
-    and to == if is_cut_at(from + 1, version.feel, chart) { from + 1 } else { from + 2 }
+) -> List<Int> {
+  proved require are_bars_of(loop_bars, pattern, version) and piece.is_whole(version.feel, chart)
 
-  claim 0 <= result < pattern.bars and is_cleanest(result, from, pattern, version, chart)
-
-  (instrument, feel) = (pattern.instrument, version.feel)
-  as_written = from / halves_per_bar(feel) % loop_bars.size
-  var best = 0, least: (Int, Int, Int, Bool)? = none
-  for source in 0..loop_bars.size {
-    invariant 0 <= best < pattern.bars and (least is none) == (source == 0)
-    invariant if least is some(fewest) {
-      fewest.0 == clashes_in_piece(best, from, pattern, version, chart)
-        and every other in 0..source {
-          fewest.0 <= clashes_in_piece(other, from, pattern, version, chart)
-        }
-    }
-
-    piece = Excerpt { from, to, source }
-    notes = piece.notes(loop_bars, feel)
-    clashes = count_clashes(piece, notes, instrument, chart)
-    prove every half in from..to {
-      has_clash(notes, half, instrument, chart)
-        == would_clash(source, half, pattern, version, chart)
-    } by {
-      plays_its_bar(notes, loop_bars[source], pattern, version, source, half)
-      clashes_as_its_bar(notes, source, half, pattern, version, chart)
-    }
-
-    // Most bars go no further, which saves the slower counts.
-    if least is some(fewest) and fewest.0 < clashes { continue }
-
-    faults = (
-      clashes,
-      if instrument == :bass { roots_missed(piece, notes, chart) } else { 0 },
-      ticks_off_chord(notes, chart),
-      source != as_written,
-    )
-
-    if least is some(fewest) and fewest <= faults { continue }
-    best = source
-    least = faults
+  claim every source in result {
+    0 <= source < pattern.bars and is_cleanest(source, piece.from, pattern, version, chart)
   }
 
-  best
+  var notes = List<List<Note>>(), clashes = List<Int>()
+  for source in 0..pattern.bars {
+    invariant clashes.size == source and notes.size == source
+    invariant every done, count in clashes {
+      count == clashes_in_piece(done, piece.from, pattern, version, chart)
+    }
+
+    played = Excerpt { from: piece.from, to: piece.to, source }.notes(loop_bars, version.feel)
+    prove every half in piece.from..piece.to {
+      has_clash(played, half, pattern.instrument, chart)
+        == would_clash(source, half, pattern, version, chart)
+    } by {
+      plays_its_bar(played, loop_bars[source], pattern, version, source, half)
+      clashes_as_its_bar(played, source, half, pattern, version, chart)
+    }
+
+    clashes.push(count_clashes(piece, played, pattern.instrument, chart))
+    notes.push(played)
+  }
+
+  var tied = with_least(List.filled_by(pattern.bars, source => source), clashes)
+  if tied.size > 1 and pattern.instrument == :bass {
+    tied = with_least(tied, tied.map(source => roots_missed(piece, notes[source], chart)))
+  }
+
+  if tied.size > 1 {
+    tied = with_least(tied, tied.map(source => ticks_off_chord(notes[source], chart)))
+  }
+
+  tied
 }
 
-fn count_clashes(piece: Excerpt, notes: [Note], instrument: Instrument, chart: Chart) -> Int {
+// Each of the bars has one of the counts.
+fn with_least(bars: [Int], counts: [Int]) -> List<Int> {
+  claim every bar in result {
+    any index, count in counts {
+      bars.get(index) == bar and counts.all(other => count <= other)
+    }
+  }
+
+  least = counts.min()
+  var kept = List<Int>()
+  for index, count in counts {
+    if least == count { kept.push(bars[index]) }
+  }
+
+  kept
+}
+
+fn count_clashes(piece: Piece, notes: [Note], instrument: Instrument, chart: Chart) -> Int {
   proved require 0 <= piece.from < piece.to <= piece.from + 2
 
   claim result
@@ -179,7 +222,7 @@ fn count_clashes(piece: Excerpt, notes: [Note], instrument: Instrument, chart: C
 }
 
 // As in the fit, a chord counts once however long it's held, and a slash chord's root is its bass.
-fn roots_missed(piece: Excerpt, notes: [Note], chart: Chart) -> Int {
+fn roots_missed(piece: Piece, notes: [Note], chart: Chart) -> Int {
   var missed = 0, has_root = false
   last = piece.to * beats_per_half - 1
   for beat in piece.from * beats_per_half..=last {

@@ -10,8 +10,8 @@ small { font-size: 0.72rem; font-weight: 400; color: var(--muted-foreground) }
 .points { font: 700 1.15rem var(--digits) }
 .points.clean { color: var(--in-chord) }
 
-/* Each bar has a pair of lamps, for its two strong beats. */
-.lamps { display: flex; width: 100%; height: 0.65rem; margin-block: 0.2rem }
+/* Each bar has a pair of lamps, for its two strong beats. There are thousands, so those out of view are skipped. */
+.lamps { display: flex; width: 100%; height: 0.65rem; margin-block: 0.2rem; content-visibility: auto }
 .lamps i { flex: 1; background: var(--verdict); scale: 0.85 1 }
 .lamps i:nth-of-type(odd) { border-radius: 3px 0 0 3px; transform-origin: 80% }
 .lamps i:nth-of-type(even) { border-radius: 0 3px 3px 0; transform-origin: 20% }

@@ -1,6 +1,85 @@
 // Why choosing for each piece by itself gives the whole recut the fewest clashes.
 part of recutting
 
+spec fn Piece.is_whole(self, feel: Feel, chart: Chart) -> Bool {
+  @from >= 0
+    and @to - @from == 2 - one_if(is_cut_at(@from + 1, feel, chart))
+    and @place * ticks_per_strong_beat == tick_in_bar(@from * ticks_per_strong_beat, feel)
+    and @chords.size == 2 * (@to - @from)
+    and every beat, chord in @chords {
+      chord == chord_at(@from * ticks_per_strong_beat + beat * ticks_per_beat, chart)
+    }
+}
+
+spec fn Judged.is_right(self, pattern: Pattern, version: Version, chart: Chart) -> Bool {
+  @piece.is_whole(version.feel, chart) and every source in @best_bars {
+    0 <= source < pattern.bars and is_cleanest(source, @piece.from, pattern, version, chart)
+  }
+}
+
+// A bar of the loop clashes alike wherever it's played over the same chords.
+proof fn like_pieces_agree(
+  one: Piece,
+  other: Piece,
+  pattern: Pattern,
+  version: Version,
+  chart: Chart,
+) {
+  require one.is_whole(version.feel, chart) and other.is_whole(version.feel, chart)
+  require one.is_like(other)
+
+  claim every source in 0..pattern.bars {
+    clashes_in_piece(source, one.from, pattern, version, chart)
+      == clashes_in_piece(source, other.from, pattern, version, chart)
+  } by {
+    prove one.chords[0] == other.chords[0] and one.chords[1] == other.chords[1]
+    like_halves_agree(source, one.from, other.from, pattern, version, chart)
+    like_halves_agree(source, other.from, one.from, pattern, version, chart)
+    if one.to == one.from + 2 {
+      prove one.chords[2] == other.chords[2] and one.chords[3] == other.chords[3]
+      like_halves_agree(source, one.from + 1, other.from + 1, pattern, version, chart)
+      like_halves_agree(source, other.from + 1, one.from + 1, pattern, version, chart)
+    }
+  }
+}
+
+proof fn like_halves_agree(
+  source: Int,
+  one: Int,
+  other: Int,
+  pattern: Pattern,
+  version: Version,
+  chart: Chart,
+) {
+  require one >= 0 and other >= 0
+  require tick_in_bar(one * 16, version.feel) == tick_in_bar(other * 16, version.feel)
+  require chord_at(one * 16, chart) == chord_at(other * 16, chart)
+  require chord_at(one * 16 + 8, chart) == chord_at(other * 16 + 8, chart)
+
+  claim if would_clash(source, one, pattern, version, chart) {
+    would_clash(source, other, pattern, version, chart)
+  }
+
+  spec later = (other - one) * 16
+  prove every tick in one * 16..one * 16 + 16 {
+    chord_at(tick, chart) == chord_at(tick + later, chart)
+  }
+
+  prove every tick in one * 16..one * 16 + 16 {
+    every pitch: Int {
+      is_due(pattern, version, source, pitch, tick)
+        == is_due(pattern, version, source, pitch, tick + later)
+    }
+  }
+
+  prove every tick in other * 16..other * 16 + 16 {
+    every pitch: Int {
+      is_due(pattern, version, source, pitch, tick)
+        == is_due(pattern, version, source, pitch, tick - later)
+    }
+  }
+}
+
 spec fn are_cleanest(sources: [Int], pattern: Pattern, version: Version, chart: Chart) -> Bool {
   every half, source in sources {
     if is_cut_at(half, version.feel, chart) { is_cleanest(source, half, pattern, version, chart) }

@@ -1,0 +1,55 @@
+#!/usr/bin/env -S python3 -B
+"""Times the built page with recutting on, over the Blues example and in the largest search.
+
+It counts the processor time of the page's thread, so that a busy machine gives much the same answer.
+"""
+import signal
+
+from chromium import open_tab
+
+ROOTS = "C Db D Eb E F F# G Ab A Bb B".split()
+KINDS = ["", "m", "7", "m7", "maj7"]
+
+# A new chord on each beat of 32 bars gives the most pieces.
+BEATS = [ROOTS[beat * 5 % 12] + KINDS[beat % 5] for beat in range(128)]
+LARGEST = " | ".join(" ".join(BEATS[beat : beat + 4]) for beat in range(0, 128, 4))
+
+
+def seconds_used(tab):
+    """Waits for the page to be drawn first."""
+    drawn = "new Promise(done => requestAnimationFrame(() => setTimeout(done)))"
+    tab.call("Runtime.evaluate", expression=drawn, awaitPromise=True)
+    metrics = tab.call("Performance.getMetrics")["metrics"]
+    return next(metric["value"] for metric in metrics if metric["name"] == "TaskDuration")
+
+
+def seconds_to_show(tab, tempo):
+    before = seconds_used(tab)
+    tab.type("Tempo", tempo)
+    return seconds_used(tab) - before
+
+
+def count(tab, selector):
+    return tab.evaluate(f"document.querySelectorAll('{selector}').length")
+
+
+def give_up(*_):
+    raise TimeoutError("Chromium has stopped answering")
+
+
+signal.signal(signal.SIGALRM, give_up)
+signal.alarm(240)
+with open_tab(rate=48_000) as tab:
+    tab.click("Blues")
+    tab.click("Allow recutting")
+    tab.call("Performance.enable", timeDomain="threadTicks")
+    blues = min(seconds_to_show(tab, tempo) for tempo in ["109", "107", "110", "108"] * 3)
+    assert count(tab, ".sources b") == 12
+    assert blues < 0.5, blues
+
+    # A slow song brings the most loops within reach in double time, where they have most notes.
+    for name, text in [("Stretch limit", "50"), ("Pitch limit", "6"), ("Chords", LARGEST)]:
+        tab.type(name, text)
+    largest = seconds_to_show(tab, "65")
+    assert count(tab, ".roll .bar") == 32 and count(tab, ".versions .recut") > 0
+    print(f"A change takes {blues:.2f} s on the Blues example, and {largest:.1f} s at the largest.")
