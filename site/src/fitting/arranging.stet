@@ -25,7 +25,7 @@ pub data Part {
 // longer has the chords go round until all of it has been heard.
 pub fn arrange(pattern: Pattern, version: Version, chart: Chart) -> Part {
   claim result.loop_id == pattern.id and result.instrument == pattern.instrument
-  claim is_shifted(result.notes, pattern, version.shift)
+  claim is_shifted(result.notes, pattern, version.shift) and result.sources.is_empty()
   claim keeps_rhythm(result.notes, pattern, version.feel)
   claim result.bars % chart.bars() == 0
     and result.bars == length_in_bars(pattern, version.feel, chart)

@@ -1,8 +1,7 @@
 // Makes a loop follow the song, by filling each piece of it from the loop's bar that suits it best.
 import ./arranging { Note, Part, arrange, in_ticks, length_in_bars, start_of, ticks_per_beat }
 import ./scoring {
-  chord_at, clashes_of, clashes_on, clashing_beats, has_clash, judge, sounds_on, stands_in,
-  ticks_per_strong_beat,
+  chord_at, clashes_of, clashes_on, clashing_beats, has_clash, judge, ticks_per_strong_beat,
 }
 import ./splicing {
   Excerpt, are_bars_of, bars_of, follows, halves_per_bar, is_cut_from, is_due, plays_bar,

@@ -189,12 +189,12 @@ pub spec fn has_clash(
   }
 }
 
-pub spec fn sounds_on(note: Note, strong_beat: Int) -> Bool {
+spec fn sounds_on(note: Note, strong_beat: Int) -> Bool {
   note.start <= strong_beat * ticks_per_strong_beat < note.end
 }
 
 // Nothing sounds on the beat, and nothing is struck sooner after it than this note.
-pub spec fn stands_in(note: Note, notes: [Note], strong_beat: Int) -> Bool {
+spec fn stands_in(note: Note, notes: [Note], strong_beat: Int) -> Bool {
   tick = strong_beat * ticks_per_strong_beat
   tick < note.start < tick + ticks_per_strong_beat and every other in notes {
     not sounds_on(other, strong_beat) and not (tick < other.start < note.start)

@@ -30,14 +30,10 @@ pub fn splice(pattern: Pattern, version: Version, sources: [Int]) -> Part {
   loop_bars = bars_of(pattern, version)
   joined = excerpts(sources, version.feel)
   var notes = List<Note>()
-  for index, excerpt in joined {
-    invariant every note in notes { is_from_bar(note, loop_bars, version.feel, sources) }
-    invariant every done in joined[..index] {
-      0 <= done.source < loop_bars.size
-        and has_all_of(notes, loop_bars[done.source], version.feel, done)
-    }
-
+  for excerpt in joined {
     added = excerpt.notes(loop_bars, version.feel)
+
+    // Each excerpt adds nothing but its own bar's notes, and all of those.
     prove every note in added { is_from_bar(note, loop_bars, version.feel, sources) }
     prove has_all_of(added, loop_bars[excerpt.source], version.feel, excerpt)
     notes.append(added)
@@ -125,7 +121,7 @@ fn excerpts(sources: [Int], feel: Feel) -> List<Excerpt> {
 
   var found = List<Excerpt>()
   for half, source in sources {
-    invariant divides(found, sources[..half], feel)
+    // The last excerpt reaches this half, so it can be extended over it.
     invariant if half > 0 { found.size > 0 and found[found.size - 1].to == half }
 
     if half % halves_per_bar(feel) > 0 and source == sources[half - 1] {

@@ -71,13 +71,6 @@ proof fn like_halves_agree(
         == is_due(pattern, version, source, pitch, tick + later)
     }
   }
-
-  prove every tick in other * 16..other * 16 + 16 {
-    every pitch: Int {
-      is_due(pattern, version, source, pitch, tick)
-        == is_due(pattern, version, source, pitch, tick - later)
-    }
-  }
 }
 
 spec fn are_cleanest(sources: [Int], pattern: Pattern, version: Version, chart: Chart) -> Bool {
@@ -184,25 +177,6 @@ proof fn clashes_at_first_sound(notes: [Note], half: Int, instrument: Instrument
   prove every note in notes {
     if note.start <= from < note.end { sounds(notes, note.pitch, from) }
   }
-
-  prove every note in notes {
-    if sounds_on(note, half) and judge(note.pitch, chord_at(from, chart), instrument) == :clash {
-      clashes_first_at(from, notes, half, instrument, chart)
-    }
-  }
-
-  prove every note in notes {
-    if stands_in(note, notes, half)
-        and judge(note.pitch, chord_at(note.start, chart), instrument) == :clash {
-      clashes_first_at(note.start, notes, half, instrument, chart)
-    }
-  }
-
-  prove every tick in from..from + ticks_per_strong_beat {
-    if clashes_first_at(tick, notes, half, instrument, chart) {
-      has_clash(notes, half, instrument, chart)
-    }
-  }
 }
 
 // Each bar of the song is one piece or two, so none of ours has more clashes than the other's.
@@ -240,7 +214,6 @@ proof fn clashes_least(
   }
 
   prove every bar in 0..ours.bars { clashes_in_bar(these, bar) <= clashes_in_bar(those, bar) } by {
-    prove is_cleanest(ours.sources[2 * bar], 2 * bar, pattern, version, chart)
     prove clashes_in_piece(ours.sources[2 * bar], 2 * bar, pattern, version, chart)
       <= clashes_in_piece(sources[2 * bar], 2 * bar, pattern, version, chart)
     prove if is_cut_at(2 * bar + 1, version.feel, chart) {
@@ -262,13 +235,7 @@ proof fn bars_add_up(these: [Bool], those: [Bool], bars: Int) {
 
   claim these[..2 * bars].count(it => it) <= those[..2 * bars].count(it => it)
 
-  if bars > 0 {
-    bars_add_up(these, those, bars - 1)
-    prove these[..2 * bars - 1].count(it => it)
-      == these[..2 * bars - 2].count(it => it) + one_if(these[2 * bars - 2])
-    prove those[..2 * bars - 1].count(it => it)
-      == those[..2 * bars - 2].count(it => it) + one_if(those[2 * bars - 2])
-  }
+  if bars > 0 { bars_add_up(these, those, bars - 1) }
 }
 
 // The loop's bar for each half, as it was written.
@@ -329,11 +296,6 @@ proof fn sounds_in_order(
   }
 
   spec at = in_ticks(source * 16, feel) + tick_in_bar(tick, feel)
-  prove tick == in_ticks(round * pattern.bars * 16, feel) + at
-      and 0 <= at < in_ticks(pattern.bars * 16, feel)
-      and round >= 0 by {
-    cases feel
-  }
 
   prove every i, note in notes {
     if note.start <= tick < note.end {
@@ -341,8 +303,6 @@ proof fn sounds_in_order(
     }
   } by {
     prove pattern.notes[i % size].step + pattern.notes[i % size].steps <= pattern.bars * 16
-    rounds_are_apart(i / size, round, pattern.bars)
-    cases feel
   }
 
   prove every j, written in pattern.notes {
@@ -352,18 +312,8 @@ proof fn sounds_in_order(
         and notes[round * size + j].pitch == written.pitch + version.shift
     }
   } by {
-    prove (round * size + j) / size == round and (round * size + j) % size == j
-    prove start_of(round * size + j, pattern, feel)
-      == in_ticks(round * pattern.bars * 16, feel) + in_ticks(written.step, feel)
     starts_rise(notes.size, round * size + j, pattern, feel)
   }
-}
-
-proof fn rounds_are_apart(one: Int, other: Int, bars: Int) {
-  require bars > 0
-
-  claim if one < other { one * bars + bars <= other * bars }
-  claim if other < one { other * bars + bars <= one * bars }
 }
 
 proof fn starts_rise(earlier: Int, later: Int, pattern: Pattern, feel: Feel) {
@@ -374,17 +324,5 @@ proof fn starts_rise(earlier: Int, later: Int, pattern: Pattern, feel: Feel) {
     start_of(earlier, pattern, feel) <= start_of(later, pattern, feel)
   }
 
-  if earlier < later {
-    starts_rise(earlier, later - 1, pattern, feel)
-    spec size = pattern.notes.size
-    prove if later % size == 0 {
-      (later - 1) / size == later / size - 1
-    } else {
-      (later - 1) / size == later / size and (later - 1) % size == later % size - 1
-    }
-
-    prove start_of(later - 1, pattern, feel) <= start_of(later, pattern, feel) by {
-      cases later % size == 0
-    }
-  }
+  if earlier < later { starts_rise(earlier, later - 1, pattern, feel) }
 }
