@@ -27,7 +27,9 @@ It's written in Stet, whose pages are experimental, and has been tried only in C
 - **A recut is scored from its own notes,** and costs 3 more points of fit, even if no piece moved. The best version is chosen from both kinds, and a tie goes to one as written.
 - **A pick remembers its kind.** Turning the switch on never changes a pick, and turning it off rules a recut pick out until it's on again.
 - **The list offers to turn it on** when the chosen instrument has results and none is clash-free, whatever the other filters hide. "All" counts every result, drums included.
-- **The roll** numbers each piece with the loop's bar that it came from, counting from 1. The row, the panel, the finalist's card and the MIDI file's name say "recut".
+- **The roll** numbers each piece with the loop's bar that it came from, counting from 1. The row, the panel, the finalist's card and the MIDI file's name say "recut". In the grid, each feel that's within reach has a second row for its recuts.
+
+With the switch on, a change to the Blues example at the usual limits shows in about 0.35 s, most of which is drawing. The largest search is 32 bars at ±50% and ±6 st. It takes 2 to 3.5 s a change if the chords repeat, and 4.5 to 7.5 s with a new chord on every beat, against about 1 s with the switch off. The page doesn't respond meanwhile. These times are from headless Chromium on a small virtual machine.
 
 ## What the brief left open
 
@@ -51,23 +53,27 @@ It's written in Stet, whose pages are experimental, and has been tried only in C
 
 | Rule | Proved | Only tested |
 |-|-|-|
-| Every result is within both limits | No result can be made outside the limits that it was searched with. The search leaves out no loop that could be brought within them. A result's stretch is the real one, to a tenth of a percent | That the page passes on the tempo and limits that you entered, and shows what the search found |
-| Drums are never transposed | Every note of a drum result has the pitch that it was written with, and the synthesizer chooses the drum of that pitch | That each drum sounds like itself |
-| A shift moves every note by the same whole number of semitones | A result has all of its loop's notes, in order, each moved by its shift | That each instrument is in tune |
-| The audition plays exactly the version that was scored | A result's score is that of its own notes. A mix has those same notes at the song's tempo, in step with the chords that they were scored over. Wherever it has got to, the synthesizer holds a voice for every note that's due and for no other, even after a switch, and no two loops share a voice | That a note has only one voice, and that the voices become the right samples at the right time. That the page mixes the open loop and its layers, plays them at the sound card's rate, and passes on each change |
-| A loop repeats to fill the chart | Every repeat has the loop's rhythm and accents, at the feel's speed. The repeats fill the fewest rounds of the chords that hold the whole loop, and no note runs past their end | |
+| Every result is within the limits | No result can be made outside the limits that it was searched with, so none is recut while the switch is off. The search leaves out no loop that could be brought within them. A result's stretch is the real one, to a tenth of a percent | That the page passes on the tempo, the limits and the switch as you set them, and shows what the search found |
+| Drums are never transposed or recut | No drum result is a recut. Every note of a drum result has the pitch that it was written with, and the synthesizer chooses the drum of that pitch | That each drum sounds like itself |
+| A shift moves every note by the same whole number of semitones | A result that's as written has all of its loop's notes, in order, each moved by its shift. Every note of a recut is moved by its shift too | That each instrument is in tune |
+| A recut is made of its loop's own notes | Every note is all or part of one of the loop's, with its accent, at its place in the bar that its piece came from. At each moment it has just the pitches that this bar has there. It changes bar only at a cut, and lasts as long as the version as written | Whether a note is held across a cut or struck afresh, and that the roll shows the right bars |
+| A recut has the fewest clashes that it could | No other choice of bars for its pieces gives fewer clashes. It never has more than the same feel and shift as written | The choice among bars with equally few clashes, by roots, time off the chord and order |
+| The audition plays exactly the version that was scored | A result's score is that of its own notes, whether or not it's recut. A mix has those same notes at the song's tempo, in step with the chords that they were scored over. Wherever it has got to, the synthesizer holds a voice for every note that's due and for no other, even after a switch, and no two loops share a voice | That a note has only one voice, and that the voices become the right samples at the right time. That the page mixes the open loop and its layers, plays them at the sound card's rate, and passes on each change |
+| As written, a loop repeats to fill the chart | Every repeat has the loop's rhythm and accents, at the feel's speed. The repeats fill the fewest rounds of the chords that hold the whole loop, and no note runs past their end | |
 | Clashes are counted on strong beats | A strong beat counts exactly when a note that sounds on it, or stands in for it, clashes, as defined above. In a pitched loop, it's a rest exactly when there's no such note. So half a bar of nothing but clashing notes always counts, however they're timed. Drums never clash | Reading the chords that you type or paste, and what the lamps, the roll, the grid and the filter show |
-| A loop is listed as its pick, or else its best | The search lists a loop once, as its pick if the limits allow that. Otherwise no allowed version has fewer clashes a bar, or as few and a higher fit. The results are in order of fit, and then of clashes | The points that make up a fit. That a star or the grid makes a pick, which is kept, and used only over its own chords |
+| A loop is listed as its pick, or else its best | The search lists a loop once, as its pick if the limits allow that. Otherwise no allowed version has fewer clashes a bar, or as few and a higher fit, and a recut never wins a tie with a version as written. The results are in order of fit, and then of clashes | The points that make up a fit. That a star or the grid makes a pick, which is kept, and used only over its own chords |
 | An example never replaces your song unasked | An example is loaded only if the page has found one in the form already, or you've agreed | Telling an example from your song |
 
-The proofs cover calls that return, and don't rule out a panic. That a mix's loops were scored for its song, and that none is in it twice, is checked on every call. Guessing the key, the filters, saving and MIDI files are only tested.
+The proofs cover calls that return, and don't rule out a panic. That a mix's loops were scored for its song, and that none is in it twice, is checked on every call. Guessing the key, the filters, the offer to recut, saving and MIDI files are only tested.
 
-- **The search** is compared with a slow model on generated songs, for its versions, clashes, points, picks and order.
+- **The search** is compared with a slow model on generated songs, for its versions, clashes, points, picks and order, with recutting off and on.
+- **Recuts** are compared note by note with a model that listens a tick at a time, on the library's loops and on generated ones.
 - **Chords** are compared with a model that spells them in degrees, and generated lines are read back, with and without stray marks.
 - **The synthesizer's** samples are measured, and a whole band is compared with its notes recorded one at a time.
-- **Every library loop's MIDI file** is read back, and compared with the scored notes.
+- **Every library loop's MIDI file** is read back, as written and recut, and compared with the scored notes.
 - **Page tests** see the synthesizer's voices, but only on its first tick.
-- **`test/listen.py`** records the built page in Chromium. It checks a bass line's pitches and times, through a new tempo and a new pick, the chords at a second sample rate, and that a busy page loses none of the first beat.
+- **`test/listen.py`** records the built page in Chromium. It checks a bass line's pitches and times, through a new tempo and a new pick, the chords at a second sample rate, that a busy page loses none of the first beat, and a recut's pitches and times.
+- **`test/speed.py`** checks that a change to the Blues example takes under half a second of processor time at its best of twelve, and runs the largest search.
 - **`test/drop.py`** drops two lines of chords on the built page.
 
 ## The code
@@ -78,7 +84,7 @@ In `site/src`, the first four folders are plain functions, with no vars or views
 |-|-|
 | `music` | Pitches, chords, charts, keys, songs and loops |
 | `library` | The styles, and the composer that makes loops from them |
-| `fitting` | Limits, arranging, scoring and the search. Start at `fits.stet` |
+| `fitting` | Limits, arranging, recutting, scoring and the search. Start at `fits.stet`. Its `proofs` folder has the lemmas about recuts |
 | `audio` | The mix, the synthesizer and the MIDI writer |
 | `state` | What the page knows and saves |
 | `views` | What it draws |
