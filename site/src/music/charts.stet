@@ -106,6 +106,21 @@ pub fn join_lines(text: Str) -> Text {
   joined
 }
 
+// Returns where each word of a chart begins and ends in its text.
+pub fn word_spans(text: Str) -> List<(Int, Int)> {
+  var spans = List<(Int, Int)>(), at = 0
+  for word in split_bars(text).flat_map(words => words) {
+    // A word has a comma in place of whatever was typed between its pieces.
+    for index, piece in word.split(',').list() {
+      start = at + (text[at..].find_bytes(piece) else panic("every piece came from the text"))
+      at = start + piece.size
+      if index == 0 { spans.push((start, at)) } else { spans[spans.size - 1].1 = at }
+    }
+  }
+
+  spans
+}
+
 // Returns the words of each bar. Without bar lines, each word is a bar, and a slash could as well
 // mean a beat or a bar line.
 fn split_bars(text: Str) -> List<List<Text>> {

@@ -40,11 +40,13 @@ fn without_brackets(suffix: Str) -> Text {
 fn capitalized(text: Str) -> Text { "{text[..1].upper_ascii()}{text[1..]}" }
 
 // Returns the note that the text begins with, and what follows it.
-fn split_note(text: Str) -> (PitchClass, Str)? {
+pub fn split_note(text: Str) -> (PitchClass, Str)? {
   natural = try natural_note(try text.bytes.first())
   rest = text[1..]
-  if rest.strip_prefix("#") is some(suffix) { return (class_of(natural + 1), suffix) }
-  if rest.strip_prefix("b") is some(suffix) { return (class_of(natural - 1), suffix) }
+  for (sign, semitones) in [("#", 1), ("♯", 1), ("b", -1), ("♭", -1)] {
+    if rest.strip_prefix(sign) is some(suffix) { return (class_of(natural + semitones), suffix) }
+  }
+
   (natural, rest)
 }
 

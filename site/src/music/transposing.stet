@@ -1,0 +1,78 @@
+// Moves a line of chords to another key, and leaves the rest of it as it was typed.
+import ./charts { Chart, parse_chart, word_spans }
+import ./chords { Chord, split_note }
+import ./pitches { PitchClass, class_of }
+import ./scales { Scale, likely_scale }
+
+// One semitone down or up.
+pub type KeyStep = Int where it == -1 or it == 1
+
+// This fails if the line is refused as a chart.
+pub fn transpose(text: Str, step: KeyStep) -> Text {
+  before = parse_chart(text)
+
+  // The key doesn't depend on the spelling, so either one can be used to find it.
+  sharpened = rewrite(text, step, :sharps)
+  moved = rewrite(text, step, spelling_in(likely_scale(parse_chart(sharpened))))
+  if not is_moved(before, parse_chart(moved), step) { panic("“{moved}” reads as other chords") }
+  moved
+}
+
+fn is_moved(before: Chart, after: Chart, step: KeyStep) -> Bool {
+  notes_of(after, 0) == notes_of(before, step)
+}
+
+// Each beat's root, bass and tones, once they've been shifted.
+fn notes_of(chart: Chart, shift: Int) -> List<(PitchClass, PitchClass, List<PitchClass>)> {
+  chart.beats.map(
+    chord => (
+      class_of(chord.root + shift),
+      class_of(chord.bass + shift),
+      chord.tones.map(tone => class_of(tone + shift)),
+    )
+  )
+}
+
+table Spelling | names: List<Text> {
+  sharps       | ["C", "C#", "D", "D#", "E", "F", "F#", "G", "G#", "A", "A#", "B"]
+  flats        | ["C", "Db", "D", "Eb", "E", "F", "Gb", "G", "Ab", "A", "Bb", "B"]
+}
+
+fn spelling_in(key: Scale) -> Spelling {
+  match (key.mode, Spelling.flats.names[key.tonic][..]) {
+    (:major, "C" | "F" | "Bb" | "Eb" | "Ab") => :flats
+    (:minor, "D" | "G" | "C" | "F" | "Bb" | "Eb") => :flats
+    else => :sharps
+  }
+}
+
+fn rewrite(text: Str, step: KeyStep, spelling: Spelling) -> Text {
+  var moved = "", at = 0
+  for (start, end) in word_spans(text) {
+    moved.add(text[at..start])
+    moved.add(move_word(text[start..end], step, spelling))
+    at = end
+  }
+
+  moved + text[at..]
+}
+
+fn move_word(word: Str, step: KeyStep, spelling: Spelling) -> Text {
+  (upper, lower) = word.cut_last('/')
+
+  // The slash of C6/9 has no note under it, and a ♭ there is read as a small b.
+  bass = (lower else "").replace("♭", "b")
+  if split_note(bass) is none { return move_note(word, step, spelling) }
+  "{move_note(upper, step, spelling)}/{move_note(bass, step, spelling)}"
+}
+
+// Moves the note that the text begins with. A % or a lone slash has none.
+fn move_note(text: Str, step: KeyStep, spelling: Spelling) -> Text {
+  (note, ending) = split_note(text) else return text
+  moved = class_of(note + step)
+  name = spelling.names[moved]
+
+  // Without brackets, C#b5 would go up to Db5, which is a chord on D flat.
+  plain = "{name}{ending}"
+  if split_note(plain) == some((moved, ending)) { plain } else { "{name}({ending})" }
+}
