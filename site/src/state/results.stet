@@ -2,10 +2,13 @@
 import json { Json }
 import storage
 import ./desk
+import ../fitting/carrying { carry, within_reach }
 import ../fitting/fits { Fit }
 import ../fitting/searching { Picks, search }
 import ../fitting/versions { Version }
 import ../library/catalog
+import ../music/charts { Chart }
+import ../music/transposing { KeyStep }
 
 // Picks apply only to the chords that they were heard over.
 data Picked { by_chords: Map<Text, Picks> = Map() }
@@ -25,8 +28,11 @@ data PickedV1 is Json { chords: Text = "", versions: Picks = Map() }
 // As with the finalists, every tab shares these.
 live saved = storage.slot("picks", Picked {})
 
-live chords = desk.chart.beats.map(chord => chord.name).join(" ")
-pub live picks: Picks = @saved.value.by_chords.get(@chords) else Map()
+fn name_of(chart: Chart) -> Text { chart.beats.map(chord => chord.name).join(" ") }
+
+live chords = name_of(desk.chart)
+live saved_picks: Picks = @saved.value.by_chords.get(@chords) else Map()
+pub live picks: Picks = Map.of_pairs(@saved_picks.map((id, version) => (id, within_reach(version))))
 
 pub live library = catalog.generate()
 pub live found = search(@library, desk.brief, picks: @picks)
@@ -45,5 +51,14 @@ pub fn pick(id: Int, version: Version?) {
   @saved.change(it => {
     edit versions = it.by_chords.get_or_insert(heard_over, Map())
     if version is some(chosen) { versions[id] = chosen } else { _ = versions.swap_remove(id) }
+  })
+}
+
+// The chords that the song is leaving keep their own picks.
+pub fn carry_picks(from: Chart, to: Chart, step: KeyStep) {
+  loops = @library
+  @saved.change(it => {
+    left = it.by_chords.get(name_of(from)) else return
+    it.by_chords[name_of(to)] = carry(left, it.by_chords.get(name_of(to)) else Map(), step, loops)
   })
 }

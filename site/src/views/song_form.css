@@ -26,6 +26,19 @@ input { width: 100% }
   background: var(--well);
 }
 
+.chords { grid-template-columns: minmax(0, 1fr) auto }
+.chords > .caption, .chords > small { grid-column: 1 / -1 }
+.key-steps { display: grid; grid-template-columns: 1fr 1fr; gap: 0.25rem; align-self: stretch }
+.key-steps button { flex-direction: column; gap: 0; height: 2.6rem; padding: 0 0.4rem; font-size: 0.75rem; line-height: 1.2; touch-action: manipulation }
+
+/* Where the chords have little room, they keep all of it, and the key's buttons go under them. */
+@media (max-width: 520px), (960px < width <= 1260px) {
+  .chords > input { grid-column: 1 / -1 }
+  .chords > small { grid-area: 3 / 1 }
+  .key-steps { grid-area: 3 / 2 }
+  .key-steps button { height: 2.75rem }
+}
+
 @media (max-width: 1400px) {
   .song { grid-template-columns: 7.5rem minmax(0, 1fr) 10rem 10rem auto; column-gap: 1rem }
 }

@@ -1,5 +1,6 @@
 // The strip along the top, where the song and the limits are entered.
 import browser
+import icons { Icon }
 import widgets/dialog
 import ./switch { Switch }
 import ../fitting/versions { Limits, max_shift, max_stretch }
@@ -7,6 +8,7 @@ import ../music/charts { join_lines }
 import ../music/songs { tempo_text }
 import ../music/tapping { Tapper }
 import ../state/desk { Example }
+import ../state/key_change
 import ../state/playback
 
 pub view SongForm() {
@@ -108,6 +110,7 @@ view ChordsField() {
       on.beforeinput={keep_line_breaks(event)}
       on.keydown.enter={if desk.chords_advice is none { playback.play() }}
     />
+    <KeyButtons/>
     <small id="chords-hint" aria-live="polite" class.danger={desk.chords_advice is not none}>
       if desk.chords_advice is some(advice) {
         "{advice} Still using {desk.fallback_chords else "the last chords"}."
@@ -116,6 +119,17 @@ view ChordsField() {
         " To split bars, use bar lines: " <span>"Am | F G | C"</span>
       }
     </small>
+  </div>
+}
+
+view KeyButtons() {
+  <div class="key-steps">
+    <button disabled={not key_change.is_possible} on.click={key_change.move(-1)}>
+      <Icon name={icons.arrow_down}/>"Key down"
+    </button>
+    <button disabled={not key_change.is_possible} on.click={key_change.move(1)}>
+      <Icon name={icons.arrow_up}/>"Key up"
+    </button>
   </div>
 }
 
