@@ -6,6 +6,7 @@ import widgets/toasts
 import widgets/tooltips
 import ./state/desk
 import ./state/finalists
+import ./state/key_change
 import ./state/playback
 import ./state/results
 import ./state/selection
@@ -33,6 +34,8 @@ fn run(shortcut: Shortcut) {
     :star => finalists.toggle(selection.current_id else return)
     :versions => focus_open_version()
     :chords => playback.set_has_chords(not playback.has_chords)
+    :key_down => key_change.move(-1)
+    :key_up => key_change.move(1)
     :finalist(number) => hear_finalist(number)
     :help => @shows_help = true
   }

@@ -197,6 +197,8 @@ test "help opens and closes" {
   expect tab.is_visible("Writing chords") and tab.is_visible("Go to the open version in the grid")
   expect tab.has_text(css(".help"), "whatever is struck first before the next one stands in")
   expect tab.has_text(css(".help"), "A recut costs 3 points of fit")
+  expect tab.has_text(css(".help"), "Key down and Key up move every chord by a semitone")
+  expect tab.is_visible("Move the song a semitone up")
   tab.click("Close")
   expect not tab.is_visible("Writing chords")
 }

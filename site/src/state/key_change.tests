@@ -207,3 +207,30 @@ test "the buttons are in view and big enough for a finger, and leave the chords 
     }
   }
 }
+
+test "the buttons follow the field in the tab order, and keep the focus" {
+  set_time_limit(120s)
+  tab = open_tab("/")
+  tab.focus("Chords")
+  for key in ["tab", "enter", "enter"] { tab.press(key) }
+  expect tab.is_focused("Key down") and tab.value("Chords") == "Gm Eb Bb F"
+  for key in ["tab", "enter"] { tab.press(key) }
+  expect tab.is_focused("Key up") and tab.value("Chords") == "G#m E B F#"
+}
+
+test "d and u move the key, unless they're typed or the chords are refused" {
+  set_time_limit(120s)
+  tab = open_tab("/")
+  open_and_star(tab, "Gravel Octaves")
+  for key in ["d", "u", "u"] { tab.press(key) }
+  expect tab.value("Chords") == "Bbm Gb Db Ab"
+  expect open_row(tab) == "75, No clashes, +1 st, your pick"
+
+  tab.press_in("Chords", "end")
+  tab.press("u")
+  before = tab.screen()
+  for key in ["d", "u"] {
+    tab.press_in("Bass", key)
+    expect tab.value("Chords") == "Bbm Gb Db Abu" and tab.screen() == before
+  }
+}

@@ -2,7 +2,7 @@
 import widgets/dialog
 import widgets/shortcuts { Command }
 
-pub type Shortcut = play | next | previous | star | versions | chords | finalist(Int) | help
+pub type Shortcut = play | next | previous | star | versions | chords | key_down | key_up | finalist(Int) | help
 
 const listed: List<Command<Shortcut>> = [
   Command { id: :play, label: "Play or stop", keys: "space" },
@@ -11,6 +11,8 @@ const listed: List<Command<Shortcut>> = [
   Command { id: :star, label: "Star the open loop", keys: "s" },
   Command { id: :versions, label: "Go to the open version in the grid", keys: "v" },
   Command { id: :chords, label: "Turn the chords on or off", keys: "c" },
+  Command { id: :key_down, label: "Move the song a semitone down", keys: "d" },
+  Command { id: :key_up, label: "Move the song a semitone up", keys: "u" },
   Command { id: :finalist(1), label: "Hear the first finalist, and so on up to 9", keys: "1" },
   Command { id: :help, label: "Show this help", keys: "?" },
 ]
@@ -55,6 +57,16 @@ pub view Help(on.close) {
       " gives each chord a bar. With bar lines, as in "
       <code>"Am | F G | C / / E7 | %"</code>
       ", chords share their bar, a slash holds the last chord, and % repeats a bar."
+    </p>
+    <h3>"Moving to another key"</h3>
+    <p>
+      "Key down and Key up move every chord by a semitone, even during play. Your picks go with the "
+      "song, and replace any that those loops had for the new chords. The old chords keep theirs, and "
+      "typing chords by hand carries nothing over."
+    </p>
+    <p>
+      "A pick that’s carried past the pitch limit gives way to the best version until it’s allowed "
+      "again. Past six semitones it changes octave. Drums are never shifted."
     </p>
     <h3>"Keys"</h3>
     <shortcuts.Sheet commands={listed}/>
