@@ -132,6 +132,36 @@ def a_recut_is_played_as_it_was_scored():
             assert abs(note.start - (index // 3 * 16 + index % 3 * 6) * 0.15) < 0.001, notes
 
 
+def a_new_key_is_heard_without_losing_the_beat():
+    with open_tab(rate=48_000) as tab:
+        tab.type("Tempo", "100")
+        tab.type("Chords", "D C G G")
+        tab.click("Turn on recutting")
+        tab.click("With chords")
+        tab.click("Star Velvet Tresillo")
+        tab.click("Audition Velvet Tresillo")
+        tab.listen(1)
+        tab.click("Key up")
+        tab.click("Key up")
+        tab.listen(9)
+
+        pitches = [40, 47, 47, 38, 50, 45, 45, 57, 52, 45, 57, 52]
+
+        def has_gone_round():
+            tab.listen(1)
+            latest = list(enumerate(notes_heard(tab)))[-12:]
+            moved = [round(note.pitch) == pitches[index % 12] for index, note in latest]
+            return moved == [True] * 12
+
+        wait_for("twelve notes in the new key", has_gone_round)
+
+        # From the first note in the old key on, none is late, early or missing.
+        notes = notes_heard(tab)
+        assert round(notes[0].pitch) == 38, notes
+        for index, note in enumerate(notes):
+            assert abs(note.start - (index // 3 * 16 + index % 3 * 6) * 0.15) < 0.001, notes
+
+
 def give_up(*_):
     raise TimeoutError("Chromium has stopped answering")
 
@@ -142,3 +172,4 @@ the_scored_version_is_played_and_follows_each_change()
 the_chords_change_on_the_bar_on_another_sound_card()
 a_busy_page_loses_none_of_the_first_beat()
 a_recut_is_played_as_it_was_scored()
+a_new_key_is_heard_without_losing_the_beat()

@@ -53,3 +53,12 @@ with open_tab(rate=48_000) as tab:
     largest = seconds_to_show(tab, "65")
     assert count(tab, ".roll .bar") == 32 and count(tab, ".versions .recut") > 0
     print(f"A change takes {blues:.2f} s on the Blues example, and {largest:.1f} s at the largest.")
+
+    # The longest chart moves to another key, with a pick.
+    tab.click("Star this loop")
+    before = seconds_used(tab)
+    tab.click("Key up")
+    new_key = seconds_used(tab) - before
+    assert count(tab, ".roll .bar") == 32 and count(tab, ".picked") == 1
+    assert tab.evaluate("document.getElementById('chords').value")[:2] in ["C#", "Db"]
+    print(f"A new key takes {new_key:.1f} s at the largest.")
