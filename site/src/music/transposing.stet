@@ -9,6 +9,8 @@ pub type KeyStep = Int where it == -1 or it == 1
 
 // This fails if the line is refused as a chart.
 pub fn transpose(text: Str, step: KeyStep) -> Text {
+  claim if succeeds { has_moved(parse_chart(text), parse_chart(result), step) }
+
   before = parse_chart(text)
 
   // The key doesn't depend on the spelling, so either one can be used to find it.
@@ -16,6 +18,24 @@ pub fn transpose(text: Str, step: KeyStep) -> Text {
   moved = rewrite(text, step, spelling_in(likely_scale(parse_chart(sharpened))))
   if not is_moved(before, parse_chart(moved), step) { panic("“{moved}” reads as other chords") }
   moved
+}
+
+// Each beat has the chord that it had, with every note of it moved by this many semitones.
+spec fn has_moved(before: Chart, after: Chart, semitones: Int) -> Bool {
+  after.beats.size == before.beats.size and every beat in 0..before.beats.size {
+    (was, now) = (before.beats[beat], after.beats[beat])
+    (now.root - was.root - semitones) % 12 == 0
+      and (now.bass - was.bass - semitones) % 12 == 0
+      and now.tones.size == was.tones.size
+      and every i in 0..was.tones.size { (now.tones[i] - was.tones[i] - semitones) % 12 == 0 }
+  }
+}
+
+// A step there and back leaves every chord's notes as they were, however they're then spelled.
+pub proof fn chords_come_back(text: Str, step: KeyStep) {
+  claim if transpose(text, step) returns there {
+    if transpose(there, -step) returns back { has_moved(parse_chart(text), parse_chart(back), 0) }
+  }
 }
 
 fn is_moved(before: Chart, after: Chart, step: KeyStep) -> Bool {

@@ -2,7 +2,17 @@
 import widgets/dialog
 import widgets/shortcuts { Command }
 
-pub type Shortcut = play | next | previous | star | versions | chords | key_down | key_up | finalist(Int) | help
+pub type Shortcut =
+  | play
+  | next
+  | previous
+  | star
+  | versions
+  | chords
+  | key_down
+  | key_up
+  | finalist(Int)
+  | help
 
 const listed: List<Command<Shortcut>> = [
   Command { id: :play, label: "Play or stop", keys: "space" },
