@@ -2,7 +2,7 @@
 
 A loop browser that starts from your song. It tries each of 800 generated loops in half, normal and double time, at every pitch that you allow, and ranks them by how they sit on your chords. It runs in the browser, with no server.
 
-1. **Enter the tempo and chords.** `Am F C/E G7` gives each chord a bar. In `Am | F G | C / / E7 | %`, chords share their bar, `/` holds a chord and `%` repeats a bar.
+1. **Enter the tempo and chords.** `Am F C/E G7` gives each chord a bar. In `Am | F G | C / / E7 | %`, chords share their bar, `/` holds a chord and `%` repeats a bar. "Key down" and "Key up" move the song to another key, with your picks.
 2. **Set the limits** on stretch and pitch, and narrow by instrument and busyness. If nothing is clash-free, allow recutting, which reorders a loop's bars to follow your chords.
 3. **Play a result** over the chords. The panel shows it bar by bar, with every version that was tried, and you can pick another.
 4. **Star your finalists,** and switch between them with the keys 1 to 9 without losing the beat. Layer one to keep it playing under the others, and download the winner as MIDI.
@@ -26,7 +26,7 @@ It's written in Stet, whose pages are experimental, and has been tried only in C
 - **An ending gets brackets where it would be read as part of the root.** `Bb#11` goes up to `B(#11)`, and `C#b5` to `D(b5)`, since `Db5` is another chord.
 - **The picks go with the song,** whether or not their loops are starred. Each keeps its feel and its kind, and its shift follows the key, except that drums are never shifted. It replaces any pick that its loop had for the new chords, and the old chords keep their own. Typing chords by hand carries nothing over.
 - **A pick that's carried past the pitch limit** is ruled out like any other, and returns with the key or a wider limit.
-- **Past six semitones, a pick changes octave,** since no limit goes further. So +7 is shown and played as −5, and twelve steps bring a pick at 0 back to 0. A step the other way always undoes a step, even from ±6.
+- **Past six semitones, a pick changes octave,** since no limit goes further. So +7 is shown and played as −5, and twelve steps bring a pick at 0 back to 0. A step the other way brings a pick back as it was, even one at ±6.
 
 ## Recutting
 
@@ -73,6 +73,8 @@ With the switch on, a change to the Blues example at the usual limits shows in a
 | As written, a loop repeats to fill the chart | Every repeat has the loop's rhythm and accents, at the feel's speed. The repeats fill the fewest rounds of the chords that hold the whole loop, and no note runs past their end | |
 | Clashes are counted on strong beats | A strong beat counts exactly when a note that sounds on it, or stands in for it, clashes, as defined above. In a pitched loop, it's a rest exactly when there's no such note. So half a bar of nothing but clashing notes always counts, however they're timed. Drums never clash | Reading the chords that you type or paste, and what the lamps, the roll, the grid and the filter show |
 | A loop is listed as its pick, or else its best | The search lists a loop once, as its pick if the limits allow that. Otherwise no allowed version has fewer clashes a bar, or as few and a higher fit, and a recut never wins a tie with a version as written. The results are in order of fit, and then of clashes | The points that make up a fit. That a star or the grid makes a pick, which is kept, and used only over its own chords |
+| A key change moves every chord by the same semitone | This is checked on every press: the new line is read back, and isn't used unless each beat has its old root, bass and notes, a semitone away. Given that check, a step there and back leaves every beat's notes as they were | That every chart passes the check. The spelling, and that the rest of the line stays as typed |
+| The picks go with the key | Each carried pick keeps its feel and its kind, and its shift moves by the step, unless it's a drum loop's. Other loops keep the picks that they had for the new chords. A step there and back restores every pick, whatever either set of chords had. A pick's octave changes only past six semitones, and then to within six | That the page carries them from the old chords to the new, saves them, and leaves the old chords' alone. That a carried pick clashes as it did, and is recut from the same bars |
 | An example never replaces your song unasked | An example is loaded only if the page has found one in the form already, or you've agreed | Telling an example from your song |
 
 The proofs cover calls that return, and don't rule out a panic. That a mix's loops were scored for its song, and that none is in it twice, is checked on every call. Guessing the key, the filters, the offer to recut, saving and MIDI files are only tested.
@@ -80,11 +82,12 @@ The proofs cover calls that return, and don't rule out a panic. That a mix's loo
 - **The search** is compared with a slow model on generated songs, for its versions, clashes, points, picks and order, with recutting off and on.
 - **Recuts** are compared note by note with a model that listens a tick at a time, on the library's loops and on generated ones.
 - **Chords** are compared with a model that spells them in degrees, and generated lines are read back, with and without stray marks.
+- **Key changes** are compared with a model that builds each line from its parts, and tried on every short chart that a set of awkward scraps can make.
 - **The synthesizer's** samples are measured, and a whole band is compared with its notes recorded one at a time.
 - **Every library loop's MIDI file** is read back, as written and recut, and compared with the scored notes.
 - **Page tests** see the synthesizer's voices, but only on its first tick.
-- **`test/listen.py`** records the built page in Chromium. It checks a bass line's pitches and times, through a new tempo and a new pick, the chords at a second sample rate, that a busy page loses none of the first beat, and a recut's pitches and times.
-- **`test/speed.py`** checks that a change to the Blues example takes under half a second of processor time at its best of twelve, and runs the largest search.
+- **`test/listen.py`** records the built page in Chromium. It checks a bass line's pitches and times, through a new tempo and a new pick, the chords at a second sample rate, that a busy page loses none of the first beat, a recut's pitches and times, and that a key change keeps the beat.
+- **`test/speed.py`** checks that a change to the Blues example takes under half a second of processor time at its best of twelve, and runs the largest search and a key change on it.
 - **`test/drop.py`** drops two lines of chords on the built page.
 
 ## The code
@@ -93,9 +96,9 @@ In `site/src`, the first four folders are plain functions, with no vars or views
 
 | Folder | Has |
 |-|-|
-| `music` | Pitches, chords, charts, keys, songs and loops |
+| `music` | Pitches, chords, charts, keys, transposing, songs and loops |
 | `library` | The styles, and the composer that makes loops from them |
-| `fitting` | Limits, arranging, recutting, scoring and the search. Start at `fits.stet`. Its `proofs` folder has the lemmas about recuts |
+| `fitting` | Limits, arranging, recutting, scoring, the search, and carrying picks to a new key. Start at `fits.stet`. Its `proofs` folder has the lemmas about recuts |
 | `audio` | The mix, the synthesizer and the MIDI writer |
 | `state` | What the page knows and saves |
 | `views` | What it draws |
