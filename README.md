@@ -22,7 +22,7 @@ It's written in Stet, whose pages are experimental, and has been tried only in C
 "Key down" and "Key up", beside the chords, move the song by a semitone, and so do the keys `d` and `u`. They're off while the field's chords are refused. The tempo, the limits, the filters, the stars and the layers stay as they are, and a song that's playing keeps its beat.
 
 - **Every root and bass note moves in the field itself,** and the rest of the line stays as it was typed. So two steps up turn `am7 D7(b9)/F♯ | %` into `Bm7 E7(b9)/G# | %`.
-- **A moved note is a capital letter,** with `#` or `b` only for a black note. It's a flat if the new likely key is C, F, B♭, E♭ or A♭ major, or D, G, C, F, B♭ or E♭ minor, and otherwise a sharp.
+- **A moved note is a capital letter,** with `#` or `b` only for a black note. It's a flat if the new likely key is C, F, B♭, E♭ or A♭ major, or D, G, C, F, B♭ or E♭ minor, and otherwise a sharp. So `C# Db` in one bar becomes one held chord, which a recut no longer cuts in two.
 - **An ending gets brackets where it would be read as part of the root.** `Bb#11` goes up to `B(#11)`, and `C#b5` to `D(b5)`, since `Db5` is another chord.
 - **The picks go with the song,** whether or not their loops are starred. Each keeps its feel and its kind, and its shift follows the key, except that drums are never shifted. It replaces any pick that its loop had for the new chords, and the old chords keep their own. Typing chords by hand carries nothing over.
 - **A pick that's carried past the pitch limit** is ruled out like any other, and returns with the key or a wider limit.
