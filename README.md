@@ -62,22 +62,31 @@ With the switch on, a change to the Blues example at the usual limits shows in a
 
 ## The rules, and what's proved
 
+A loop's *version* is a feel (half, normal or double time), a shift, and a kind (as written or recut). A *result* is a version with its notes and its score.
+
 | Rule | Proved | Only tested |
 |-|-|-|
-| Every result is within the limits | No result can be made outside the limits that it was searched with, so none is recut while the switch is off. The search leaves out no loop that could be brought within them. A result's stretch is the real one, to a tenth of a percent | That the page passes on the tempo, the limits and the switch as you set them, and shows what the search found |
+| Every result is within the limits | No result is outside the limits that it was searched with, so none is recut while the switch is off. The search leaves out no loop that could be brought within them. A result's stretch is the real one, to a tenth of a percent | That the search gets the tempo, the limits and the switch as you set them |
 | Drums are never transposed or recut | No drum result is a recut. Every note of a drum result has the pitch that it was written with, and the synthesizer chooses the drum of that pitch | That each drum sounds like itself |
 | A shift moves every note by the same whole number of semitones | A result that's as written has all of its loop's notes, in order, each moved by its shift. Every note of a recut is moved by its shift too | That each instrument is in tune |
 | A recut is made of its loop's own notes | Every note is all or part of one of the loop's, with its accent, at its place in the bar that its piece came from. At each moment it has just the pitches that this bar has there. It changes bar only at a cut, and lasts as long as the version as written | Whether a note is held across a cut or struck afresh, and that the roll shows the right bars |
 | A recut has the fewest clashes that it could | No other choice of bars for its pieces gives fewer clashes. It never has more than the same feel and shift as written | The choice among bars with equally few clashes, by roots, time off the chord and order |
-| The audition plays exactly the version that was scored | A result's score is that of its own notes, whether or not it's recut. A mix has those same notes at the song's tempo, in step with the chords that they were scored over. Wherever it has got to, the synthesizer holds a voice for every note that's due and for no other, even after a switch, and no two loops share a voice | That a note has only one voice, and that the voices become the right samples at the right time. That the page mixes the open loop and its layers, plays them at the sound card's rate, and passes on each change |
+| The audition plays exactly the version that was scored | A result is scored from its own notes. The synthesizer is given those same notes at the song's tempo, in step with the chords that they were scored over. It holds every note that's due and no other, even after a switch, and even where two loops have the same note | That each note is played only once, and becomes the right sound at the right time. That the open loop and its layers are the ones played, and that each change is heard |
 | As written, a loop repeats to fill the chart | Every repeat has the loop's rhythm and accents, at the feel's speed. The repeats fill the fewest rounds of the chords that hold the whole loop, and no note runs past their end | |
-| Clashes are counted on strong beats | A strong beat counts exactly when a note that sounds on it, or stands in for it, clashes, as defined above. In a pitched loop, it's a rest exactly when there's no such note. So half a bar of nothing but clashing notes always counts, however they're timed. Drums never clash | Reading the chords that you type or paste, and what the lamps, the roll, the grid and the filter show |
-| A loop is listed as its pick, or else its best | The search lists a loop once, as its pick if the limits allow that. Otherwise no allowed version has fewer clashes a bar, or as few and a higher fit, and a recut never wins a tie with a version as written. The results are in order of fit, and then of clashes | The points that make up a fit. That a star or the grid makes a pick, which is kept, and used only over its own chords |
-| A key change moves every chord by the same semitone | This is checked on every press: the new line is read back, and isn't used unless each beat has its old root, bass and notes, a semitone away. Given that check, a step there and back leaves every beat's notes as they were | That every chart passes the check. The spelling, and that the rest of the line stays as typed |
-| The picks go with the key | Each carried pick keeps its feel and its kind, and its shift moves by the step, unless it's a drum loop's. Other loops keep the picks that they had for the new chords. A step there and back restores every pick, whatever either set of chords had. A pick's octave changes only past six semitones, and then to within six | That the page carries them from the old chords to the new, saves them, and leaves the old chords' alone. That a carried pick clashes as it did, and is recut from the same bars |
+| Clashes are counted on strong beats | A strong beat counts exactly when a note that sounds on it, or stands in for it, clashes, as defined above. In a pitched loop, it's a rest exactly when there's no such note. So half a bar of nothing but clashing notes always counts, however they're timed. Drums never clash | What the lamps, the roll, the grid and the filter show |
+| A loop is listed as its pick, or else its best | The search lists a loop once, as its pick if the limits allow that. Otherwise no allowed version has fewer clashes a bar, or as few and a higher fit, and a recut never wins a tie with a version as written. The results are in order of fit, and then of clashes | That a star or the grid makes a pick, which is kept, and used only over its own chords |
+| A key change moves every chord by the same semitone | This is checked on every press: the new line is read back, and isn't used unless each beat's root, bass and notes have all moved by that semitone. Given that check, a step there and back leaves every beat's notes as they were | That every chart passes the check. The spelling, and that the rest of the line stays as typed |
+| The picks go with the key | Each carried pick keeps its feel and its kind, and its shift moves by the step, unless it's a drum loop's. A shift that has added up to more than ±6 becomes the same notes in a nearer octave. Other loops keep the picks that they had for the new chords. A step there and back restores every pick, but can add some too: a loop that had none brings back any that it had in the other key | That the page carries them from the old chords to the new, saves them, and leaves the old chords' alone. That a carried pick clashes as it did, and is recut from the same bars. Its fit can still jump, as explained below |
 | An example never replaces your song unasked | An example is loaded only if the page has found one in the form already, or you've agreed | Telling an example from your song |
 
-The proofs cover calls that return, and don't rule out a panic. That a mix's loops were scored for its song, and that none is in it twice, is checked on every call. Guessing the key, the filters, the offer to recut, saving and MIDI files are only tested.
+Several of these rules share the same gaps:
+
+- **Reading the chords is only tested.** The proofs are about the chords as the page read them, which may not be the ones that you meant.
+- **What the page shows is only tested.** So are the filters, the offer to recut, saving and MIDI files.
+- **The points of a fit are only tested,** and so is the guess at the key, which they depend on. The best version and the order are proved from those points. The key is guessed afresh at each key change, and for some charts, such as power chords, the guess jumps. A finalist's fit can then change by 30 points, though it sounds as it did (see REVIEWS.md).
+- **The proofs don't rule out a panic,** which stops a step with an error. That the loops being played were scored for this song, and that none is played twice, is checked on every call.
+
+This is what the tests do:
 
 - **The search** is compared with a slow model on generated songs, for its versions, clashes, points, picks and order, with recutting off and on.
 - **Recuts** are compared note by note with a model that listens a tick at a time, on the library's loops and on generated ones.
