@@ -65,6 +65,14 @@ def wait_for(what, condition):
         time.sleep(0.05)
 
 
+def on_time(count, gap):
+    """Yields each moment as it comes, in seconds since 1970."""
+    first = time.time()
+    for index in range(count):
+        time.sleep(max(0, first + index * gap - time.time()))
+        yield first + index * gap
+
+
 class Site(http.server.SimpleHTTPRequestHandler):
     def do_GET(self):
         if self.path != "/recorder.js":
@@ -83,19 +91,24 @@ class Tab:
 
     def __init__(self, browser, address, rate):
         self.browser, self.rate = browser, rate
-        self.session, self.recording = {}, array.array("f")
+        self.session, self.recording, self.requests = {}, array.array("f"), 0
         target = self.call("Target.createTarget", url="about:blank")
         self.session = self.call("Target.attachToTarget", flatten=True, **target)
         self.call("Page.enable")
         self.call("Page.addScriptToEvaluateOnNewDocument", source=f"({SOUND_CARD})({rate})")
         self.call("Page.navigate", url=address)
 
-    def call(self, method, **params):
-        request = {"id": 1, "method": method, "params": params, **self.session}
+    def send(self, method, **params):
+        """Doesn't wait for the page, as a hand doesn't."""
+        self.requests += 1
+        request = {"id": self.requests, "method": method, "params": params, **self.session}
         self.browser.stdin.write(json.dumps(request).encode() + b"\0")
         self.browser.stdin.flush()
-        while "id" not in (reply := self.next_message()):
-            pass
+
+    def call(self, method, **params):
+        self.send(method, **params)
+        while (reply := self.next_message()).get("id") != self.requests:
+            assert "error" not in reply, reply
         assert "result" in reply, reply
         return reply["result"]
 
@@ -107,14 +120,14 @@ class Tab:
         return json.loads(message)
 
     def evaluate(self, code):
-        reply = self.call("Runtime.evaluate", expression=code, userGesture=True)
+        reply = self.call("Runtime.evaluate", expression=code, userGesture=True, returnByValue=True)
         assert "exceptionDetails" not in reply, reply
         return reply["result"].get("value")
 
     def use(self, name, action):
         control = f"({FIND_CONTROL})({json.dumps(name)})"
         wait_for(name, lambda: self.evaluate(f"{control} !== undefined"))
-        self.evaluate(f"(it => {{ {action} }})({control})")
+        return self.evaluate(f"(it => {{ {action} }})({control})")
 
     def click(self, name):
         self.use(name, "it.click()")
@@ -122,6 +135,18 @@ class Tab:
     def type(self, name, text):
         event = "new Event('input', { bubbles: true })"
         self.use(name, f"it.value = {json.dumps(text)}; it.dispatchEvent({event})")
+
+    def value(self, name):
+        return self.use(name, "return it.value")
+
+    def middle_of(self, name):
+        box = self.use(name, "return it.getBoundingClientRect().toJSON()")
+        return {"x": box["x"] + box["width"] / 2, "y": box["y"] + box["height"] / 2}
+
+    def send_click(self, point, **details):
+        for step in ["mousePressed", "mouseReleased"]:
+            event = {"type": step, "button": "left", "clickCount": 1, **point, **details}
+            self.send("Input.dispatchMouseEvent", **event)
 
     def seconds_recorded(self):
         self.recording.frombytes(base64.b64decode(self.evaluate("newSamples()")))
