@@ -148,6 +148,11 @@ class Tab:
             event = {"type": step, "button": "left", "clickCount": 1, **point, **details}
             self.send("Input.dispatchMouseEvent", **event)
 
+    def send_key(self, key, code, text="", **details):
+        for step in ["keyDown", "keyUp"]:
+            event = {"type": step, "key": key, "windowsVirtualKeyCode": code, "text": text}
+            self.send("Input.dispatchKeyEvent", **event, **details)
+
     def seconds_recorded(self):
         self.recording.frombytes(base64.b64decode(self.evaluate("newSamples()")))
         return len(self.recording) / self.rate

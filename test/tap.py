@@ -3,9 +3,15 @@
 
 Each tap carries its time, as a device's does, so a slow machine gives the same answer.
 """
+import random
 import signal
 
 from chromium import on_time, open_tab, wait_for
+
+# This keeps the page busy after each click, for the next of these milliseconds.
+HOLD_UP = """delays => addEventListener("click", () => {
+  for (const end = performance.now() + delays.shift(); performance.now() < end; );
+})"""
 
 
 def tapped(tab, tempo, tap):
@@ -22,6 +28,22 @@ def mouse(tab):
     return lambda moment: tab.send_click(point, timestamp=moment)
 
 
+def finger(tab):
+    point = tab.middle_of("Tap it in")
+    tab.call("Emulation.setTouchEmulationEnabled", enabled=True)
+
+    def tap(moment):
+        for step, points in [("touchStart", [point]), ("touchEnd", [])]:
+            tab.send("Input.dispatchTouchEvent", type=step, touchPoints=points, timestamp=moment)
+
+    return tap
+
+
+def enter_key(tab):
+    tab.use("Tap it in", "it.focus()")
+    return lambda moment: tab.send_key("Enter", 13, "\r", timestamp=moment)
+
+
 def a_slow_search_has_no_say_in_the_tempo():
     for tempo, chords, recuts in [(120, None, True), (140, "Am F C G " * 8, False)]:
         with open_tab(rate=48_000) as tab:
@@ -36,6 +58,18 @@ def a_slow_search_has_no_say_in_the_tempo():
             assert (entered := tapped(tab, tempo, mouse(tab))) == str(tempo), (tempo, entered)
 
 
+def the_tempo_is_the_one_tapped_however_long_each_tap_is_held_up():
+    draw = random.Random(1)
+    for hand in [mouse, finger, enter_key]:
+        with open_tab(rate=48_000) as tab:
+            tap, tempo = hand(tab), draw.randint(130, 200)
+
+            # One delay is long enough to pass for the pause that begins a new count.
+            delays = draw.sample([0, 0, 50, 200, 400, 700, 2200], 7) + [0]
+            tab.evaluate(f"({HOLD_UP})({delays})")
+            assert (entered := tapped(tab, tempo, tap)) == str(tempo), (hand, tempo, entered)
+
+
 def give_up(*_):
     raise TimeoutError("Chromium has stopped answering")
 
@@ -43,3 +77,4 @@ def give_up(*_):
 signal.signal(signal.SIGALRM, give_up)
 signal.alarm(240)
 a_slow_search_has_no_say_in_the_tempo()
+the_tempo_is_the_one_tapped_however_long_each_tap_is_held_up()
