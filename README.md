@@ -58,6 +58,7 @@ With the switch on, a change to the Blues example at the usual limits shows in a
 - **A line break** that's pasted or dropped ends a bar if the chart has bar lines, and is a space if it doesn't.
 - **A chart that would be a guess is refused,** with advice, and the last chords stay in use. That's one with a lone `/` and no bar lines, or with `b5`, `b9` or `b13` as a word of its own, or a word that begins with `♭`. Other chords may be in lower case. A saved chart that's refused stays in its field, and the first visit's chords are used until it's mended. Its hint names them.
 - **`C(9)` is Cadd9,** and `Cm(9)` is Cmadd9. Other brackets change nothing, so `Cmaj(9)`, `C(11)` and `C(13)` have their sevenths.
+- **"Tap it in"** enters the average of the last eight taps, to a whole number, and a pause of over two seconds begins a new count. A tap is timed from when it was made, however busy the page is.
 - **A song** is up to 32 bars of 4/4, at 30 to 300 BPM, with up to two decimals.
 
 ## The rules, and what's proved
@@ -97,6 +98,7 @@ This is what the tests do:
 - **Page tests** see the synthesizer's voices, but only on its first tick.
 - **`test/listen.py`** records the built page in Chromium. It checks a bass line's pitches and times, through a new tempo and a new pick, the chords at a second sample rate, that a busy page loses none of the first beat, a recut's pitches and times, and that a key change keeps the beat.
 - **`test/speed.py`** checks that a change to the Blues example takes under half a second of processor time at its best of twelve, and runs the largest search and a key change on it.
+- **`test/tap.py`** taps tempos with the mouse, a finger and the Enter key, while the built page is held up.
 - **`test/drop.py`** drops two lines of chords on the built page.
 
 ## The code

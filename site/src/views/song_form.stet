@@ -23,14 +23,16 @@ pub view SongForm() {
 view TempoField() {
   var tapper = Tapper()
 
-  fn tap() {
-    if @tapper.tap(Clock.now()) is some(tempo) { desk.type_tempo(tempo_text(tempo)) }
+  // A busy page gets to a click late, so the clock would be wrong by then.
+  fn tap(click: PointerEvent) {
+    time = Duration.from_ms(click.time_stamp.round().to_int() else panic("a click has a time"))
+    if @tapper.tap(time) is some(tempo) { desk.type_tempo(tempo_text(tempo)) }
   }
 
   <div class="control tempo">
     <div class="caption">
       <label for="tempo">"Tempo"</label>
-      <button class="link" data-tip="Click in time with the song" on.click={tap()}>
+      <button class="link" data-tip="Click in time with the song" on.click={tap(event)}>
         "Tap it in"
       </button>
     </div>
