@@ -10,6 +10,14 @@ test "the key is the one that a musician would name" {
   expect key_of("F#m") == "F♯ minor"
 }
 
+test "a tie goes to the first chord's root, then to major, and then to the next tonic up" {
+  expect key_of("E5 A5 B5") == "E major"
+  expect key_of("A5 D5 E5") == "A major"
+  expect key_of("E5 G5 A5 G5") == "E minor"
+  expect key_of("Dm7 G7") == "C major"
+  expect key_of("Dm7b5 G7") == "E♭ major"
+}
+
 test "degrees run on into the next octave and the last" {
   scale = Scale { tonic: 9, mode: :minor }
   expect [-1, 0, 2, 7, 9].map(degree => scale.pitch_at(degree)) == [7, 9, 12, 21, 24]

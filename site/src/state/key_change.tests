@@ -234,3 +234,38 @@ test "d and u move the key, unless they're typed or the chords are refused" {
     expect tab.value("Chords") == "Bbm Gb Db Abu" and tab.screen() == before
   }
 }
+
+fn likely_key(tab: BrowserTab) -> Text { tab.texts(css("#chords-hint b"))[0] }
+
+test "over power chords, a key change costs the finalists only their shift" {
+  set_time_limit(120s)
+  tab = open_tab("/")
+  paste_chords(tab, "B5 E5 F#5 E5")
+  expect likely_key(tab) == "4 bars, likely in B major."
+  tab.click("Lead")
+  open_and_star(tab, "Sunday Anthem")
+  expect open_row(tab) == "85, No clashes, −3 st, your pick"
+  expect tab.texts(css("hgroup b"))[0].starts_with("Double time")
+  open_and_star(tab, "Willow Hook")
+  expect open_row(tab) == "74, No clashes, 0 st, your pick"
+
+  tab.click("Key up")
+  expect tab.value("Chords") == "C5 F5 G5 F5" and likely_key(tab) == "4 bars, likely in C major."
+  expect open_row(tab) == "73, No clashes, +1 st, your pick"
+  tab.click("Sunday Anthem")
+  expect open_row(tab) == "86, No clashes, −2 st, your pick"
+}
+
+test "a key that no chord is at home in moves with the chords too" {
+  set_time_limit(120s)
+  tab = open_tab("/")
+  paste_chords(tab, "Dm7b5 G7")
+  expect likely_key(tab) == "2 bars, likely in E♭ major."
+  open_and_star(tab, "Juniper Walk")
+  figures = css("tr:has([aria-current=true]) :is(.points, .shift)")
+  expect tab.texts(figures) == ["35", "+2 st"]
+
+  tab.click("Key down")
+  expect tab.value("Chords") == "C#m7b5 F#7" and likely_key(tab) == "2 bars, likely in D major."
+  expect tab.texts(figures) == ["36", "+1 st"]
+}
