@@ -35,17 +35,18 @@ test "a step is undone by the opposite one, even from the furthest shift" {
   expect carry(carry(picks, Map(), step, band()), Map(), -step, band()) == picks
 }
 
-// All that's judged against the chords, and that doesn't depend on the guess at the key.
+// All that goes into a fit, except for the shift.
 fn how_it_sits(fit: Fit) -> Text {
   beats = fit.score.strong_beats.map(verdict => verdict.name).join(" ")
   bars = fit.part.sources.map(bar => "{bar}").join(" ")
-  "{beats}, from {bars}, {fit.score.percent_off_chord}% off, {fit.score.percent_roots_missed}% missed"
+  off = "{fit.score.percent_off_chord}% off chord, {fit.score.percent_off_key}% off key"
+  "{beats}, from {bars}, {off}, {fit.score.percent_roots_missed}% missed"
 }
 
 test "in all twelve keys, a carried pick sits on the chords as it did at first" {
   set_time_limit(120s)
   library = catalog.generate()
-  first: Text = each("Am F C G", "Dm7 G7(b9) | C#b5 | C/E / / Bb")
+  first: Text = each("Am F C G", "Dm7 G7(b9) | C#b5 | C/E / / Bb", "Esus2 B5")
   step: KeyStep = each(-1, 1)
   for id in 0..library.size by 37 {
     for fit in try_every_version(library[id], brief_for(first, stretch: 50, allows_recut: true)) {

@@ -38,6 +38,14 @@ pub proof fn chords_come_back(text: Str, step: KeyStep) {
   }
 }
 
+// However the chords come to be moved, the likely key moves with them, and stays major or minor.
+pub proof fn key_follows_chords(before: Chart, after: Chart, step: KeyStep) {
+  require has_moved(before, after, step)
+
+  claim likely_scale(after).mode == likely_scale(before).mode
+  claim (likely_scale(after).tonic - likely_scale(before).tonic - step) % 12 == 0
+}
+
 fn is_moved(before: Chart, after: Chart, step: KeyStep) -> Bool {
   notes_of(after, 0) == notes_of(before, step)
 }

@@ -143,6 +143,15 @@ test "a line is moved as the model writes it" (symbols: Symbols) {
   expect transpose(typed, step) == line_of(symbols, it => it.moved(step, is_flat))
 }
 
+test "the likely key keeps step with any line, through all twelve keys" (symbols: Symbols) {
+  var line = line_of(symbols, it => it.typed())
+  first = likely_scale(parse_chart(line) catch _ { return })
+  for semitones in 1..12 {
+    line = transpose(line, 1)
+    expect likely_scale(parse_chart(line)) == first.shifted(semitones)
+  }
+}
+
 const scraps = ["B", "e", "b", "#", "♭", "5", "9", "6/9", "/", "-", "(", ")", " ", ",", "|", "%"]
 
 // `transpose` panics unless its line reads as the moved chords.
