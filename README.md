@@ -50,7 +50,8 @@ With the switch on, a change to the Blues example at the usual limits shows in a
 - **A loop's best version** has the fewest clashes a bar, and then the highest fit. So 4 clashes in 8 bars of half time beat 3 in 4 bars.
 - **A pick** replaces the best version. Starring a loop picks the version that's shown, and so does choosing one in the grid, even the best. Removing a star leaves the pick, and "Back to the best" drops it. Picks are kept for each set of chords, and come back with them, so a finalist with no pick for these chords follows its best.
 - **While the limits or the tempo rule a pick out,** the best version is used, and a finalist's card says so. The pick returns once it's allowed again.
-- **Fit** is 100, less points for clashes, time off the chord or the key, roots that a bass misses, stretch, shift and recutting, and is never under 0. The weights are a matter of taste, and are in `fitting/scoring.stet`. The key is a guess, which affects the fit but never the clashes.
+- **Fit** is 100, less points for clashes, time off the chord or the key, roots that a bass misses, stretch, shift and recutting, and is never under 0. The weights are a matter of taste, and are in `fitting/scoring.stet`.
+- **The likely key** is a guess, which affects the fit but never the clashes. It's the major or minor key that has the most of the chords' notes, leaving out flat sevenths. A tie goes to the key whose home chord opens the chart, and then to the one whose home chord is heard the longest. After that it prefers a key whose tonic is the first chord's root, then major to minor, and then the tonic that's the fewest semitones above that root.
 - **A short loop** repeats, and starts again with the chords. Under a long one, the chords repeat until it has all been heard.
 - **A switch during play** picks up the notes that have already begun, but a drum waits for its next hit. Two loops that have the same note both play it.
 - **Busyness** is hits a bar as they're heard, so double time doubles it.
@@ -77,14 +78,15 @@ A loop's *version* is a feel (half, normal or double time), a shift, and a kind 
 | Clashes are counted on strong beats | A strong beat counts exactly when a note that sounds on it, or stands in for it, clashes, as defined above. In a pitched loop, it's a rest exactly when there's no such note. So half a bar of nothing but clashing notes always counts, however they're timed. Drums never clash | What the lamps, the roll, the grid and the filter show |
 | A loop is listed as its pick, or else its best | The search lists a loop once, as its pick if the limits allow that. Otherwise no allowed version has fewer clashes a bar, or as few and a higher fit, and a recut never wins a tie with a version as written. The results are in order of fit, and then of clashes | That a star or the grid makes a pick, which is kept, and used only over its own chords |
 | A key change moves every chord by the same semitone | This is checked on every press: the new line is read back, and isn't used unless each beat's root, bass and notes have all moved by that semitone. Given that check, a step there and back leaves every beat's notes as they were | That every chart passes the check. The spelling, and that the rest of the line stays as typed |
-| The picks go with the key | Each carried pick keeps its feel and its kind, and its shift moves by the step, unless it's a drum loop's. A shift that has added up to more than ±6 becomes the same notes in a nearer octave. Other loops keep the picks that they had for the new chords. A step there and back restores every pick, but can add some too: a loop that had none brings back any that it had in the other key | That the page carries them from the old chords to the new, saves them, and leaves the old chords' alone. That a carried pick clashes as it did, and is recut from the same bars. Its fit can still jump, as explained below |
+| The picks go with the key | Each carried pick keeps its feel and its kind, and its shift moves by the step, unless it's a drum loop's. A shift that has added up to more than ±6 becomes the same notes in a nearer octave. Other loops keep the picks that they had for the new chords. A step there and back restores every pick, but can add some too: a loop that had none brings back any that it had in the other key | That the page carries them from the old chords to the new, saves them, and leaves the old chords' alone. That a carried pick clashes as it did, is as far off the chord and the key, and is recut from the same bars |
+| The likely key moves with the chords | When each beat's root, bass and notes move by a semitone, as they do at a key change, the likely key moves by that semitone, and stays major or minor | Which key is guessed. That it also moves when the new chords are typed with other endings, such as `ø` for `m7b5` |
 | An example never replaces your song unasked | An example is loaded only if the page has found one in the form already, or you've agreed | Telling an example from your song |
 
 Several of these rules share the same gaps:
 
 - **Reading the chords is only tested.** The proofs are about the chords as the page read them, which may not be the ones that you meant.
 - **What the page shows is only tested.** So are the filters, the offer to recut, saving and MIDI files.
-- **The points of a fit are only tested,** and so is the guess at the key, which they depend on. The best version and the order are proved from those points. The key is guessed afresh at each key change, and for some charts, such as power chords, the guess jumps. A finalist's fit can then change by 30 points, though it sounds as it did (see REVIEWS.md).
+- **The points of a fit are only tested,** and so is the guess at the key, which they depend on. The best version and the order are proved from those points.
 - **The proofs don't rule out a panic,** which stops a step with an error. That the loops being played were scored for this song, and that none is played twice, is checked on every call.
 
 This is what the tests do:
@@ -92,7 +94,7 @@ This is what the tests do:
 - **The search** is compared with a slow model on generated songs, for its versions, clashes, points, picks and order, with recutting off and on.
 - **Recuts** are compared note by note with a model that listens a tick at a time, on the library's loops and on generated ones.
 - **Chords** are compared with a model that spells them in degrees, and generated lines are read back, with and without stray marks.
-- **Key changes** are compared with a model that builds each line from its parts, and tried on every short chart that a set of awkward scraps can make.
+- **Key changes** are compared with a model that builds each line from its parts, and tried on every short chart that a set of awkward scraps can make. The likely key of generated lines is followed through all twelve keys.
 - **The synthesizer's** samples are measured, and a whole band is compared with its notes recorded one at a time.
 - **Every library loop's MIDI file** is read back, as written and recut, and compared with the scored notes.
 - **Page tests** see the synthesizer's voices, but only on its first tick.
@@ -107,7 +109,7 @@ In `site/src`, the first four folders are plain functions, with no vars or views
 
 | Folder | Has |
 |-|-|
-| `music` | Pitches, chords, charts, keys, transposing, songs and loops |
+| `music` | Pitches, chords, charts, keys, transposing, songs and loops. Its `proofs` folder has the lemmas about the likely key |
 | `library` | The styles, and the composer that makes loops from them |
 | `fitting` | Limits, arranging, recutting, scoring, the search, and carrying picks to a new key. Start at `fits.stet`. Its `proofs` folder has the lemmas about recuts |
 | `audio` | The mix, the synthesizer and the MIDI writer |

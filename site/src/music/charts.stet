@@ -57,6 +57,17 @@ pub spec fn covers(changes: [Change], chart: Chart, beats: Int) -> Bool {
 
 pub spec fn Change.is_on(self, beat: Int) -> Bool { @beat <= beat < @beat + @beats }
 
+// Each beat has the chord that it had, with every note of it moved by this many semitones.
+pub spec fn has_moved(before: Chart, after: Chart, semitones: Int) -> Bool {
+  after.beats.size == before.beats.size and every beat in 0..before.beats.size {
+    (was, now) = (before.beats[beat], after.beats[beat])
+    (now.root - was.root - semitones) % 12 == 0
+      and (now.bass - was.bass - semitones) % 12 == 0
+      and now.tones.size == was.tones.size
+      and every i in 0..was.tones.size { (now.tones[i] - was.tones[i] - semitones) % 12 == 0 }
+  }
+}
+
 pub type ChartError =
   | empty
   | not_a_chord(Text)

@@ -1,7 +1,9 @@
 // Major and minor keys, and a guess at the key of some chords.
-import ./charts { Chart }
+import ./charts { Chart, has_moved }
 import ./chords { Chord }
 import ./pitches { PitchClass, class_of }
+
+part proofs/scales
 
 pub table Mode | steps: List<Int> {
   major        | [0, 2, 4, 5, 7, 9, 11]
@@ -23,17 +25,27 @@ pub fn Scale.pitch_at(self, degree: Int) -> Int {
   @tonic + 12 * degree.floor_div(7) + @mode.steps[degree.floor_mod(7)]
 }
 
-// Chooses the scale that has the most of the chords' notes. A tie goes to the one whose home chord
-// opens the chart, and then to the one whose home chord is heard the longest.
 pub fn likely_scale(chart: Chart) -> Scale {
+  claim every other: Scale { other.likelihood(chart) <= result.likelihood(chart) }
+
   candidates = Mode.all.flat_map(mode => List.filled_by(12, tonic => Scale { tonic, mode }))
-  candidates.max_by(
-    scale => (
-      chart.beats.sum(chord => scale.notes_shared_with(chord)),
-      scale.is_home(chart.beats[0]),
-      chart.beats.count(chord => scale.is_home(chord)),
-    )
-  ) else panic("there are 24 scales")
+  prove every other: Scale { candidates[12 * Int(other.mode) + other.tonic] == other }
+  candidates.max_by(scale => scale.likelihood(chart)) else panic("there are 24 scales")
+}
+
+// The likeliest scale has the most of the chords' notes. A tie goes to the one whose home chord
+// opens the chart, and then to the one whose home chord is heard the longest. The last three leave
+// no tie, and are counted from the first root, so that the guess moves with the chords.
+fn Scale.likelihood(self, chart: Chart) -> (Int, Bool, Int, Bool, Bool, Int) {
+  first = chart.beats[0]
+  (
+    chart.beats.sum(chord => @notes_shared_with(chord)),
+    @is_home(first),
+    chart.beats.count(chord => @is_home(chord)),
+    @tonic == first.root,
+    @mode == :major,
+    -class_of(@tonic - first.root),
+  )
 }
 
 // Flat sevenths don't count, since a blues has one on every chord, whatever its key.

@@ -18,6 +18,10 @@ test "a tie goes to the first chord's root, then to major, and then to the next 
   expect key_of("Dm7b5 G7") == "E♭ major"
 }
 
+test "the key moves with chords that are typed with other endings" {
+  expect key_of("Dm7b5 G7sus4") == "E♭ major" and key_of("Eø A7sus") == "F major"
+}
+
 test "degrees run on into the next octave and the last" {
   scale = Scale { tonic: 9, mode: :minor }
   expect [-1, 0, 2, 7, 9].map(degree => scale.pitch_at(degree)) == [7, 9, 12, 21, 24]

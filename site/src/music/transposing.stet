@@ -1,5 +1,5 @@
 // Moves a line of chords to another key, and leaves the rest of it as it was typed.
-import ./charts { Chart, parse_chart, word_spans }
+import ./charts { Chart, has_moved, parse_chart, word_spans }
 import ./chords { Chord, split_note }
 import ./pitches { PitchClass, class_of }
 import ./scales { Scale, likely_scale }
@@ -20,17 +20,6 @@ pub fn transpose(text: Str, step: KeyStep) -> Text {
   moved
 }
 
-// Each beat has the chord that it had, with every note of it moved by this many semitones.
-spec fn has_moved(before: Chart, after: Chart, semitones: Int) -> Bool {
-  after.beats.size == before.beats.size and every beat in 0..before.beats.size {
-    (was, now) = (before.beats[beat], after.beats[beat])
-    (now.root - was.root - semitones) % 12 == 0
-      and (now.bass - was.bass - semitones) % 12 == 0
-      and now.tones.size == was.tones.size
-      and every i in 0..was.tones.size { (now.tones[i] - was.tones[i] - semitones) % 12 == 0 }
-  }
-}
-
 // A step there and back leaves every chord's notes as they were, however they're then spelled.
 pub proof fn chords_come_back(text: Str, step: KeyStep) {
   claim if transpose(text, step) returns there {
@@ -44,6 +33,8 @@ pub proof fn key_follows_chords(before: Chart, after: Chart, step: KeyStep) {
 
   claim likely_scale(after).mode == likely_scale(before).mode
   claim (likely_scale(after).tonic - likely_scale(before).tonic - step) % 12 == 0
+
+  scales.likeliest_moves(before, after, step)
 }
 
 fn is_moved(before: Chart, after: Chart, step: KeyStep) -> Bool {
