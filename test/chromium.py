@@ -57,6 +57,12 @@ FIND_CONTROL = """name => [...document.querySelectorAll("button, input")].find(i
   [it.ariaLabel, it.textContent, ...[...it.labels].map(label => label.textContent)]
     .some(text => text?.trim() === name))"""
 
+CAUGHT_UP = """new Promise(function look(done) {
+  requestAnimationFrame(() => {
+    document.querySelector("[aria-busy=true]") ? look(done) : setTimeout(done)
+  })
+})"""
+
 
 def wait_for(what, condition):
     deadline = time.monotonic() + 40
@@ -152,6 +158,11 @@ class Tab:
         for step in ["keyDown", "keyUp"]:
             event = {"type": step, "key": key, "windowsVirtualKeyCode": code, "text": text}
             self.send("Input.dispatchKeyEvent", **event, **details)
+
+    def wait_for_list(self):
+        """Waits until the page has dealt with every key, and has drawn a list that's up to date."""
+        self.call("Input.dispatchKeyEvent", type="keyUp", key="Shift")
+        self.call("Runtime.evaluate", expression=CAUGHT_UP, awaitPromise=True)
 
     def seconds_recorded(self):
         self.recording.frombytes(base64.b64decode(self.evaluate("newSamples()")))
