@@ -9,12 +9,13 @@ import time
 from chromium import on_time, open_tab
 
 LONG_CHART = " ".join(["Am F C G"] * 8)
-RIGHT = ("ArrowRight", 39)
+LEFT, RIGHT, BACKSPACE = ("ArrowLeft", 37), ("ArrowRight", 39), ("Backspace", 8)
 
 
 def shown(tab):
     parts = "document.querySelectorAll('.song output, .count, tbody tr, .audition')"
-    return tab.evaluate(f"[...{parts}].map(it => it.textContent)")
+    fields = [tab.value("Tempo"), tab.value("Chords")]
+    return fields + tab.evaluate(f"[...{parts}].map(it => it.textContent)")
 
 
 def seconds_to_catch_up(tab):
@@ -43,13 +44,13 @@ def prepare(tab, chords, stretch):
 
 
 def press(tab, name, keys, gap):
-    tab.use(name, "it.focus()")
+    tab.use(name, "it.focus(); if (it.type === 'text') it.selectionStart = it.value.length")
     for key, _ in zip(keys, on_time(len(keys), gap)):
         tab.send_key(*key)
 
 
 def typed(text):
-    return [(letter, ord(letter.upper()), letter) for letter in text]
+    return [(letter, 0, letter) for letter in text]
 
 
 def expect_to_catch_up(tab, what):
@@ -81,6 +82,30 @@ def a_long_chart_that_is_typed():
         assert tab.value("Chords") == LONG_CHART
 
 
+def quick_changes_of_every_kind_during_play():
+    with open_tab(rate=48_000) as tab:
+        prepare(tab, LONG_CHART, stretch="50")
+        for name in ["Star this loop", "Play"]:
+            tab.click(name)
+        search = seconds_a_search(tab)
+
+        # Each run of keys leaves its field as it was, unless one of them is lost.
+        for name, keys in [
+            ("Tempo", (typed(".5") + [BACKSPACE] * 2) * 10),
+            ("Chords", [BACKSPACE] * 18 + typed(LONG_CHART[-18:])),
+            ("Key up", typed("u" * 18 + "d" * 18)),
+            ("Stretch limit", [LEFT] * 20 + [RIGHT] * 20),
+            ("Pitch limit", ([LEFT] * 4 + [RIGHT] * 4) * 5),
+            ("Allow recutting", [(" ", 32, " ")] * 40),
+        ]:
+            before = shown(tab)
+            press(tab, name, keys, gap=1 / 30)
+            lag = seconds_to_catch_up(tab)
+            print(f"After {name} it catches up in {lag:.1f} s, and a search takes {search:.1f} s.")
+            assert lag <= 2 * search + 0.5
+            assert shown(tab) == before
+
+
 def give_up(*_):
     raise TimeoutError("Chromium has stopped answering")
 
@@ -89,3 +114,4 @@ signal.signal(signal.SIGALRM, give_up)
 signal.alarm(400)
 a_held_arrow_key()
 a_long_chart_that_is_typed()
+quick_changes_of_every_kind_during_play()
