@@ -10,17 +10,24 @@ from chromium import on_time, open_tab, wait_for
 
 # This keeps the page busy after each click, for the next of these milliseconds.
 HOLD_UP = """delays => addEventListener("click", () => {
+  delays.push(delays[0])
   for (const end = performance.now() + delays.shift(); performance.now() < end; );
 })"""
 
 
-def tapped(tab, tempo, tap):
-    """Taps eight times, and returns the tempo that the page then has."""
-    tab.evaluate("window.clicks = 0; addEventListener('click', () => clicks++)")
-    for moment in on_time(8, 60 / tempo):
-        tap(moment)
-    wait_for("eight taps", lambda: tab.evaluate("clicks") == 8)
-    return tab.value("Tempo")
+def expect_taps_to_give(tab, tempo, tap):
+    """Chromium converts each tap's time by the wall clock, and now and then that's a little out."""
+    tab.evaluate("addEventListener('click', it => times.push(it.timeStamp))")
+    for _ in range(3):
+        tab.evaluate("window.times = []")
+        for moment in on_time(8, 60 / tempo):
+            tap(moment)
+        wait_for("eight taps", lambda: tab.evaluate("times.length") == 8)
+        times = tab.evaluate("times")
+        if abs(times[7] - times[0] - 7 * 60_000 / tempo) < 2:
+            break
+
+    assert (entered := tab.value("Tempo")) == str(tempo), (tempo, entered, times)
 
 
 def mouse(tab):
@@ -55,7 +62,7 @@ def a_slow_search_has_no_say_in_the_tempo():
 
             # A quick machine could keep up with the taps.
             tab.call("Emulation.setCPUThrottlingRate", rate=2)
-            assert (entered := tapped(tab, tempo, mouse(tab))) == str(tempo), (tempo, entered)
+            expect_taps_to_give(tab, tempo, mouse(tab))
 
 
 def the_tempo_is_the_one_tapped_however_long_each_tap_is_held_up():
@@ -67,7 +74,7 @@ def the_tempo_is_the_one_tapped_however_long_each_tap_is_held_up():
             # One delay is long enough to pass for the pause that begins a new count.
             delays = draw.sample([0, 0, 50, 200, 400, 700, 2200], 7) + [0]
             tab.evaluate(f"({HOLD_UP})({delays})")
-            assert (entered := tapped(tab, tempo, tap)) == str(tempo), (hand, tempo, entered)
+            expect_taps_to_give(tab, tempo, tap)
 
 
 def give_up(*_):
