@@ -40,7 +40,15 @@ It's written in Stet, whose pages are experimental, and has been tried only in C
 - **The list offers to turn it on** when the chosen instrument has results and none is clash-free, whatever the other filters hide. "All" counts every result, drums included.
 - **The roll** numbers each piece with the loop's bar that it came from, counting from 1. The row, the panel, the finalist's card and the MIDI file's name say "recut". In the grid, each feel that's within reach has a second row for its recuts.
 
-With the switch on, a change to the Blues example at the usual limits shows in about 0.35 s, most of which is drawing. The largest search is 32 bars at ±50% and ±6 st. It takes 2 to 3.5 s a change if the chords repeat, and 4.5 to 7.5 s with a new chord on every beat, against about 1 s with the switch off. The page doesn't respond meanwhile. These times are from headless Chromium on a small virtual machine.
+## While the list catches up
+
+The fields take each key at once, and the search goes on between keys. A new change drops the search that's under way, so the list catches up one search after your last change. The rule is that it takes no longer than two searches and half a second.
+
+- **Until then the list says "Out of date",** and it, the panel and the finalists are dimmed. They show the last search that was finished.
+- **What you play, star or download is scored afresh,** for the song and the limits on the screen, so it can be another version than the dimmed one. If the loop is now outside the limits, the press does nothing. Nor does one in the grid, on a version that's now ruled out.
+- **A song that's playing follows each change** without waiting for the list. Sound that you start meanwhile does wait, since the top result may change.
+
+With recutting on, a change to the Blues example at the usual limits shows in about 0.15 s, most of which is drawing. The largest search is 32 bars at ±50% and ±6 st. It takes about 1 s if the chords repeat, and 2 s with a new chord on every beat. These times are from headless Chromium on a small virtual machine, and a slower one took up to four times as long.
 
 ## What the brief left open
 
@@ -68,7 +76,7 @@ A loop's *version* is a feel (half, normal or double time), a shift, and a kind 
 
 | Rule | Proved | Only tested |
 |-|-|-|
-| Every result is within the limits | No result is outside the limits that it was searched with, so none is recut while the switch is off. The search leaves out no loop that could be brought within them. A result's stretch is the real one, to a tenth of a percent | That the search gets the tempo, the limits and the switch as you set them |
+| Every result is within the limits | No result is outside the limits that it was searched with, so none is recut while the switch is off. The search leaves out no loop that could be brought within them. A result's stretch is the real one, to a tenth of a percent | That the search gets the tempo, the limits and the switch as you set them. That what you play, star or download keeps to the song and the limits on the screen while the list is out of date |
 | Drums are never transposed or recut | No drum result is a recut. Every note of a drum result has the pitch that it was written with, and the synthesizer chooses the drum of that pitch | That each drum sounds like itself |
 | A shift moves every note by the same whole number of semitones | A result that's as written has all of its loop's notes, in order, each moved by its shift. Every note of a recut is moved by its shift too | That each instrument is in tune |
 | A recut is made of its loop's own notes | Every note is all or part of one of the loop's, with its accent, at its place in the bar that its piece came from. At each moment it has just the pitches that this bar has there. It changes bar only at a cut, and lasts as long as the version as written | Whether a note is held across a cut or struck afresh, and that the roll shows the right bars |
@@ -85,7 +93,7 @@ A loop's *version* is a feel (half, normal or double time), a shift, and a kind 
 Several of these rules share the same gaps:
 
 - **Reading the chords is only tested.** The proofs are about the chords as the page read them, which may not be the ones that you meant.
-- **What the page shows is only tested.** So are the filters, the offer to recut, saving and MIDI files.
+- **What the page shows is only tested.** So are the filters, the offer to recut, saving, MIDI files, tapped tempos and how soon the list catches up.
 - **The points of a fit are only tested,** and so is the guess at the key, which they depend on. The best version and the order are proved from those points.
 - **The proofs don't rule out a panic,** which stops a step with an error. That the loops being played were scored for this song, and that none is played twice, is checked on every call.
 
@@ -100,6 +108,8 @@ This is what the tests do:
 - **Page tests** see the synthesizer's voices, but only on its first tick.
 - **`test/listen.py`** records the built page in Chromium. It checks a bass line's pitches and times, through a new tempo and a new pick, the chords at a second sample rate, that a busy page loses none of the first beat, a recut's pitches and times, and that a key change keeps the beat.
 - **`test/speed.py`** checks that a change to the Blues example takes under half a second of processor time at its best of twelve, and runs the largest search and a key change on it.
+- **`test/catch_up.py`** sends up to 30 keys a second to each control that starts a search, on 32 bars, and times how long the list takes to catch up.
+- **`test/out_of_date.py`** holds the search back, and plays, stars and downloads from the list that's out of date.
 - **`test/tap.py`** taps tempos with the mouse, a finger and the Enter key, while the built page is held up.
 - **`test/drop.py`** drops two lines of chords on the built page.
 

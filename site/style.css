@@ -60,6 +60,9 @@ main { display: grid; grid-template: minmax(0, 1fr) / minmax(48rem, 1fr) minmax(
   border-top: 1px solid var(--line);
 }
 
+/* What's out of date fades slowly enough that a quick search doesn't make it flicker. */
+.behind :is(.results, .audition, .finalist) { opacity: 0.55; transition: opacity 0.2s ease-in }
+
 .toasts { --toasts-inset: auto 1rem 5rem auto }
 
 @media (max-width: 1150px) {

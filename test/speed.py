@@ -16,9 +16,7 @@ LARGEST = " | ".join(" ".join(BEATS[beat : beat + 4]) for beat in range(0, 128, 
 
 
 def seconds_used(tab):
-    """Waits for the page to be drawn first."""
-    drawn = "new Promise(done => requestAnimationFrame(() => setTimeout(done)))"
-    tab.call("Runtime.evaluate", expression=drawn, awaitPromise=True)
+    tab.wait_for_list()
     metrics = tab.call("Performance.getMetrics")["metrics"]
     return next(metric["value"] for metric in metrics if metric["name"] == "TaskDuration")
 

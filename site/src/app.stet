@@ -36,14 +36,9 @@ fn run(shortcut: Shortcut) {
     :chords => playback.set_has_chords(not playback.has_chords)
     :key_down => key_change.move(-1)
     :key_up => key_change.move(1)
-    :finalist(number) => hear_finalist(number)
+    :finalist(number) => playback.toggle_loop(finalists.ids.get(number - 1) else return)
     :help => @shows_help = true
   }
-}
-
-fn hear_finalist(number: Int) {
-  id = finalists.ids.get(number - 1) else return
-  if results.fit_of(id) is not none { playback.toggle_loop(id) }
 }
 
 fn press(key: KeyEvent) {
@@ -54,7 +49,7 @@ fn press(key: KeyEvent) {
 }
 
 view Page() {
-  <div class="app dark" on.keydown={press(event)}>
+  <div class="app dark" class.behind={results.is_behind} on.keydown={press(event)}>
     <header class="desk">
       <h1>
         <Icon name={icons.audio_waveform}/><span>"Loops " <small>"for This Song"</small></span>

@@ -7,7 +7,13 @@ import ../music/patterns { Pattern }
 pub type Picks = Map<Int, Version>
 
 // Returns a version of each loop that can be brought within the limits, with the best first.
-pub fn search(library: [Frozen<Pattern>], brief: Brief, picks: Picks = Map()) -> List<Fit> {
+// It calls `pause` before each loop, so that a page can see to other things meanwhile.
+pub fn search(
+  library: [Frozen<Pattern>],
+  brief: Brief,
+  picks: Picks = Map(),
+  pause: fn() = never_pause,
+) -> List<Fit> {
   claim every fit in result {
     fit.brief == brief and brief.permits(fit.pattern.value, fit.version)
   }
@@ -40,10 +46,19 @@ pub fn search(library: [Frozen<Pattern>], brief: Brief, picks: Picks = Map()) ->
     if above.points() == below.points() { above.clashes <= below.clashes }
   }
 
-  var found = library.filter_map(pattern => picked_or_best(pattern, brief, picks))
+  var found = List<Fit>()
+  for index, pattern in library {
+    invariant found == library[..index].filter_map(it => picked_or_best(it, brief, picks))
+
+    pause()
+    if picked_or_best(pattern, brief, picks) is some(fit) { found.push(fit) }
+  }
+
   found.sort_by(fit => (-fit.score.points(), fit.score.clashes))
   found
 }
+
+pub fn never_pause() {}
 
 fn picked_or_best(pattern: Frozen<Pattern>, brief: Brief, picks: Picks) -> Fit? {
   version = picks.get(pattern.id) else return best_fit(pattern, brief)

@@ -16,14 +16,18 @@ pub var layered_ids: List<Int> = []
 
 pub live layers = @ids
   .filter(id => @layered_ids.has(id) and selection.current_id != id)
-  .filter_map(id => results.fit_of(id))
+  .filter_map(id => results.fresh_fit(id))
 
 pub fn toggle(id: Int) {
+  // A list that's out of date may show a loop that's now outside the limits.
+  fresh = results.fresh_fit(id)
+  if fresh is none and not @ids.has(id) { return }
+
   @saved.change(it => toggle_in(edit it.ids, id))
   @layered_ids.retain(other => other != id)
 
   // A star picks the version that's shown, since a new limit or tempo could change the best.
-  if @ids.has(id) and results.fit_of(id) is some(fit) { results.pick(id, fit.version) }
+  if @ids.has(id) and fresh is some(fit) { results.pick(id, fit.version) }
 }
 
 pub fn toggle_layer(id: Int) { toggle_in(edit @layered_ids, id) }

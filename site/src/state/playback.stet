@@ -4,6 +4,7 @@ import sound
 import widgets/toasts
 import ./desk
 import ./finalists
+import ./results
 import ./selection
 import ../audio/mixing { Mix }
 import ../audio/synthesis { Progress, Synth }
@@ -18,17 +19,19 @@ pub live tick = @progress?.tick
 // A browser allows sound only after a click or a key press, so this is made at the first Play.
 var context: AudioContext? = none
 
-live loops = if selection.current is some(fit) {
+live loops = if selection.current_id is some(id) and results.fresh_fit(id) is some(fit) {
   [fit] + finalists.layers
 } else {
   finalists.layers
 }
 
+tested claim @loops.all(fit => fit.brief == desk.brief)
+
 live mix = Mix(desk.brief.song.value, @loops, has_chords: @has_chords)
 
 pub fn play() {
   // From here on the loop counts as chosen, so that a change of filter doesn't swap what's heard.
-  if selection.current_id is some(id) { selection.choose(id) }
+  selection.settle()
   if @context is none and window.supports("AudioContext") { @context = AudioContext() }
   @is_playing = true
 }
@@ -46,6 +49,7 @@ pub fn is_auditioning(id: Int) -> Bool { @is_playing and selection.current_id ==
 
 pub fn toggle_loop(id: Int) {
   if is_auditioning(id) { return stop() }
+  if results.fresh_fit(id) is none { return }
   selection.choose(id)
   play()
 }
@@ -66,6 +70,7 @@ task make_sound {
 
   audio = @context else return give_up()
   await audio.resume() catch _ { return give_up() }
+  await until not selection.settle.running
   (first, rate) = (@mix, audio.sample_rate)
   var (node, deck) = await sound.keep(audio, () => Deck { synth: Synth(first, rate) }, Deck.fill)
     else return give_up()

@@ -2,8 +2,9 @@
 import json { Json }
 import storage
 import ./desk
+import ./pacing
 import ../fitting/carrying { carry, within_reach }
-import ../fitting/fits { Fit }
+import ../fitting/fits { Brief, Fit }
 import ../fitting/searching { Picks, search }
 import ../fitting/versions { Version }
 import ../library/catalog
@@ -32,21 +33,52 @@ fn name_of(chart: Chart) -> Text { chart.beats.map(chord => chord.name).join(" "
 
 live chords = name_of(desk.chart)
 live saved_picks: Picks = @saved.value.by_chords.get(@chords) else Map()
-pub live picks: Picks = Map.of_pairs(@saved_picks.map((id, version) => (id, within_reach(version))))
+live picks: Picks = Map.of_pairs(@saved_picks.map((id, version) => (id, within_reach(version))))
 
 pub live library = catalog.generate()
-pub live found = search(@library, desk.brief, picks: @picks)
 
-// This is none if no version of that loop is within the limits.
-pub fn fit_of(id: Int) -> Fit? { @found.first_where(fit => fit.pattern.id == id) }
+// The last search that was finished. It can lag behind the desk, so it's only for drawing.
+data Listing { brief: Brief, picks: Picks, fits: List<Fit> }
+
+var listing = Listing {
+  brief: desk.brief,
+  picks: @picks,
+  fits: search(@library, desk.brief, picks: @picks),
+}
+
+pub live found = @listing.fits
+pub live is_behind = @listing.brief != desk.brief or @listing.picks != @picks
+
+// A change drops the search that's under way, so however many come, there's one left to wait for.
+task catch_up {
+  run while @is_behind
+  restart on desk.brief, @picks
+
+  (brief, wanted) = (desk.brief, @picks)
+  fits = await search(@library, brief, picks: wanted, pause: () => await pacing.give_way())
+  @listing = Listing { brief, picks: wanted, fits }
+}
+
+pub fn listed_fit(id: Int) -> Fit? { @found.first_where(fit => fit.pattern.id == id) }
+
+pub fn listed_pick(id: Int) -> Version? { @listing.picks.get(id) }
 
 // Whether the loop has a pick that the limits or the tempo don't allow, so that this is its best.
 pub fn replaces_pick(fit: Fit) -> Bool {
-  @picks.get(fit.pattern.id) is some(picked) and picked != fit.version
+  listed_pick(fit.pattern.id) is some(picked) and picked != fit.version
 }
+
+// Scores a loop for the desk as it is now, to be played, starred or downloaded. This is none if no
+// version of it is within the limits.
+pub fn fresh_fit(id: Int) -> Fit? { search([@library[id]], desk.brief, picks: @picks).first() }
 
 // The version takes the place of the loop's best everywhere, and none brings the best back.
 pub fn pick(id: Int, version: Version?) {
+  // A grid that's out of date may offer a version that's now ruled out.
+  if version is some(chosen) and not desk.limits.allow(@library[id].value, desk.tempo, chosen) {
+    return
+  }
+
   heard_over = @chords
   @saved.change(it => {
     edit versions = it.by_chords.get_or_insert(heard_over, Map())

@@ -9,11 +9,24 @@ var listed_ids: List<Int> = []
 // Only the id is kept, so the version always follows the song and the limits. The top result
 // stands in until a loop is chosen, or while the chosen one is outside the limits.
 pub live current =
-  [@chosen_id, @listed_ids.first()].filter_map(id => results.fit_of(try id)).first()
+  [@chosen_id, @listed_ids.first()].filter_map(id => results.listed_fit(try id)).first()
 
 pub live current_id = @current?.pattern.id
 
 pub fn choose(id: Int) { @chosen_id = id }
+
+// Makes the open loop the chosen one. The top result isn't known until the list has caught up, and
+// its table has been drawn.
+pub action settle() {
+  restart if running
+
+  if results.is_behind {
+    await until not results.is_behind
+    await next_draw()
+  }
+
+  if @current_id is some(id) { choose(id) }
+}
 
 pub fn set_listed(ids: List<Int>) { @listed_ids = ids }
 

@@ -9,6 +9,7 @@ import ./wording { origin_text, version_text }
 import ../audio/midi
 import ../fitting/fits { Fit }
 import ../music/songs { tempo_text }
+import ../state/results
 import ../state/selection
 
 pub view AuditionPanel() {
@@ -32,13 +33,14 @@ view Heading(fit: Fit) {
       <p>"{origin_text(fit.pattern.value)} → " <b>{version_text(fit)}</b></p>
     </hgroup>
     <StarButton pattern={fit.pattern.value} label="Star this loop"/>
-    <button class="small" aria-label="Download MIDI" on.click={download(fit)}>
+    <button class="small" aria-label="Download MIDI" on.click={download(fit.pattern.id)}>
       <Icon name={icons.download}/>"MIDI"
     </button>
   </header>
 }
 
-fn download(fit: Fit) {
+fn download(id: Int) {
+  fit = results.fresh_fit(id) else return
   tempo = tempo_text(fit.brief.song.tempo)
   kind = if fit.version.is_recut { ", recut" } else { "" }
   name = "{fit.pattern.name}, {tempo} BPM, {fit.version.shift} st{kind}.mid"

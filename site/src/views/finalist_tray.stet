@@ -22,7 +22,7 @@ pub view FinalistTray() {
 }
 
 view Finalist(pattern: Pattern, number: Int) {
-  live fit = results.fit_of(pattern.id)
+  live fit = results.listed_fit(pattern.id)
 
   <li class="finalist" class.open={selection.current_id == pattern.id}>
     <button

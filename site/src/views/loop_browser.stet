@@ -9,7 +9,7 @@ pub view LoopBrowser() {
   var filter = Filter { instrument: :bass }
   live shown = results.found.filter(fit => @filter.passes(fit))
 
-  <section class="browser" aria-label="Results" tabindex="-1">
+  <section class="browser" aria-label="Results" tabindex="-1" aria-busy={results.is_behind}>
     <div class="stack">
       <FilterBar filter={edit @filter}/>
       if not desk.limits.allows_recut and @filter.has_only_clashes(results.found) { <RecutOffer/> }
@@ -22,6 +22,9 @@ pub view LoopBrowser() {
         <button on.click={@filter = Filter {}}>"Clear the filters"</button>
       }
     </ResultTable>
+    if results.is_behind {
+      <p class="out-of-date"><span class="spinner"></span>"Out of date. Searching…"</p>
+    }
   </section>
 }
 

@@ -74,7 +74,7 @@ view Cell(fit: Fit, field: Str) {
       }
       "shift" => {
         <span class="shift">"{signed(fit.version.shift)} st"</span>
-        if results.picks.get(fit.pattern.id) == fit.version {
+        if results.listed_pick(fit.pattern.id) == fit.version {
           <small class="picked">"your pick"</small>
         } else {
           <small>{shifted_key(fit)}</small>

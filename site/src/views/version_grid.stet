@@ -16,7 +16,7 @@ pub view VersionGrid(fit: Fit) {
   <section class="versions" tabindex="-1">
     <header>
       <h3>"{@tried.size.with_noun("version", "versions")} tried"</h3>
-      if results.picks.has(fit.pattern.id) {
+      if results.listed_pick(fit.pattern.id) is not none {
         <p>
           "Numbers are clashes. Striped ones aren’t allowed. "
           if results.replaces_pick(fit) { "Nor is your pick. " } else { "This is your pick. " }
