@@ -269,3 +269,40 @@ test "a key that no chord is at home in moves with the chords too" {
   expect tab.value("Chords") == "C#m7b5 F#7" and likely_key(tab) == "2 bars, likely in D major."
   expect tab.texts(figures) == ["36", "+1 st"]
 }
+
+test "a pick stays when its chords are respelled, and is dropped for every spelling at once" {
+  set_time_limit(120s)
+  tab = open_tab("/")
+  open_and_star(tab, "Gravel Octaves")
+  tab.click("Key up")
+  for chords in ["Bbm Gb Db Ab", "A#m F# C# G#", "Bbmin Gb Db Ab"] {
+    paste_chords(tab, chords)
+    expect open_row(tab) == "75, No clashes, +1 st, your pick"
+  }
+
+  paste_chords(tab, "Bbm7 Gb Db Ab")
+  expect open_row(tab).ends_with("−3 st")
+  paste_chords(tab, "A#m F# C# G#")
+  tab.click("Back to the best")
+  paste_chords(tab, "Bbm Gb Db Ab")
+  expect open_row(tab) == "88, No clashes, −3 st"
+}
+
+test "picks that were saved by their chords' spelling come back over any spelling" {
+  set_time_limit(120s)
+  tab = open_tab("/")
+  flats = `"Bbm Bbm Bbm Bbm Gb Gb Gb Gb Db Db Db Db Ab Ab Ab Ab":[[105,{"feel":"normal","shift":1,"is_recut":false}]]`
+  sharps = `"A#m A#m A#m A#m F# F# F# F# C# C# C# C# G# G# G# G#":[[120,{"feel":"normal","shift":2,"is_recut":false}]]`
+  tab.store(:local, "picks", `{"stet_version":2,"by_chords":{` + flats + "," + sharps + "}}")
+  for chords in ["Bbm Gb Db Ab", "A#m F# C# G#"] {
+    paste_chords(tab, chords)
+    tab.reload()
+    tab.click("Cedar Offbeat")
+    expect open_row(tab).ends_with("+2 st, your pick")
+    tab.click("Gravel Octaves")
+    expect open_row(tab) == "75, No clashes, +1 st, your pick"
+
+    // This saves them all again.
+    tab.click("Star Marble Slap")
+  }
+}
