@@ -9,6 +9,7 @@ import ../fitting/searching { Picks, search }
 import ../fitting/versions { Version }
 import ../library/catalog
 import ../music/charts { Chart }
+import ../music/sounds { sound_of }
 import ../music/transposing { KeyStep }
 
 // Picks apply only to the chords that they were heard over.
@@ -29,9 +30,7 @@ data PickedV1 is Json { chords: Text = "", versions: Picks = Map() }
 // As with the finalists, every tab shares these.
 live saved = storage.slot("picks", Picked {})
 
-fn name_of(chart: Chart) -> Text { chart.beats.map(chord => chord.name).join(" ") }
-
-live chords = name_of(desk.chart)
+live chords = sound_of(desk.chart.beats)
 live saved_picks: Picks = @saved.value.by_chords.get(@chords) else Map()
 live picks: Picks = Map.of_pairs(@saved_picks.map((id, version) => (id, within_reach(version))))
 
@@ -90,7 +89,7 @@ pub fn pick(id: Int, version: Version?) {
 pub fn carry_picks(from: Chart, to: Chart, step: KeyStep) {
   loops = @library
   @saved.change(it => {
-    left = it.by_chords.get(name_of(from)) else return
-    it.by_chords[name_of(to)] = carry(left, it.by_chords.get(name_of(to)) else Map(), step, loops)
+    left = it.by_chords.get(sound_of(from.beats)) else return
+    it.by_chords[sound_of(to.beats)] = carry(left, it.by_chords.get(sound_of(to.beats)) else Map(), step, loops)
   })
 }
