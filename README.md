@@ -57,6 +57,7 @@ With recutting on, a change to the Blues example at the usual limits shows in ab
 - **If no note sounds on a strong beat,** whatever the loop strikes first before the next one stands in for it. Those notes are judged in the same way, against the chord that's playing when they're struck. The beat is a rest only if nothing stands in.
 - **A loop's best version** has the fewest clashes a bar, and then the highest fit. So 4 clashes in 8 bars of half time beat 3 in 4 bars.
 - **A pick** replaces the best version. Starring a loop picks the version that's shown, and so does choosing one in the grid, even the best. Removing a star leaves the pick, and "Back to the best" drops it. Picks are kept for each set of chords, and come back with them, so a finalist with no pick for these chords follows its best.
+- **Two charts share their picks** when every beat has the same root, bass note and notes, so `Bbm Gb` and `A#min F#` do. Picks that an earlier page saved under two spellings are put together, and if both had one for a loop, only one is kept.
 - **While the limits or the tempo rule a pick out,** the best version is used, and a finalist's card says so. The pick returns once it's allowed again.
 - **Fit** is 100, less points for clashes, time off the chord or the key, roots that a bass misses, stretch, shift and recutting, and is never under 0. The weights are a matter of taste, and are in `fitting/scoring.stet`.
 - **The likely key** is a guess, which affects the fit but never the clashes. It's the major or minor key that has the most of the chords' notes, leaving out flat sevenths. A tie goes to the key whose home chord opens the chart, and then to the one whose home chord is heard the longest. After that it prefers a key whose tonic is the first chord's root, then major to minor, and then the tonic that's the fewest semitones above that root.
@@ -85,6 +86,7 @@ A loop's *version* is a feel (half, normal or double time), a shift, and a kind 
 | As written, a loop repeats to fill the chart | Every repeat has the loop's rhythm and accents, at the feel's speed. The repeats fill the fewest rounds of the chords that hold the whole loop, and no note runs past their end | |
 | Clashes are counted on strong beats | A strong beat counts exactly when a note that sounds on it, or stands in for it, clashes, as defined above. In a pitched loop, it's a rest exactly when there's no such note. So half a bar of nothing but clashing notes always counts, however they're timed. Drums never clash | What the lamps, the roll, the grid and the filter show |
 | A loop is listed as its pick, or else its best | The search lists a loop once, as its pick if the limits allow that. Otherwise no allowed version has fewer clashes a bar, or as few and a higher fit, and a recut never wins a tie with a version as written. The results are in order of fit, and then of clashes | That a star or the grid makes a pick, which is kept, and used only over its own chords |
+| Spelling never changes the picks | Two charts have the same entry in the saved picks exactly when every beat has the same root, bass note and notes | That the page uses that entry, and that picks which were saved by their spelling come back |
 | A key change moves every chord by the same semitone | This is checked on every press: the new line is read back, and isn't used unless each beat's root, bass and notes have all moved by that semitone. Given that check, a step there and back leaves every beat's notes as they were | That every chart passes the check. The spelling, and that the rest of the line stays as typed |
 | The picks go with the key | Each carried pick keeps its feel and its kind, and its shift moves by the step, unless it's a drum loop's. A shift that has added up to more than ±6 becomes the same notes in a nearer octave. Other loops keep the picks that they had for the new chords. A step there and back restores every pick, but can add some too: a loop that had none brings back any that it had in the other key | That the page carries them from the old chords to the new, saves them, and leaves the old chords' alone. That a carried pick clashes as it did, is as far off the chord and the key, and is recut from the same bars |
 | The likely key moves with the chords | When each beat's root, bass and notes move by a semitone, as they do at a key change, the likely key moves by that semitone, and stays major or minor | Which key is guessed. That it also moves when the new chords are typed with other endings, such as `ø` for `m7b5` |

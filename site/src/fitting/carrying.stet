@@ -26,8 +26,7 @@ pub fn carry(picks: Picks, onto: Picks, step: KeyStep, library: [Frozen<Pattern>
   carried
 }
 
-// A step there and back loses no pick, whatever either set of chords had. The chords that it comes
-// back to may be spelled in another way, and so have other picks than those that it left.
+// A step there and back loses no pick, whatever either set of chords had.
 pub proof fn picks_come_back(
   picks: Picks,
   there: Picks,

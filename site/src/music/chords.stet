@@ -7,6 +7,9 @@ pub data Chord { name: Text, root: PitchClass, bass: PitchClass, tones: List<Pit
 pub fn Chord.has(self, pitch: Int) -> Bool { @tones.has(class_of(pitch)) }
 
 pub fn parse_chord(symbol: Str) -> Chord? {
+  // Saved picks are upgraded with this, and a panic would lose them.
+  claim never panics
+
   plain = symbol.replace("♯", "#").replace("♭", "b").replace("6/9", "69")
   (upper, under_slash) = plain.cut('/')
   (root, suffix) = try split_note(upper)
@@ -61,26 +64,29 @@ table natural_note(letter: u8) -> PitchClass? {
   else       => none
 }
 
-// An ending that changes one note of a chord. Its numbers are semitones above the root. A ninth, an
-// eleventh or a thirteenth is in the next octave, so that a b13 doesn't replace a sixth.
-table Alteration | ending: Str | adds: Int | removes: List<Int> {
-  sus2           | "sus2"      | 2         | [3, 4]
-  sus4           | "sus4"      | 5         | [3, 4]
-  sus            | "sus"       | 5         | [3, 4]
-  add2           | "add2"      | 2         | []
-  add4           | "add4"      | 5         | []
-  add9           | "add9"      | 14        | []
-  add11          | "add11"     | 17        | []
-  flat5          | "b5"        | 6         | [7]
-  sharp5         | "#5"        | 8         | [7]
-  flat9          | "b9"        | 13        | [14]
-  sharp9         | "#9"        | 15        | [14]
-  sharp11        | "#11"       | 18        | [17]
-  flat13         | "b13"       | 20        | [21]
+// Semitones above the root. A ninth, an eleventh or a thirteenth is in the next octave, so that a
+// b13 doesn't replace a sixth.
+type Interval = Int where 0 <= it < 24
+
+// An ending that changes one note of a chord.
+table Alteration | ending: Str | adds: Interval | removes: List<Interval> {
+  sus2           | "sus2"      | 2              | [3, 4]
+  sus4           | "sus4"      | 5              | [3, 4]
+  sus            | "sus"       | 5              | [3, 4]
+  add2           | "add2"      | 2              | []
+  add4           | "add4"      | 5              | []
+  add9           | "add9"      | 14             | []
+  add11          | "add11"     | 17             | []
+  flat5          | "b5"        | 6              | [7]
+  sharp5         | "#5"        | 8              | [7]
+  flat9          | "b9"        | 13             | [14]
+  sharp9         | "#9"        | 15             | [14]
+  sharp11        | "#11"       | 18             | [17]
+  flat13         | "b13"       | 20             | [21]
 }
 
 // A suffix is a quality such as "m7", and then any number of alterations.
-fn parse_suffix(suffix: Str) -> List<Int>? {
+fn parse_suffix(suffix: Str) -> List<Interval>? {
   var quality = suffix, alterations = List<Alteration>()
   while Alteration.all.first_where(it => quality.ends_with(it.ending)) is some(alteration) {
     alterations.insert(0, alteration)
@@ -96,7 +102,7 @@ fn parse_suffix(suffix: Str) -> List<Int>? {
   intervals
 }
 
-table intervals_of(quality: Str) -> List<Int>? {
+table intervals_of(quality: Str) -> List<Interval>? {
   "" or "maj" or "M"                      => [0, 4, 7]
   "m" or "min" or "-"                     => [0, 3, 7]
   "5"                                     => [0, 7]

@@ -152,6 +152,13 @@ test "the likely key keeps step with any line, through all twelve keys" (symbols
   }
 }
 
+// Picks used to be saved under these names.
+test "any chord of a line is read back from its name" (symbols: Symbols) {
+  chart = parse_chart(line_of(symbols, it => it.typed())) catch _ { return }
+  names = chart.beats.map(chord => chord.name).join(" ")
+  expect names.split(' ').list().filter_map(name => chords.parse_chord(name)) == chart.beats
+}
+
 const scraps = ["B", "e", "b", "#", "♭", "5", "9", "6/9", "/", "-", "(", ")", " ", ",", "|", "%"]
 
 // `transpose` panics unless its line reads as the moved chords.

@@ -9,17 +9,39 @@ import ../fitting/searching { Picks, search }
 import ../fitting/versions { Version }
 import ../library/catalog
 import ../music/charts { Chart }
-import ../music/sounds { sound_of }
+import ../music/chords { parse_chord }
+import ../music/sounds { Sound, sound_of }
 import ../music/transposing { KeyStep }
 
-// Picks apply only to the chords that they were heard over.
-data Picked { by_chords: Map<Text, Picks> = Map() }
+// Picks apply only to the chords that they were heard over, however those are spelled.
+data Picked { by_chords: Map<Sound, Picks> = Map() }
 
 Picked is Json {
   is_saved = true
-  version = 2
-  fn upgrade(take old: PickedV1) -> Picked {
+  version = 3
+  fn upgrade(take old: PickedV2) -> Picked {
     var picked = Picked {}
+    for names, versions in old.by_chords {
+      // No chart can have a chord that's now refused, so its picks were out of reach already.
+      words = names.split(' ').list()
+      beats = words.filter_map(word => parse_chord(word))
+      if beats.size < words.size { continue }
+
+      edit shared = picked.by_chords.get_or_insert(sound_of(beats), Map())
+      for id, version in versions { shared[id] = version }
+    }
+
+    picked
+  }
+}
+
+// These were kept under the name of each beat's chord.
+data PickedV2 { by_chords: Map<Text, Picks> = Map() }
+
+PickedV2 is Json {
+  version = 2
+  fn upgrade(take old: PickedV1) -> PickedV2 {
+    var picked = PickedV2 {}
     picked.by_chords[old.chords] = old.versions
     picked
   }
@@ -90,6 +112,7 @@ pub fn carry_picks(from: Chart, to: Chart, step: KeyStep) {
   loops = @library
   @saved.change(it => {
     left = it.by_chords.get(sound_of(from.beats)) else return
-    it.by_chords[sound_of(to.beats)] = carry(left, it.by_chords.get(sound_of(to.beats)) else Map(), step, loops)
+    it.by_chords[sound_of(to.beats)] =
+      carry(left, it.by_chords.get(sound_of(to.beats)) else Map(), step, loops)
   })
 }
