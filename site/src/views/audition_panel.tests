@@ -1,4 +1,4 @@
-import test_tabs { css, open_tab }
+import test_tabs { BrowserTab, css, open_tab }
 import ./transport { heard }
 import ../audio/midi { pitches_in }
 
@@ -129,4 +129,41 @@ test "the pieces of 32 bars in double time can all be read on a phone" {
   expect tab.count(css(".sources b")) == 64
   expect not tab.overflows_horizontally(css("[aria-label='Bar 32'] .sources > :last-child"))
   expect not tab.overflows_horizontally(css("html"))
+}
+
+fn paste_chords(tab: BrowserTab, text: Str) {
+  tab.press_in("Chords", "ctrl+a")
+  tab.paste("Chords", text)
+}
+
+test "the key and the notes are named as the song spells them" {
+  set_time_limit(120s)
+  tab = open_tab("/")
+  tab.click("Gravel Octaves")
+  for (chords, key, notes) in [
+    ("G#m E B F#", "G♯ minor", "D♯ G♯ D♯ A♯"),
+    ("Db Ab Bbm Gb", "D♭ major", "E♭ A♭ E♭ B♭"),
+  ] {
+    paste_chords(tab, chords)
+    tab.click(css(".version[aria-label^='Normal, −1 st']"))
+    expect tab.texts(css("#chords-hint b")) == ["4 bars, likely in {key}."]
+    for beat in [1, 2] {
+      expect tab.texts(css(".verdicts :nth-child({beat})"))
+          .map(it => it.cut(' ').1 else "")
+          .join(" ")
+        == notes
+    }
+  }
+
+  tab.click("Cedar Offbeat")
+  expect tab.has_text(css("tr:has([aria-current=true])"), "to D♭ major")
+
+  for (chords, hint) in [
+    ("C# G# A#m F#", "4 bars, likely in C♯ major."),
+    ("Ebm7 Ab7", "2 bars, likely in D♭ major."),
+    ("A#m F# C# G#", "4 bars, likely in A♯ minor."),
+  ] {
+    paste_chords(tab, chords)
+    expect tab.texts(css("#chords-hint b")) == [hint]
+  }
 }

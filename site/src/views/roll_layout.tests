@@ -41,3 +41,9 @@ test "the playhead is in one bar at a time, and comes round again" {
   tick = each(37, 37 + 96)
   expect [0, 1, 2].map(bar => playhead_in(bar, 3, tick)) == [none, some(5), none]
 }
+
+test "a note that's neither spelled by the chords nor in the key has its usual name" {
+  pattern = Frozen.of(line_of([46, 38, 37, 37]))
+  fit = fits.best_fit(pattern, brief_for("Dm A7", shift: 0)) else panic("it needs no stretch")
+  expect bars_of(fit).map(bar => bar.strong_beats[0].notes) == ["B♭", "C♯"]
+}
