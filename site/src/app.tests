@@ -1,5 +1,6 @@
 import random
 import test_tabs { BrowserTab, css, open_tab, wait }
+import ./music/scales { Mode }
 import ./views/transport { heard }
 
 with test_tabs
@@ -224,4 +225,33 @@ test "the page fits a phone, a tablet and a small laptop" {
 test "random use never breaks the page" {
   set_time_limit(180s)
   open_tab("/").run_random_steps(60)
+}
+
+const black_notes = [
+  (1, "C♯", "D♭"), (3, "D♯", "E♭"), (6, "F♯", "G♭"), (8, "G♯", "A♭"), (10, "A♯", "B♭"),
+]
+
+test "nothing on the page respells the song's key, or a note of it" {
+  set_time_limit(240s)
+  tab = open_tab("/")
+  tab.click("Keys")
+  tab.click("Play")
+  is_flat = each(false, true)
+  for (tonic, sharp, flat) in black_notes {
+    (spelled, respelled) = if is_flat { (flat, sharp) } else { (sharp, flat) }
+    for (ending, mode) in [("", Mode.major), ("m", Mode.minor)] {
+      tab.press_in("Chords", "ctrl+a")
+      tab.paste("Chords", "{spelled}{ending}")
+      expect heard(tab).contains(spelled)
+      expect tab.is_visible("1 bar, likely in {spelled} {mode.name}.")
+      expect tab.count(css("[data-tip$=' {spelled} {mode.name}']")) == 1
+      expect not tab.screen().contains("{respelled} {mode.name}")
+
+      notes = tab.texts(css(".verdicts, .meter")).join(" ")
+      for (pitch, as_sharp, as_flat) in black_notes {
+        if not mode.steps.has((pitch + 12 - tonic) % 12) { continue }
+        expect not notes.contains(if is_flat { as_sharp } else { as_flat })
+      }
+    }
+  }
 }
