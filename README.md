@@ -28,6 +28,13 @@ It's written in Stet, whose pages are experimental, and has been tried only in C
 - **A pick that's carried past the pitch limit** is ruled out like any other, and returns with the key or a wider limit.
 - **Past six semitones, a pick changes octave,** since no limit goes further. So +7 is shown and played as −5, and twelve steps bring a pick at 0 back to 0. A step the other way brings a pick back as it was, even one at ±6.
 
+## How notes and keys are named
+
+- **A black note is named as the chords first spell it,** as a root or a bass note. That goes for the roll, the pitch meter and the likely key. So `A#m F# C# G#` is in A♯ minor, and `Bbm Gb Db Ab` in B♭ minor. The meter names a drum by its pitch, in the same way.
+- **If the chords don't spell it,** a note of the likely key takes that key's sharps or flats. Any other is C♯, E♭, F♯, A♭ or B♭. A white note is always its plain letter, even if it's typed as `Cb` or `E#`.
+- **The likely key has one name on the whole page,** even where it's a loop's own key, or the one that a loop is shifted to. Any other key, and a likely key whose tonic the chords don't spell, is named by those five, except that it's D♭ major and G♯ minor.
+- **The key buttons** have their own rule for spelling chords, which is given above.
+
 ## Recutting
 
 "Allow recutting" is a third limit, and starts off. While it's on, each allowed feel and shift of a pitched loop is tried both as written and recut. Drums are never recut.
@@ -95,7 +102,7 @@ A loop's *version* is a feel (half, normal or double time), a shift, and a kind 
 Several of these rules share the same gaps:
 
 - **Reading the chords is only tested.** The proofs are about the chords as the page read them, which may not be the ones that you meant.
-- **What the page shows is only tested.** So are the filters, the offer to recut, saving, MIDI files, tapped tempos and how soon the list catches up.
+- **What the page shows is only tested.** So are the filters, the offer to recut, saving, MIDI files, the names of notes and keys, tapped tempos and how soon the list catches up.
 - **The points of a fit are only tested,** and so is the guess at the key, which they depend on. The best version and the order are proved from those points.
 - **The proofs don't rule out a panic,** which stops a step with an error. That the loops being played were scored for this song, and that none is played twice, is checked on every call.
 
@@ -121,7 +128,7 @@ In `site/src`, the first four folders are plain functions, with no vars or views
 
 | Folder | Has |
 |-|-|
-| `music` | Pitches, chords, charts, keys, transposing, songs and loops. Its `proofs` folder has the lemmas about the likely key |
+| `music` | Pitches, chords, charts, keys, their names, transposing, songs and loops. Its `proofs` folder has the lemmas about the likely key |
 | `library` | The styles, and the composer that makes loops from them |
 | `fitting` | Limits, arranging, recutting, scoring, the search, and carrying picks to a new key. Start at `fits.stet`. Its `proofs` folder has the lemmas about recuts |
 | `audio` | The mix, the synthesizer and the MIDI writer |

@@ -7,9 +7,8 @@ const names: List<Text> = ["C", "C♯", "D", "E♭", "E", "F", "F♯", "G", "A�
 
 pub fn class_of(pitch: Int) -> PitchClass { pitch.floor_mod(12) }
 
+// This is the note's usual name. What's shown comes from a song's Naming.
 pub fn name_of(pitch: Int) -> Text { names[class_of(pitch)] }
-
-pub fn name_with_octave(pitch: Int) -> Text { "{name_of(pitch)}{pitch.floor_div(12) - 1}" }
 
 // Moves a pitch by whole octaves, into the octave that starts at `lowest`.
 pub fn in_octave_from(lowest: Int, pitch: Int) -> Int {

@@ -1,5 +1,6 @@
 // The song on the desk, which is a tempo and a chart.
 import ./charts { Change, Chart, covers }
+import ./naming { Naming }
 import ./scales { Scale }
 
 pub type Bpm = Decimal(2)
@@ -25,18 +26,20 @@ pub fn tempo_text(tempo: Tempo) -> Text {
   text.strip_suffix(".00") else text.strip_suffix("0") else text
 }
 
-// `changes` and `scale` follow from the chart. They're kept, since every version's score reads
-// them.
+// `changes`, `scale` and `naming` follow from the chart. They're kept, since every version's score
+// or row reads them.
 pub type Song {
   pub readonly tempo: Tempo,
   pub readonly chart: Chart,
   pub readonly changes: List<Change>,
   pub readonly scale: Scale,
+  pub readonly naming: Naming,
 }
   claim covers(@changes, @chart, @chart.beats.size)
 
 pub fn Song.new(tempo: Tempo, chart: Chart) -> Song {
   claim result.tempo == tempo and result.chart == chart
 
-  Song { tempo, chart, changes: chart.changes(chart.bars()), scale: scales.likely_scale(chart) }
+  scale = scales.likely_scale(chart)
+  Song { tempo, chart, changes: chart.changes(chart.bars()), scale, naming: Naming(chart, scale) }
 }

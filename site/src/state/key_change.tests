@@ -77,7 +77,7 @@ test "a recut that's playing goes on in the new key, from the same bars" {
   expect open_row(tab) == "Recut, 96, No clashes, 0 st, your pick"
   tab.click("Play")
   for _ in 0..2 { tab.click("Key up") }
-  expect tab.value("Chords") == "E D A A" and heard(tab) == "E2 E3 B3 E4 A♭4"
+  expect tab.value("Chords") == "E D A A" and heard(tab) == "E2 E3 B3 E4 G♯4"
   expect open_row(tab) == "Recut, 94, No clashes, +2 st, your pick"
   expect tab.texts(css(".sources b")) == ["4", "2", "3", "1"]
 
@@ -126,7 +126,7 @@ test "the filters, the stars and the layers stay, and drums keep their pick" {
   (before, listed) = (open_row(tab), tab.texts(css(".row-link")))
   expect heard(tab) == "C2 C2 F♯2" and before.ends_with("your pick")
   tab.click("Key up")
-  expect heard(tab) == "C2 C♯2 F♯2" and open_row(tab) == before
+  expect heard(tab) == "C2 D♭2 G♭2" and open_row(tab) == before
   expect tab.texts(css(".row-link")) == listed
   expect tab.texts(css(".hear b")) == ["Rooftop Heartbeat", "Lunar Backbeat"]
   expect not tab.is_visible("Not the version you picked")

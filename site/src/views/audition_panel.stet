@@ -30,7 +30,7 @@ view Heading(fit: Fit) {
     <Dial points={fit.score.points()} is_clean={fit.score.clashes == 0}/>
     <hgroup>
       <h2>{fit.pattern.name}</h2>
-      <p>"{origin_text(fit.pattern.value)} → " <b>{version_text(fit)}</b></p>
+      <p>"{origin_text(fit)} → " <b>{version_text(fit)}</b></p>
     </hgroup>
     <StarButton pattern={fit.pattern.value} label="Star this loop"/>
     <button class="small" aria-label="Download MIDI" on.click={download(fit.pattern.id)}>

@@ -9,7 +9,7 @@ import ../state/playback
 const bars_per_line = 4
 
 pub view PianoRoll(fit: Fit) {
-  live lanes = lanes_of(fit.part)
+  live lanes = lanes_of(fit.part, fit.brief.song.naming)
   live is_pitched = fit.part.instrument != :drums
 
   <figure

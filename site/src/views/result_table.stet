@@ -5,7 +5,6 @@ import ./finalist_tray { StarButton }
 import ./transport { AuditionButton }
 import ./wording { clashes_text, origin_text, shifted_key, signed, stretch_text }
 import ../fitting/fits { Fit }
-import ../music/patterns { Pattern }
 import ../state/results
 import ../state/selection
 
@@ -65,7 +64,7 @@ pub view ResultTable(fits: [Fit], children: view()) {
 view Cell(fit: Fit, field: Str) {
   <div class="cell">
     match field {
-      "name" => <LoopName pattern={fit.pattern.value} is_recut={fit.version.is_recut}/>
+      "name" => <LoopName fit={fit}/>
       "points" => <b class="points" class.clean={fit.score.clashes == 0}>"{fit.score.points()}"</b>
       "clashes" => <StrongBeats fit={fit}/>
       "stretch" => {
@@ -89,7 +88,9 @@ view Cell(fit: Fit, field: Str) {
   </div>
 }
 
-view LoopName(pattern: Pattern, is_recut: Bool) {
+view LoopName(fit: Fit) {
+  pattern = fit.pattern.value
+
   <div class="name">
     <AuditionButton pattern={pattern}/>
     <div class="cell">
@@ -101,9 +102,9 @@ view LoopName(pattern: Pattern, is_recut: Bool) {
         >
           {pattern.name}
         </button>
-        if is_recut { <small class="recut">"Recut"</small> }
+        if fit.version.is_recut { <small class="recut">"Recut"</small> }
       </div>
-      <small class="origin">{origin_text(pattern)}</small>
+      <small class="origin">{origin_text(fit)}</small>
     </div>
   </div>
 }

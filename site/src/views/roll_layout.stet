@@ -6,8 +6,9 @@ import ../fitting/scoring {
   Verdict, judge_at, judged_ticks, strong_beats_per_bar, ticks_per_strong_beat,
 }
 import ../music/charts { Change, Chart, beats_per_bar }
+import ../music/naming { Naming }
 import ../music/patterns { Drum, Instrument, drum_at }
-import ../music/pitches { class_of, name_of, name_with_octave }
+import ../music/pitches { class_of }
 
 // The part of a note that's in one bar, in ticks from the start of that bar.
 pub data Mark { start: Int, end: Int, pitch: Int, verdict: Verdict }
@@ -86,7 +87,7 @@ fn strong_beat(bar: Int, half: Int, fit: Fit, ticks: [Int?]) -> StrongBeat {
   StrongBeat {
     number: 1 + 2 * half,
     verdict,
-    notes: causes.map(note => name_of(note.pitch)).join(" "),
+    notes: causes.map(note => fit.brief.song.naming.of_note(note.pitch)).join(" "),
   }
 }
 
@@ -99,7 +100,7 @@ pub fn playhead_in(bar: Int, bar_count: Int, playing_tick: Int?) -> Int? {
 pub data Lane { pitch: Int, label: Text }
 
 // Returns the roll's rows, from the top. There's always an octave of them, so that one is a C.
-pub fn lanes_of(part: Part) -> List<Lane> {
+pub fn lanes_of(part: Part, naming: Naming) -> List<Lane> {
   if part.instrument == :drums {
     return Drum.all.reversed().map(drum => Lane { pitch: drum.pitch, label: drum.label })
   }
@@ -109,6 +110,6 @@ pub fn lanes_of(part: Part) -> List<Lane> {
   margin = max(1, (13 - (highest - lowest)) / 2)
   List.filled_by(highest - lowest + 1 + 2 * margin, row => {
     pitch = highest + margin - row
-    Lane { pitch, label: if class_of(pitch) == 0 { name_with_octave(pitch) } else { "" } }
+    Lane { pitch, label: if class_of(pitch) == 0 { naming.with_octave(pitch) } else { "" } }
   })
 }

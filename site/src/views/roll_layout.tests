@@ -11,7 +11,8 @@ test "a held note is split at the bar line, and each piece is shaded by its own 
   ]
   expect bars[1].changes.map(change => change.chord.name) == ["F", "G"]
   expect bars[1].strong_beats[1] == StrongBeat { number: 3, verdict: :clash, notes: "C" }
-  expect lanes_of(fit.part).size == 13 and lanes_of(fit.part)[6] == Lane { pitch: 36, label: "C2" }
+  lanes = lanes_of(fit.part, fit.brief.song.naming)
+  expect lanes.size == 13 and lanes[6] == Lane { pitch: 36, label: "C2" }
 }
 
 test "a wrong note between the strong beats is only passing" {

@@ -3,7 +3,7 @@ import ./wording { signed, stretch_text }
 import ../fitting/fits { Fit }
 
 pub view ScoreSheet(fit: Fit) {
-  (score, lost) = (fit.score, fit.score.penalties)
+  (score, lost, song) = (fit.score, fit.score.penalties, fit.brief.song)
 
   <section class="score-sheet">
     <h3>"Why it scores {score.points()} of 100"</h3>
@@ -25,7 +25,7 @@ pub view ScoreSheet(fit: Fit) {
           name="Off key"
           amount="{score.percent_off_key}%"
           penalty={lost.off_key}
-          meaning="Time spent outside both the chord and {fit.brief.song.scale.name()}"
+          meaning="Time spent outside both the chord and {song.naming.of_key(song.scale)}"
         />
         if fit.pattern.instrument == :bass {
           <Entry

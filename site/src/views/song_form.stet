@@ -117,7 +117,9 @@ view ChordsField() {
       if desk.chords_advice is some(advice) {
         "{advice} Still using {desk.fallback_chords else "the last chords"}."
       } else {
-        <b>"{song.chart.bars().with_noun("bar", "bars")}, likely in {song.scale.name()}."</b>
+        <b>
+          "{song.chart.bars().with_noun("bar", "bars")}, likely in {song.naming.of_key(song.scale)}."
+        </b>
         " To split bars, use bar lines: " <span>"Am | F G | C"</span>
       }
     </small>

@@ -4,7 +4,6 @@ import ./switch { Switch }
 import ../fitting/arranging { ticks_per_beat }
 import ../music/charts { beats_per_bar }
 import ../music/patterns { Pattern }
-import ../music/pitches { name_with_octave }
 import ../state/desk
 import ../state/playback
 
@@ -32,10 +31,13 @@ pub view Transport() {
 // Lights a lamp for each pitch that the synthesizer says it's playing, from low to high.
 view PitchMeter() {
   live sounding = playback.progress?.sounding else []
+  naming = desk.brief.song.naming
 
   <div class="meter" aria-hidden="true">
     for index, voice in @sounding key index {
-      <i style.left="{F64(voice.note.pitch - 20) * 1.25}%">{name_with_octave(voice.note.pitch)}</i>
+      <i style.left="{F64(voice.note.pitch - 20) * 1.25}%">
+        {naming.with_octave(voice.note.pitch)}
+      </i>
     }
   </div>
 }

@@ -1,6 +1,5 @@
 // How a version and its score are put into words.
 import ../fitting/fits { Fit }
-import ../music/patterns { Pattern }
 
 fn sign_of(number: Int) -> Str {
   if number > 0 { "+" } else if number < 0 { "−" } else { "" }
@@ -19,11 +18,12 @@ pub fn clashes_text(clashes: Int) -> Text {
 // The key that the loop ends up in.
 pub fn shifted_key(fit: Fit) -> Text {
   scale = fit.pattern.scale else return "never shifted"
+  name = fit.brief.song.naming.of_key(scale.shifted(fit.version.shift))
   if fit.version.shift == 0 {
-    return if fit.version.is_recut { "in {scale.name()}" } else { "as written" }
+    return if fit.version.is_recut { "in {name}" } else { "as written" }
   }
 
-  "to {scale.shifted(fit.version.shift).name()}"
+  "to {name}"
 }
 
 pub fn version_text(fit: Fit) -> Text {
@@ -34,9 +34,10 @@ pub fn version_text(fit: Fit) -> Text {
   parts.join(" · ")
 }
 
-pub fn origin_text(pattern: Pattern) -> Text {
+pub fn origin_text(fit: Fit) -> Text {
+  pattern = fit.pattern
   var parts: List<Text> = [pattern.instrument.label, "{pattern.tempo} BPM"]
-  if pattern.scale is some(scale) { parts.push(scale.name()) }
+  if pattern.scale is some(scale) { parts.push(fit.brief.song.naming.of_key(scale)) }
   parts.join(" · ")
 }
 
