@@ -25,7 +25,8 @@ It's written in Stet, whose pages are experimental, and has been tried only in C
 - **A moved note is a capital letter,** with `#` or `b` only for a black note. It's a flat if the new likely key is C, F, B♭, E♭ or A♭ major, or D, G, C, F, B♭ or E♭ minor, and otherwise a sharp. So `C# Db` in one bar becomes one held chord, which a recut no longer cuts in two.
 - **An ending gets brackets where it would be read as part of the root.** `Bb#11` goes up to `B(#11)`, and `C#b5` to `D(b5)`, since `Db5` is another chord.
 - **The picks go with the song,** whether or not their loops are starred. Each keeps its feel and its kind, and its shift follows the key, except that drums are never shifted. It replaces any pick that its loop had for the new chords, and the old chords keep their own. Typing chords by hand carries nothing over.
-- **A pick that's carried past the pitch limit** is ruled out like any other, and returns with the key or a wider limit.
+- **A pick that you dropped can come back,** since the key that it was carried from still has it. Choose "Back to the best" after Key up, and Key down and Key up carry it there again.
+- **A pick that's carried past the pitch limit** is ruled out like any other, and returns with the key or a wider limit. It still replaces the pick that was there, even one that's allowed, and there's no undo.
 - **Past six semitones, a pick changes octave,** since no limit goes further. So +7 is shown and played as −5, and twelve steps bring a pick at 0 back to 0. A step the other way brings a pick back as it was, even one at ±6.
 
 ## How notes and keys are named
@@ -65,15 +66,18 @@ With recutting on, a change to the Blues example at the usual limits shows in ab
 - **A loop's best version** has the fewest clashes a bar, and then the highest fit. So 4 clashes in 8 bars of half time beat 3 in 4 bars.
 - **A pick** replaces the best version. Starring a loop picks the version that's shown, and so does choosing one in the grid, even the best. Removing a star leaves the pick, and "Back to the best" drops it. Picks are kept for each set of chords, and come back with them, so a finalist with no pick for these chords follows its best.
 - **Two charts share their picks** when every beat has the same root, bass note and notes, so `Bbm Gb` and `A#min F#` do. Picks that an earlier page saved under two spellings are put together, and if both had one for a loop, only one is kept.
-- **While the limits or the tempo rule a pick out,** the best version is used, and a finalist's card says so. The pick returns once it's allowed again.
+- **While the limits or the tempo rule a pick out,** the best version is used, and a finalist's card says so. The pick returns once it's allowed again, unless you star the loop meanwhile, which picks the version that's shown in its place.
+- **If the open loop leaves the limits,** the top result opens in its place until it's allowed again. During play the sound goes on with that one, and the only notice is that the panel changes.
 - **Fit** is 100, less points for clashes, time off the chord or the key, roots that a bass misses, stretch, shift and recutting, and is never under 0. The weights are a matter of taste, and are in `fitting/scoring.stet`.
 - **The likely key** is a guess, which affects the fit but never the clashes. It's the major or minor key that has the most of the chords' notes, leaving out flat sevenths. A tie goes to the key whose home chord opens the chart, and then to the one whose home chord is heard the longest. After that it prefers a key whose tonic is the first chord's root, then major to minor, and then the tonic that's the fewest semitones above that root.
 - **A short loop** repeats, and starts again with the chords. Under a long one, the chords repeat until it has all been heard.
 - **A switch during play** picks up the notes that have already begun, but a drum waits for its next hit. Two loops that have the same note both play it.
 - **Busyness** is hits a bar as they're heard, so double time doubles it.
-- **An empty bar** is skipped, so `C | | F` is two bars.
+- **Chords share their bar** evenly if there are two or four. Of three, the first has two beats and the others one each. A `/` counts as one of them, and every bar has four beats, so the waltz `C / / | G / /` is two bars of 4/4.
+- **An empty bar** is skipped, and doesn't hold the chord before it, so `C | | F` is two bars.
 - **A line break** that's pasted or dropped ends a bar if the chart has bar lines, and is a space if it doesn't.
-- **A chart that would be a guess is refused,** with advice, and the last chords stay in use. That's one with a lone `/` and no bar lines, or with `b5`, `b9` or `b13` as a word of its own, or a word that begins with `♭`. Other chords may be in lower case. A saved chart that's refused stays in its field, and the first visit's chords are used until it's mended. Its hint names them.
+- **A chart that would be a guess is refused,** with advice, and the last chords stay in use. That's one with a lone `/` and no bar lines, or with `b5`, `b9` or `b13` as a word of its own, or a word that begins with `♭`. Other chords may be in lower case, and that includes longer stray endings. So `Bm7 b5/F E7` and `G7 b9b13 Cm` are each three bars, with a chord on B in the middle, which a key change writes out as one. A saved chart that's refused stays in its field, and the first visit's chords are used until it's mended. Its hint names them.
+- **The last chords** are the last that could be read as you typed. So a typo can leave half a chart in use: type `Bm G H A` over a song, and that's `Bm G`, and not the song that was there.
 - **`C(9)` is Cadd9,** and `Cm(9)` is Cmadd9. Other brackets change nothing, so `Cmaj(9)`, `C(11)` and `C(13)` have their sevenths.
 - **"Tap it in"** enters the average of the last eight taps, to a whole number, and a pause of over two seconds begins a new count. A tap is timed from when it was made, however busy the page is.
 - **A song** is up to 32 bars of 4/4, at 30 to 300 BPM, with up to two decimals.
