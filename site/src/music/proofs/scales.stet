@@ -10,6 +10,8 @@ pub proof fn likeliest_moves(before: Chart, after: Chart, step: Int) {
   (was, now) = (likely_scale(before), likely_scale(after))
   likelihood_moves(was, was.shifted(step), before, after, step)
   likelihood_moves(now.shifted(-step), now, before, after, step)
+
+  // Neither can be likelier than the other, and only one scale has that likelihood.
   prove was.shifted(step).likelihood(after) == now.likelihood(after)
 }
 
@@ -24,11 +26,6 @@ proof fn likelihood_moves(scale: Scale, moved: Scale, before: Chart, after: Char
   } by {
     chord_suits_alike(scale, moved, before.beats[beat], after.beats[beat], step)
   }
-
-  prove after.beats.map(chord => moved.notes_shared_with(chord))
-    == before.beats.map(chord => scale.notes_shared_with(chord))
-  prove after.beats.map(chord => moved.is_home(chord))
-    == before.beats.map(chord => scale.is_home(chord))
 }
 
 proof fn chord_suits_alike(scale: Scale, moved: Scale, was: Chord, now: Chord, step: Int) {
@@ -38,7 +35,4 @@ proof fn chord_suits_alike(scale: Scale, moved: Scale, was: Chord, now: Chord, s
 
   claim moved.notes_shared_with(now) == scale.notes_shared_with(was)
   claim moved.is_home(now) == scale.is_home(was)
-
-  prove now.tones.map(tone => moved.has(tone) and class_of(tone - now.root) != 10)
-    == was.tones.map(tone => scale.has(tone) and class_of(tone - was.root) != 10)
 }
