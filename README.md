@@ -53,7 +53,7 @@ It's written in Stet, whose pages are experimental, and has been tried only in C
 The fields take each key at once, and the search goes on between keys. A new change drops the search that's under way, so the list catches up one search after your last change. The rule is that it takes no longer than two searches and half a second.
 
 - **Until then the list says "Out of date",** and it, the panel and the finalists are dimmed. They show the last search that was finished.
-- **What you play, star or download is scored afresh,** for the song and the limits on the screen, so it can be another version than the dimmed one. If the loop is now outside the limits, the press does nothing. Nor does one in the grid, on a version that's now ruled out.
+- **What you play, star or download is scored afresh,** for the song and the limits on the screen, so it can be another version than the dimmed one. If a loop is now outside the limits, its own play, star and MIDI buttons do nothing. Nor does a version in the grid that's now ruled out.
 - **A song that's playing follows each change** without waiting for the list. Sound that you start meanwhile does wait, since the top result may change.
 
 With recutting on, a change to the Blues example at the usual limits shows in about 0.15 s, most of which is drawing. The largest search is 32 bars at ±50% and ±6 st. It takes about 1 s if the chords repeat, and 2 s with a new chord on every beat. These times are from headless Chromium on a small virtual machine, and a slower one took up to four times as long.
@@ -100,7 +100,7 @@ A loop's *version* is a feel (half, normal or double time), a shift, and a kind 
 | Spelling never changes the picks | Two charts have the same entry in the saved picks exactly when every beat has the same root, bass note and notes | That the page uses that entry, and that picks which were saved by their spelling come back |
 | A key change moves every chord by the same semitone | This is checked on every press: the new line is read back, and isn't used unless each beat's root, bass and notes have all moved by that semitone. Given that check, a step there and back leaves every beat's notes as they were | That every chart passes the check. The spelling, and that the rest of the line stays as typed |
 | The picks go with the key | Each carried pick keeps its feel and its kind, and its shift moves by the step, unless it's a drum loop's. A shift that has added up to more than ±6 becomes the same notes in a nearer octave. Other loops keep the picks that they had for the new chords. A step there and back restores every pick, but can add some too: a loop that had none brings back any that it had in the other key | That the page carries them from the old chords to the new, saves them, and leaves the old chords' alone. That a carried pick clashes as it did, is as far off the chord and the key, and is recut from the same bars |
-| The likely key moves with the chords | When each beat's root, bass and notes move by a semitone, as they do at a key change, the likely key moves by that semitone, and stays major or minor | Which key is guessed. That it also moves when the new chords are typed with other endings, such as `ø` for `m7b5` |
+| The likely key moves with the chords | When every chord moves by a semitone and keeps its ending, as at a key change, the likely key moves by that semitone, and stays major or minor | Which key is guessed. That it also moves when the new chords are typed with other endings, such as `ø` for `m7b5` |
 | An example never replaces your song unasked | An example is loaded only if the page has found one in the form already, or you've agreed | Telling an example from your song |
 
 Several of these rules share the same gaps:
