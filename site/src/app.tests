@@ -1,7 +1,7 @@
 import random
 import test_tabs { BrowserTab, css, open_tab, wait }
 import ./music/scales { Mode }
-import ./views/transport { heard }
+import ./page_steps { heard, open_row, paste_chords }
 
 with test_tabs
 
@@ -135,7 +135,7 @@ test "the keys follow the table's order, and keep the open row in view" {
   names = tab.texts(css(".row-link"))
   for _ in 0..6 { tab.press("j") }
   expect tab.texts(css("h2")) == [names[6]]
-  row = tab.bounding_box(css("tr:has([aria-current=true])"))
+  row = tab.bounding_box(css(open_row))
   expect row.y + row.height <= tab.bounding_box(css(".dock")).y
 }
 
@@ -240,8 +240,7 @@ test "nothing on the page respells the song's key, or a note of it" {
   for (tonic, sharp, flat) in black_notes {
     (spelled, respelled) = if is_flat { (flat, sharp) } else { (sharp, flat) }
     for (ending, mode) in [("", Mode.major), ("m", Mode.minor)] {
-      tab.press_in("Chords", "ctrl+a")
-      tab.paste("Chords", "{spelled}{ending}")
+      paste_chords(tab, "{spelled}{ending}")
       expect heard(tab).contains(spelled)
       expect tab.is_visible("1 bar, likely in {spelled} {mode.name}.")
       expect tab.count(css("[data-tip$=' {spelled} {mode.name}']")) == 1

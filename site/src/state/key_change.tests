@@ -1,24 +1,8 @@
-import test_tabs { BrowserTab, css, open_tab }
+import test_tabs { css, open_tab }
 import ../audio/midi { pitches_in }
-import ../views/transport { heard }
+import ../page_steps { heard, likely_key, open_and_star, open_figures, open_row, paste_chords }
 
 with test_tabs
-
-// The open loop's fit, clashes, shift and kind, and whether that's a pick.
-fn open_row(tab: BrowserTab) -> Text {
-  figures = css("tr:has([aria-current=true]) :is(.recut, .points, .clashes, .shift, .picked)")
-  tab.texts(figures).join(", ")
-}
-
-fn open_and_star(tab: BrowserTab, name: Str) {
-  tab.click(name)
-  tab.click("Star this loop")
-}
-
-fn paste_chords(tab: BrowserTab, text: Str) {
-  tab.press_in("Chords", "ctrl+a")
-  tab.paste("Chords", text)
-}
 
 test "the buttons move the chords in their field, and the song follows" {
   set_time_limit(120s)
@@ -41,17 +25,17 @@ test "a pick goes with the key and is saved, and the old chords keep theirs" {
   set_time_limit(120s)
   tab = open_tab("/")
   open_and_star(tab, "Gravel Octaves")
-  expect open_row(tab) == "76, No clashes, 0 st, your pick"
+  expect open_figures(tab) == "76, No clashes, 0 st, your pick"
   tab.click("Key up")
-  expect open_row(tab) == "75, No clashes, +1 st, your pick"
+  expect open_figures(tab) == "75, No clashes, +1 st, your pick"
   tab.reload()
   tab.click("Gravel Octaves")
   expect tab.value("Chords") == "Bbm Gb Db Ab"
-  expect open_row(tab) == "75, No clashes, +1 st, your pick"
+  expect open_figures(tab) == "75, No clashes, +1 st, your pick"
   tab.click("Back to the best")
-  expect open_row(tab) == "88, No clashes, −3 st"
+  expect open_figures(tab) == "88, No clashes, −3 st"
   tab.type("Chords", "Am F C G")
-  expect open_row(tab) == "76, No clashes, 0 st, your pick"
+  expect open_figures(tab) == "76, No clashes, 0 st, your pick"
 }
 
 test "typing carries no pick over, and a carried pick replaces the one that was there" {
@@ -59,12 +43,12 @@ test "typing carries no pick over, and a carried pick replaces the one that was 
   tab = open_tab("/")
   open_and_star(tab, "Gravel Octaves")
   tab.type("Chords", "Bbm Gb Db Ab")
-  expect open_row(tab) == "88, No clashes, −3 st"
+  expect open_figures(tab) == "88, No clashes, −3 st"
   tab.click("Normal, −3 st: No clashes")
-  expect open_row(tab) == "88, No clashes, −3 st, your pick"
+  expect open_figures(tab) == "88, No clashes, −3 st, your pick"
   tab.type("Chords", "Am F C G")
   tab.click("Key up")
-  expect open_row(tab) == "75, No clashes, +1 st, your pick"
+  expect open_figures(tab) == "75, No clashes, +1 st, your pick"
 }
 
 test "a recut that's playing goes on in the new key, from the same bars" {
@@ -74,11 +58,11 @@ test "a recut that's playing goes on in the new key, from the same bars" {
   tab.type("Chords", "D C G G")
   tab.click("Allow recutting")
   open_and_star(tab, "Velvet Tresillo")
-  expect open_row(tab) == "Recut, 96, No clashes, 0 st, your pick"
+  expect open_figures(tab) == "Recut, 96, No clashes, 0 st, your pick"
   tab.click("Play")
   for _ in 0..2 { tab.click("Key up") }
   expect tab.value("Chords") == "E D A A" and heard(tab) == "E2 E3 B3 E4 G♯4"
-  expect open_row(tab) == "Recut, 94, No clashes, +2 st, your pick"
+  expect open_figures(tab) == "Recut, 94, No clashes, +2 st, your pick"
   expect tab.texts(css(".sources b")) == ["4", "2", "3", "1"]
 
   tab.click("Download MIDI")
@@ -93,7 +77,7 @@ test "a pick keeps its feel and its kind, there and back" {
   open_and_star(tab, "Marble Anchor")
   for (button, fit, shift) in [("Key down", 93, "0"), ("Key up", 91, "+2")] {
     for _ in 0..2 { tab.click(button) }
-    expect open_row(tab) == "Recut, {fit}, No clashes, {shift} st, your pick"
+    expect open_figures(tab) == "Recut, {fit}, No clashes, {shift} st, your pick"
     expect tab.texts(css("hgroup b"))[0].starts_with("Double time")
   }
 }
@@ -123,10 +107,10 @@ test "the filters, the stars and the layers stay, and drums keep their pick" {
   tab.click("Drums")
   open_and_star(tab, "Lunar Backbeat")
   tab.click("Play")
-  (before, listed) = (open_row(tab), tab.texts(css(".row-link")))
+  (before, listed) = (open_figures(tab), tab.texts(css(".row-link")))
   expect heard(tab) == "C2 C2 F♯2" and before.ends_with("your pick")
   tab.click("Key up")
-  expect heard(tab) == "C2 D♭2 G♭2" and open_row(tab) == before
+  expect heard(tab) == "C2 D♭2 G♭2" and open_figures(tab) == before
   expect tab.texts(css(".row-link")) == listed
   expect tab.texts(css(".hear b")) == ["Rooftop Heartbeat", "Lunar Backbeat"]
   expect not tab.is_visible("Not the version you picked")
@@ -139,10 +123,10 @@ test "a pick that's carried past the pitch limit is ruled out, and comes back wi
   tab.click("Key down")
   expect tab.is_visible("Not the version you picked")
   tab.type("Pitch limit", "4")
-  expect open_row(tab) == "93, No clashes, −4 st, your pick"
+  expect open_figures(tab) == "93, No clashes, −4 st, your pick"
   tab.type("Pitch limit", "3")
   tab.click("Key up")
-  expect open_row(tab) == "94, No clashes, −3 st, your pick"
+  expect open_figures(tab) == "94, No clashes, −3 st, your pick"
 }
 
 test "a pick at six semitones changes octave, and comes back even to chords that are respelled" {
@@ -155,13 +139,13 @@ test "a pick at six semitones changes octave, and comes back even to chords that
     each(("+6", "Key up", "−5", "Key down"), ("−6", "Key down", "+5", "Key up"))
   tab.click("Double time, {shift} st: No clashes")
   tab.click(away)
-  expect open_row(tab) == "91, No clashes, {moved} st, your pick"
+  expect open_figures(tab) == "91, No clashes, {moved} st, your pick"
   expect tab.has_text(css(".versions header"), "This is your pick.")
   tab.reload()
   tab.click("Tundra Pump")
   tab.click(back)
   expect tab.value("Chords") == "Fm Db Ab Eb"
-  expect open_row(tab) == "90, No clashes, {shift} st, your pick"
+  expect open_figures(tab) == "90, No clashes, {shift} st, your pick"
 }
 
 test "twelve presses bring back the chords and the pick" {
@@ -170,7 +154,8 @@ test "twelve presses bring back the chords and the pick" {
   open_and_star(tab, "Gravel Octaves")
   button = each("Key down", "Key up")
   for _ in 0..12 { tab.click(button) }
-  expect tab.value("Chords") == "Am F C G" and open_row(tab) == "76, No clashes, 0 st, your pick"
+  expect tab.value("Chords") == "Am F C G"
+    and open_figures(tab) == "76, No clashes, 0 st, your pick"
 }
 
 test "a move takes another tab's picks along, and leaves that tab's song and picks alone" {
@@ -184,8 +169,8 @@ test "a move takes another tab's picks along, and leaves that tab's song and pic
 
   second.click("Key down")
   second.click("Gravel Octaves")
-  expect open_row(second) == "75, No clashes, −1 st, your pick"
-  expect open_row(first) == "75, No clashes, +1 st, your pick"
+  expect open_figures(second) == "75, No clashes, −1 st, your pick"
+  expect open_figures(first) == "75, No clashes, +1 st, your pick"
   first.type("Least busy", "16")
   first.click("Tundra Pump")
   expect first.texts(css("hgroup b")) == ["Double time · +1.1% speed · +3 st"]
@@ -224,7 +209,7 @@ test "d and u move the key, unless they're typed or the chords are refused" {
   open_and_star(tab, "Gravel Octaves")
   for key in ["d", "u", "u"] { tab.press(key) }
   expect tab.value("Chords") == "Bbm Gb Db Ab"
-  expect open_row(tab) == "75, No clashes, +1 st, your pick"
+  expect open_figures(tab) == "75, No clashes, +1 st, your pick"
 
   tab.press_in("Chords", "end")
   tab.press("u")
@@ -235,8 +220,6 @@ test "d and u move the key, unless they're typed or the chords are refused" {
   }
 }
 
-fn likely_key(tab: BrowserTab) -> Text { tab.texts(css("#chords-hint b"))[0] }
-
 test "over power chords, a key change costs the finalists only their shift" {
   set_time_limit(120s)
   tab = open_tab("/")
@@ -244,16 +227,16 @@ test "over power chords, a key change costs the finalists only their shift" {
   expect likely_key(tab) == "4 bars, likely in B major."
   tab.click("Lead")
   open_and_star(tab, "Sunday Anthem")
-  expect open_row(tab) == "85, No clashes, −3 st, your pick"
+  expect open_figures(tab) == "85, No clashes, −3 st, your pick"
   expect tab.texts(css("hgroup b"))[0].starts_with("Double time")
   open_and_star(tab, "Willow Hook")
-  expect open_row(tab) == "74, No clashes, 0 st, your pick"
+  expect open_figures(tab) == "74, No clashes, 0 st, your pick"
 
   tab.click("Key up")
   expect tab.value("Chords") == "C5 F5 G5 F5" and likely_key(tab) == "4 bars, likely in C major."
-  expect open_row(tab) == "73, No clashes, +1 st, your pick"
+  expect open_figures(tab) == "73, No clashes, +1 st, your pick"
   tab.click("Sunday Anthem")
-  expect open_row(tab) == "86, No clashes, −2 st, your pick"
+  expect open_figures(tab) == "86, No clashes, −2 st, your pick"
 }
 
 test "a key that no chord is at home in moves with the chords too" {
@@ -262,7 +245,7 @@ test "a key that no chord is at home in moves with the chords too" {
   paste_chords(tab, "Dm7b5 G7")
   expect likely_key(tab) == "2 bars, likely in E♭ major."
   open_and_star(tab, "Juniper Walk")
-  figures = css("tr:has([aria-current=true]) :is(.points, .shift)")
+  figures = css("{open_row} :is(.points, .shift)")
   expect tab.texts(figures) == ["35", "+2 st"]
 
   tab.click("Key down")
@@ -277,15 +260,15 @@ test "a pick stays when its chords are respelled, and is dropped for every spell
   tab.click("Key up")
   for chords in ["Bbm Gb Db Ab", "A#m F# C# G#", "Bbmin Gb Db Ab"] {
     paste_chords(tab, chords)
-    expect open_row(tab) == "75, No clashes, +1 st, your pick"
+    expect open_figures(tab) == "75, No clashes, +1 st, your pick"
   }
 
   paste_chords(tab, "Bbm7 Gb Db Ab")
-  expect open_row(tab).ends_with("−3 st")
+  expect open_figures(tab).ends_with("−3 st")
   paste_chords(tab, "A#m F# C# G#")
   tab.click("Back to the best")
   paste_chords(tab, "Bbm Gb Db Ab")
-  expect open_row(tab) == "88, No clashes, −3 st"
+  expect open_figures(tab) == "88, No clashes, −3 st"
 }
 
 test "picks that were saved by their chords' spelling come back over any spelling" {
@@ -298,9 +281,9 @@ test "picks that were saved by their chords' spelling come back over any spellin
     paste_chords(tab, chords)
     tab.reload()
     tab.click("Cedar Offbeat")
-    expect open_row(tab).ends_with("+2 st, your pick")
+    expect open_figures(tab).ends_with("+2 st, your pick")
     tab.click("Gravel Octaves")
-    expect open_row(tab) == "75, No clashes, +1 st, your pick"
+    expect open_figures(tab) == "75, No clashes, +1 st, your pick"
 
     // This saves them all again.
     tab.click("Star Marble Slap")

@@ -1,6 +1,6 @@
-import test_tabs { BrowserTab, css, open_tab }
-import ./transport { heard }
+import test_tabs { css, open_tab }
 import ../audio/midi { pitches_in }
+import ../page_steps { heard, open_row, paste_chords }
 
 with test_tabs
 
@@ -9,7 +9,7 @@ test "the best bass line is open from the start, and its row and its roll agree"
   // time it's played at 192. Six of its 64 notes are passing, which costs 3 points, its stretch
   // costs 1, and its shift 2.
   tab = open_tab("/")
-  expect tab.texts(css("tr:has([aria-current=true]) .cell > :not(.lamps, .name, .star)")) == [
+  expect tab.texts(css("{open_row} .cell > :not(.lamps, .name, .star)")) == [
     "Tundra Pump", "Bass · 190 BPM · B minor", "94", "No clashes", "+1.1%", "Double time", "−2 st",
     "to A minor", "16", "a bar",
   ]
@@ -38,8 +38,8 @@ test "a chosen loop is scored again when the chords change" {
   tab.type("Chords", "Am | F | C | G D")
   expect tab.texts(css("h2")) == ["Tundra Pump"]
   expect tab.texts(css(".verdicts .is-clash")) == ["✕ G"]
-  expect tab.texts(css("tr:has([aria-current=true]) .clashes")) == ["1 clash"]
-  expect tab.count(css("tr:has([aria-current=true]) .lamps :last-child.is-clash")) == 1
+  expect tab.texts(css("{open_row} .clashes")) == ["1 clash"]
+  expect tab.count(css("{open_row} .lamps :last-child.is-clash")) == 1
 }
 
 test "a chosen loop gives way while it's outside the limits" {
@@ -68,7 +68,7 @@ test "a recut says so in its row, its panel, its sheet and its file, and is what
   tab.type("Tempo", "100")
   tab.type("Chords", "D C G G")
   tab.click("Allow recutting")
-  expect tab.texts(css("tr:has([aria-current=true]) :is(.row-link, small, .points, .shift)")) == [
+  expect tab.texts(css("{open_row} :is(.row-link, small, .points, .shift)")) == [
     "Velvet Tresillo",
     "Recut",
     "Bass · 98 BPM · G major",
@@ -81,7 +81,7 @@ test "a recut says so in its row, its panel, its sheet and its file, and is what
   expect tab.texts(css("hgroup b")) == ["+2.0% speed · 0 st · Recut"]
   expect tab.texts(css(".score-sheet dl > div"))[4..]
     == ["Shift 0 st costs 0", "Recut Yes costs 3", "Stretch +2.0% costs 1"]
-  expect tab.count(css("tr:has([aria-current=true]) .lamps .is-in_chord")) == 8
+  expect tab.count(css("{open_row} .lamps .is-in_chord")) == 8
 
   tab.click("Download MIDI")
   [file] = tab.downloads() else panic("there should be one download")
@@ -122,18 +122,12 @@ test "the pieces of 32 bars in double time can all be read on a phone" {
   set_time_limit(120s)
   tab = open_tab("/")
   tab.click("Marble Anchor")
-  tab.press_in("Chords", "ctrl+a")
-  tab.paste("Chords", "Am F C G ".repeat(8))
+  paste_chords(tab, "Am F C G ".repeat(8))
   tab.click("Allow recutting")
   tab.resize(320, 800)
   expect tab.count(css(".sources b")) == 64
   expect not tab.overflows_horizontally(css("[aria-label='Bar 32'] .sources > :last-child"))
   expect not tab.overflows_horizontally(css("html"))
-}
-
-fn paste_chords(tab: BrowserTab, text: Str) {
-  tab.press_in("Chords", "ctrl+a")
-  tab.paste("Chords", text)
 }
 
 test "the key and the notes are named as the song spells them" {
@@ -156,7 +150,7 @@ test "the key and the notes are named as the song spells them" {
   }
 
   tab.click("Cedar Offbeat")
-  expect tab.has_text(css("tr:has([aria-current=true])"), "to D♭ major")
+  expect tab.has_text(css(open_row), "to D♭ major")
 
   for (chords, hint) in [
     ("C# G# A#m F#", "4 bars, likely in C♯ major."),

@@ -1,6 +1,6 @@
 import random
 import test_tabs { css, open_tab }
-import ./transport { heard }
+import ../page_steps { heard, open_row }
 
 with test_tabs
 
@@ -78,7 +78,7 @@ test "every layer is heard, even when no loop is open" {
 test "a wider limit doesn't move a finalist from the version that was starred" {
   set_time_limit(120s)
   tab = open_tab("/")
-  figures = css("tr:has([aria-current=true]) :is(.points, .shift, .picked)")
+  figures = css("{open_row} :is(.points, .shift, .picked)")
   tab.click("Gravel Octaves")
   expect tab.texts(figures) == ["76", "0 st"]
   tab.click("Star Gravel Octaves")
@@ -150,7 +150,7 @@ test "a card says when its pick is ruled out, and the pick returns once it's all
   tab.click("Normal, −4 st: No clashes")
   expect tab.has_text(css(".versions header"), "This is your pick. Back to the best")
 
-  shown = css("tr:has([aria-current=true]) :is(.shift, .picked), .hear small")
+  shown = css("{open_row} :is(.shift, .picked), .hear small")
   tab.type("Pitch limit", "3")
   expect tab.texts(shown) == ["0 st", "76 · No clashes · Not the version you picked"]
   expect tab.has_text(css(".versions header"), "Nor is your pick. Back to the best")
@@ -169,7 +169,7 @@ test "a card says when its pick is ruled out, and the pick returns once it's all
 test "removing a star neither drops a pick nor makes one, and a star picks only for its chords" {
   set_time_limit(120s)
   tab = open_tab("/")
-  shown = css("tr:has([aria-current=true]) :is(.shift, .picked)")
+  shown = css("{open_row} :is(.shift, .picked)")
   tab.click("Gravel Octaves")
   tab.click("Star this loop")
   tab.type("Pitch limit", "6")
@@ -188,7 +188,7 @@ test "removing a star neither drops a pick nor makes one, and a star picks only 
 test "a pick keeps its kind, and a recut one is ruled out while the switch is off" {
   set_time_limit(120s)
   tab = open_tab("/")
-  shown = css("tr:has([aria-current=true]) :is(.recut, .shift, .picked), .hear small")
+  shown = css("{open_row} :is(.recut, .shift, .picked), .hear small")
   tab.click("With chords")
   tab.click("Gravel Octaves")
   tab.click("Star this loop")

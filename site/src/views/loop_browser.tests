@@ -1,5 +1,6 @@
 import test_tabs { css, open_tab }
 import ../library/catalog
+import ../page_steps { open_row }
 
 with test_tabs
 
@@ -68,12 +69,12 @@ test "the page searches with just the tempo and the limits that were entered" {
 test "an offbeat line's clashes show in its row and its roll, and Clash-free hides it" {
   tab = open_tab("/")
   tab.type("Tempo", "117")
-  figures = css("tr:has([aria-current=true]) :is(.points, .clashes, .shift)")
+  figures = css("{open_row} :is(.points, .clashes, .shift)")
   tab.click("Basement Offbeat")
   expect tab.texts(figures) == ["93", "No clashes", "+3 st"]
   tab.click("Rooftop Offbeat")
   expect tab.texts(figures) == ["50", "2 clashes", "−1 st"]
-  expect tab.count(css("tr:has([aria-current=true]) .lamps .is-clash")) == 2
+  expect tab.count(css("{open_row} .lamps .is-clash")) == 2
   expect tab.texts(css("[aria-label='Bar 3'] .verdicts span")) == ["✕ D", "✕ D"]
   expect tab.count(css(".note.is-clash")) == 2
 
@@ -88,7 +89,7 @@ test "an offbeat line's best version is the one whose stand-ins clash least" {
   tab.type("Chords", "D C G G")
   tab.click("Velvet Offbeat")
   expect tab.texts(css(".version")) == ["4", "8", "6", "6", "8", "2", "8"]
-  expect tab.texts(css("tr:has([aria-current=true]) :is(.points, .shift)")) == ["52", "+2 st"]
+  expect tab.texts(css("{open_row} :is(.points, .shift)")) == ["52", "+2 st"]
 }
 
 test "no bass line gets through the blues without a clash" {
@@ -101,7 +102,7 @@ test "no bass line gets through the blues without a clash" {
 test "the list offers recutting when no bass is clash-free, until it's turned on" {
   set_time_limit(120s)
   tab = open_tab("/")
-  leader = css("tbody tr:has([aria-current=true]) :is(.row-link, .points)")
+  leader = css("tbody {open_row} :is(.row-link, .points)")
   expect not tab.is_visible("Turn on recutting")
   tab.type("Tempo", "100")
   tab.type("Chords", "D C G G")

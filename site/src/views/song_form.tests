@@ -1,5 +1,6 @@
 import random
-import test_tabs { BrowserTab, css, open_tab, wait }
+import test_tabs { css, open_tab, wait }
+import ../page_steps { paste_chords }
 
 with test_tabs
 
@@ -10,11 +11,6 @@ test "the form says how it has read the chords" {
   expect tab.texts(css("#chords-hint b")) == ["2 bars, likely in D major."]
 }
 
-fn paste_over(tab: BrowserTab, text: Str) {
-  tab.press_in("Chords", "ctrl+a")
-  tab.paste("Chords", text)
-}
-
 test "a chart that's pasted as two lines keeps its four bars" {
   set_time_limit(120s)
   tab = open_tab("/")
@@ -22,7 +18,7 @@ test "a chart that's pasted as two lines keeps its four bars" {
   typed = tab.texts(results)
   for text in ["Am | F\nC | G", "| Am | F |\n| C | G |", "Am F\nC G"] {
     tab.type("Chords", "D")
-    paste_over(tab, text)
+    paste_chords(tab, text)
     expect tab.texts(css("#chords-hint b")) == ["4 bars, likely in A minor."]
     expect tab.texts(results) == typed
   }
@@ -42,7 +38,7 @@ test "a chart has the bars that were written, however its lines end and wherever
         else => ("", "{bars[..2].join(line_end)}{line_end}", "{bars[2]} | {bars[3]}")
       }
 
-      paste_over(tab, "{before} {after}")
+      paste_chords(tab, "{before} {after}")
       if before.is_empty() { tab.press("home") }
       tab.paste("Chords", pasted)
       expect tab.texts(css(".roll .names"))[..4].join(" | ") == bars.join(" | ")
@@ -61,12 +57,12 @@ test "a paste of several lines replaces the selection, leaves the caret after it
   expect tab.value("Chords") == "B♭ | F | C7"
   expect tab.texts(css("#chords-hint b"))[0].starts_with("3 bars")
 
-  paste_over(tab, "Am | F\nC | G")
+  paste_chords(tab, "Am | F\nC | G")
   tab.press("ctrl+z")
   expect tab.value("Chords") == "B♭ | F | C7"
 
   // The bar lines that are replaced don't count.
-  paste_over(tab, "Am F\nC G")
+  paste_chords(tab, "Am F\nC G")
   expect tab.value("Chords") == "Am F C G"
 }
 
@@ -91,7 +87,7 @@ test "a chart that would be a guess gets advice, and the last chords stay in use
     ("Am / F / C / G", "use % to repeat a bar. Still using the last chords."),
     ("Cm7 b5", "Join “b5” to its chord"),
   ] {
-    paste_over(tab, text)
+    paste_chords(tab, text)
     expect tab.has_text(css("#chords-hint"), advice)
     expect tab.texts(css(".roll .names b"))[..2] == ["D", "G"]
   }
@@ -115,10 +111,10 @@ test "a chart that was saved before it was refused stays in its field, and names
   }
 
   // That lasts until a chart can be read.
-  paste_over(tab, "Cm7 b9")
+  paste_chords(tab, "Cm7 b9")
   expect tab.has_text(css("#chords-hint"), "Still using Am F C G.")
-  paste_over(tab, "Cm7")
-  paste_over(tab, "Cm7 b9")
+  paste_chords(tab, "Cm7")
+  paste_chords(tab, "Cm7 b9")
   expect tab.has_text(css("#chords-hint"), "Still using the last chords.")
   expect tab.texts(css(".roll .names b"))[0] == "Cm7"
 }

@@ -1,12 +1,7 @@
-// A test's synthesizer stays on the first tick, and the meter shows the notes that it has there.
-import test_tabs { BrowserTab, css, open_tab, wait }
+import test_tabs { css, open_tab }
+import ../page_steps { heard }
 
 with test_tabs
-
-pub fn heard(tab: BrowserTab) -> Text {
-  wait(200ms)
-  tab.texts(css(".meter i")).join(" ")
-}
 
 test "Play sounds the shifted loop over the chords, and Stop ends it" {
   tab = open_tab("/")

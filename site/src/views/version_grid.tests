@@ -1,6 +1,6 @@
 import random
 import test_tabs { css, open_tab, wait }
-import ./transport { heard }
+import ../page_steps { heard }
 
 with test_tabs
 
