@@ -3,10 +3,9 @@
 
 The time allowed comes from searches that are timed in the same tab, so it suits any machine.
 """
-import signal
 import time
 
-from chromium import on_time, open_tab
+from chromium import give_up_after, on_time, open_tab
 
 LONG_CHART = " ".join(["Am F C G"] * 8)
 LEFT, RIGHT, BACKSPACE = ("ArrowLeft", 37), ("ArrowRight", 39), ("Backspace", 8)
@@ -106,12 +105,7 @@ def quick_changes_of_every_kind_during_play():
             assert shown(tab) == before
 
 
-def give_up(*_):
-    raise TimeoutError("Chromium has stopped answering")
-
-
-signal.signal(signal.SIGALRM, give_up)
-signal.alarm(400)
+give_up_after(seconds=400)
 a_held_arrow_key()
 a_long_chart_that_is_typed()
 quick_changes_of_every_kind_during_play()

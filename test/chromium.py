@@ -64,6 +64,16 @@ CAUGHT_UP = """new Promise(function look(done) {
 })"""
 
 
+def give_up_after(seconds):
+    """Fails the whole script then, so that a Chromium that hangs is still closed."""
+
+    def give_up(*_):
+        raise TimeoutError("Chromium has stopped answering")
+
+    signal.signal(signal.SIGALRM, give_up)
+    signal.alarm(seconds)
+
+
 def wait_for(what, condition):
     deadline = time.monotonic() + 40
     while not condition():

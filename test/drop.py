@@ -1,17 +1,10 @@
 #!/usr/bin/env -S python3 -B
 """Drops a chart on the built page, since a page test can't drag text in from another window."""
 import json
-import signal
 
-from chromium import open_tab, wait_for
+from chromium import give_up_after, open_tab, wait_for
 
-
-def give_up(*_):
-    raise TimeoutError("Chromium has stopped answering")
-
-
-signal.signal(signal.SIGALRM, give_up)
-signal.alarm(120)
+give_up_after(seconds=120)
 with open_tab(rate=48_000) as tab:
     tab.type("Chords", "")
     box = json.loads(tab.evaluate("JSON.stringify(chords.getBoundingClientRect())"))

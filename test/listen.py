@@ -5,10 +5,9 @@ Times are counted in samples, and never by the clock, so a slow machine hears th
 """
 import cmath
 import math
-import signal
 from collections import namedtuple
 
-from chromium import open_tab, wait_for
+from chromium import give_up_after, open_tab, wait_for
 
 # Cedar Offbeat, as it's written. Each note fills the second half of a beat, after a rest.
 WRITTEN = [34, 34, 34, 46, 41, 41, 41, 53, 43, 43, 43, 55, 39, 39, 39, 39]
@@ -115,29 +114,35 @@ def a_busy_page_loses_none_of_the_first_beat():
             assert abs(note.start - sixteenths * 15 / 96) < 0.001, notes
 
 
+def prepare_tresillo(tab):
+    """Over these chords, Velvet Tresillo's best version is a recut."""
+    tab.type("Tempo", "100")
+    tab.type("Chords", "D C G G")
+    tab.click("Turn on recutting")
+    tab.click("With chords")
+
+
+def expect_tresillo_rhythm(notes):
+    """Each bar has three notes, which are six sixteenths apart."""
+    for index, note in enumerate(notes):
+        assert abs(note.start - (index // 3 * 16 + index % 3 * 6) * 0.15) < 0.001, notes
+
+
 def a_recut_is_played_as_it_was_scored():
     with open_tab(rate=48_000) as tab:
-        tab.type("Tempo", "100")
-        tab.type("Chords", "D C G G")
-        tab.click("Turn on recutting")
-        tab.click("With chords")
+        prepare_tresillo(tab)
         tab.click("Audition Velvet Tresillo")
         tab.listen(9.6)
 
-        # Each bar has three notes, which are six sixteenths apart.
         pitches = [38, 45, 45, 36, 48, 43, 43, 55, 50, 43, 55, 50]
         notes = notes_heard(tab)[:12]
         assert [round(note.pitch) for note in notes] == pitches, notes
-        for index, note in enumerate(notes):
-            assert abs(note.start - (index // 3 * 16 + index % 3 * 6) * 0.15) < 0.001, notes
+        expect_tresillo_rhythm(notes)
 
 
 def a_new_key_is_heard_without_losing_the_beat():
     with open_tab(rate=48_000) as tab:
-        tab.type("Tempo", "100")
-        tab.type("Chords", "D C G G")
-        tab.click("Turn on recutting")
-        tab.click("With chords")
+        prepare_tresillo(tab)
         tab.click("Star Velvet Tresillo")
         tab.click("Audition Velvet Tresillo")
         tab.listen(1)
@@ -158,16 +163,10 @@ def a_new_key_is_heard_without_losing_the_beat():
         # From the first note in the old key on, none is late, early or missing.
         notes = notes_heard(tab)
         assert round(notes[0].pitch) == 38, notes
-        for index, note in enumerate(notes):
-            assert abs(note.start - (index // 3 * 16 + index % 3 * 6) * 0.15) < 0.001, notes
+        expect_tresillo_rhythm(notes)
 
 
-def give_up(*_):
-    raise TimeoutError("Chromium has stopped answering")
-
-
-signal.signal(signal.SIGALRM, give_up)
-signal.alarm(240)
+give_up_after(seconds=240)
 the_scored_version_is_played_and_follows_each_change()
 the_chords_change_on_the_bar_on_another_sound_card()
 a_busy_page_loses_none_of_the_first_beat()

@@ -1,10 +1,9 @@
 #!/usr/bin/env -S python3 -B
 """Uses the built page while its list is out of date, since a page test always waits for the list."""
 import contextlib
-import signal
 import time
 
-from chromium import open_tab, wait_for
+from chromium import give_up_after, open_tab, wait_for
 
 # The search pauses on a timer, so it gets no further while the page's timers are held.
 HOLD_TIMERS = """{
@@ -106,12 +105,7 @@ def play_waits_for_the_new_top_result():
         assert texts(tab, "h2") == ["Slate Octaves"]
 
 
-def give_up(*_):
-    raise TimeoutError("Chromium has stopped answering")
-
-
-signal.signal(signal.SIGALRM, give_up)
-signal.alarm(240)
+give_up_after(seconds=240)
 a_star_and_a_download_are_for_the_song_on_the_screen()
 a_loop_that_has_left_the_limits_is_not_played_starred_or_downloaded()
 the_sound_keeps_to_the_limits_without_waiting_for_the_list()

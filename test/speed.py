@@ -3,9 +3,7 @@
 
 It counts the processor time of the page's thread, so that a busy machine gives much the same answer.
 """
-import signal
-
-from chromium import open_tab
+from chromium import give_up_after, open_tab
 
 ROOTS = "C Db D Eb E F F# G Ab A Bb B".split()
 KINDS = ["", "m", "7", "m7", "maj7"]
@@ -31,12 +29,7 @@ def count(tab, selector):
     return tab.evaluate(f"document.querySelectorAll('{selector}').length")
 
 
-def give_up(*_):
-    raise TimeoutError("Chromium has stopped answering")
-
-
-signal.signal(signal.SIGALRM, give_up)
-signal.alarm(240)
+give_up_after(seconds=240)
 with open_tab(rate=48_000) as tab:
     tab.click("Blues")
     tab.click("Allow recutting")

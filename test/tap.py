@@ -4,9 +4,8 @@
 Each tap carries its time, as a device's does, so a slow machine gives the same answer.
 """
 import random
-import signal
 
-from chromium import on_time, open_tab, wait_for
+from chromium import give_up_after, on_time, open_tab, wait_for
 
 # This keeps the page busy after each click, for the next of these milliseconds.
 HOLD_UP = """delays => addEventListener("click", () => {
@@ -77,11 +76,6 @@ def the_tempo_is_the_one_tapped_however_long_each_tap_is_held_up():
             expect_taps_to_give(tab, tempo, tap)
 
 
-def give_up(*_):
-    raise TimeoutError("Chromium has stopped answering")
-
-
-signal.signal(signal.SIGALRM, give_up)
-signal.alarm(240)
+give_up_after(seconds=240)
 a_slow_search_has_no_say_in_the_tempo()
 the_tempo_is_the_one_tapped_however_long_each_tap_is_held_up()
