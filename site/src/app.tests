@@ -23,6 +23,22 @@ test "the song, the limits, the picks and the finalists outlast a reload" {
   expect tab.texts(css("hgroup b")) == ["Double time · 0.0% speed · +4 st"]
 }
 
+test "a reload forgets the layers, the filters and which loop is open" {
+  set_time_limit(120s)
+  tab = open_tab("/")
+  for name in ["Star Rooftop Heartbeat", "Layer Rooftop Heartbeat", "Keys", "Clash-free"] {
+    tab.click(name)
+  }
+
+  tab.click("Ferry Lounge")
+  expect tab.attribute("Layer Rooftop Heartbeat", "aria-pressed") == "true"
+  tab.reload()
+  expect tab.texts(css(".hear b")) == ["Rooftop Heartbeat"]
+  expect tab.attribute("Layer Rooftop Heartbeat", "aria-pressed") == "false"
+  expect tab.texts(css(".filters [aria-pressed=true], .count")) == ["Bass 66", "66 of 800 loops"]
+  expect not tab.is_checked("Clash-free") and tab.texts(css("h2")) == ["Tundra Pump"]
+}
+
 test "a new tab starts from the desk that was last changed" {
   set_time_limit(120s)
   first = open_tab("/")

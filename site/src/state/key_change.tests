@@ -21,6 +21,28 @@ test "the buttons move the chords in their field, and the song follows" {
   }
 }
 
+test "the buttons spell chords by their own rule, which the likely key's name needn't share" {
+  set_time_limit(120s)
+  tab = open_tab("/")
+  for (chords, buttons, moved, hint) in [
+    ("Db Ab Bbm Gb", "Key up,Key down", "C# G# A#m F#", "4 bars, likely in C♯ major."),
+    ("Dm7 G7", "Key up", "D#m7 G#7", "2 bars, likely in D♭ major."),
+  ] {
+    paste_chords(tab, chords)
+    for button in buttons.split(',') { tab.click(button) }
+    expect tab.value("Chords") == moved and likely_key(tab) == hint
+  }
+}
+
+test "a stray ending that was read as a chord on B is moved as one" {
+  set_time_limit(120s)
+  tab = open_tab("/")
+  paste_chords(tab, "Bm7 b5/F E7")
+  expect likely_key(tab).starts_with("3 bars")
+  tab.click("Key up")
+  expect tab.value("Chords") == "Cm7 C5/Gb F7"
+}
+
 test "a recut that's playing goes on in the new key, from the same bars" {
   set_time_limit(120s)
   tab = open_tab("/")

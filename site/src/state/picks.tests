@@ -175,6 +175,17 @@ test "a pick keeps its kind, and a recut one is ruled out while the switch is of
   expect tab.texts(shown) == picked
 }
 
+test "a star replaces a pick that's ruled out with the version that's shown" {
+  set_time_limit(120s)
+  tab = open_tab("/")
+  tab.click("Gravel Octaves")
+  tab.click("Normal, −3 st: 8 clashes")
+  tab.type("Pitch limit", "2")
+  tab.click("Star this loop")
+  tab.type("Pitch limit", "3")
+  expect open_figures(tab) == "76, No clashes, 0 st, your pick"
+}
+
 // Other chords, and other tabs.
 
 test "a pick doesn't carry over to other chords" {
@@ -211,6 +222,22 @@ test "a pick stays when its chords are respelled, and is dropped for every spell
   tab.click("Back to the best")
   paste_chords(tab, "Bbm Gb Db Ab")
   expect open_figures(tab) == "88, No clashes, −3 st"
+}
+
+test "two spellings of a chord in one bar share a pick with one, though a recut is cut between" {
+  set_time_limit(120s)
+  tab = open_tab("/")
+  tab.type("Tempo", "100")
+  paste_chords(tab, "C# Db | F#")
+  for button in ["Allow recutting", "Lantern Anchor", "Normal, recut, +2 st: No clashes"] {
+    tab.click(button)
+  }
+
+  for (chords, bars) in [("C# Db | F#", "1 1 2 1 1 4"), ("C# C# | F#", "1 2 1 4")] {
+    paste_chords(tab, chords)
+    expect open_figures(tab) == "Recut, 94, No clashes, +2 st, your pick"
+    expect tab.texts(css(".sources b")).join(" ") == bars
+  }
 }
 
 test "a pick in one tab doesn't erase another tab's" {
@@ -346,4 +373,25 @@ test "a move takes another tab's picks along, and leaves that tab's song and pic
   first.type("Least busy", "16")
   first.click("Tundra Pump")
   expect first.texts(css("hgroup b")) == ["Double time · +1.1% speed · +3 st"]
+}
+
+test "a pick that was dropped comes back from the key that still has it" {
+  set_time_limit(120s)
+  tab = open_tab("/")
+  open_and_star(tab, "Gravel Octaves")
+  for button in ["Key up", "Back to the best"] { tab.click(button) }
+  expect open_figures(tab) == "88, No clashes, −3 st"
+  for button in ["Key down", "Key up"] { tab.click(button) }
+  expect open_figures(tab) == "75, No clashes, +1 st, your pick"
+}
+
+test "a pick that's carried past the pitch limit replaces one that's allowed" {
+  set_time_limit(120s)
+  tab = open_tab("/")
+  open_and_star(tab, "Gravel Octaves")
+  for button in ["Key up", "Normal, −3 st: No clashes", "Key down"] { tab.click(button) }
+  expect open_figures(tab) == "76, No clashes, 0 st"
+  expect tab.has_text(css(".hear"), "Not the version you picked")
+  tab.type("Pitch limit", "4")
+  expect open_figures(tab) == "87, No clashes, −4 st, your pick"
 }

@@ -70,3 +70,20 @@ test "picks that were saved by their chords' spelling come back over any spellin
     tab.click("Star Marble Slap")
   }
 }
+
+test "picks are read and written under each beat's root, bass note and notes from C up" {
+  set_time_limit(120s)
+  beats = ["[0,4,[0,4,7]]", "[7,7,[2,5,7,11]]"].flat_map(beat => List.filled(4, beat)).join(",")
+  entry = `[[` + beats + `],[[99,{"feel":"double","shift":2,"is_recut":false}]]]`
+  saved = `{"stet_version":3,"by_chords":[` + entry + `]}`
+  tab = open_tab("/")
+  tab.store(:local, "picks", saved)
+  paste_chords(tab, "C/E | G7")
+  tab.reload()
+  tab.type("Least busy", "16")
+  tab.click("Tundra Pump")
+  expect open_figures(tab).ends_with("+2 st, your pick")
+
+  tab.click(css(".version[aria-label^='Double time, +1 st']"))
+  expect tab.stored(:local, "picks") == saved.replace(`"shift":2`, `"shift":1`)
+}

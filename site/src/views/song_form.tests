@@ -78,6 +78,17 @@ test "a mistake gets advice, which goes once it's mended" {
   expect tab.count(css("[aria-invalid=true]")) == 0
 }
 
+test "a typo leaves the chords before it in use, even after a reload" {
+  set_time_limit(120s)
+  tab = open_tab("/")
+  tab.type("Chords", "Bm G H A")
+  for _ in 0..2 {
+    expect tab.is_visible("Can’t read “H” as a chord. Still using the last chords.")
+    expect Set.of(tab.texts(css(".roll .names b"))).keys() == ["Bm", "G"]
+    tab.reload()
+  }
+}
+
 test "a chart that would be a guess gets advice, and the last chords stay in use" {
   set_time_limit(120s)
   tab = open_tab("/")

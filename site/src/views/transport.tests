@@ -1,5 +1,5 @@
 import test_tabs { css, open_tab }
-import ../page_steps { heard }
+import ../page_steps { heard, open_figures }
 
 with test_tabs
 
@@ -41,4 +41,19 @@ test "a row's button takes over from another's, and a second press stops it" {
   expect heard(tab) == "C2" and tab.texts(css("h2")) == ["Rooftop Heartbeat"]
   tab.click("Audition Rooftop Heartbeat")
   expect heard(tab) == "" and tab.is_visible("Play")
+}
+
+test "the sound goes on with the top result while the open loop is outside the limits" {
+  set_time_limit(120s)
+  tab = open_tab("/")
+  tab.click("Audition Rusty Pocket")
+  for (tempo, name, figures, first_note) in [
+    ("90", "Juniper Octaves", "95, No clashes, −3 st", "A1"),
+    ("96", "Rusty Pocket", "86, No clashes, +1 st", "C2"),
+  ] {
+    tab.type("Tempo", tempo)
+    expect tab.texts(css("h2")) == [name] and open_figures(tab) == figures
+    expect heard(tab) == "{first_note} A2 A3 C4 E4"
+    expect tab.attribute("Audition {name}", "aria-pressed") == "true"
+  }
 }
