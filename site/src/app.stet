@@ -7,8 +7,8 @@ import widgets/tooltips
 import ./state/desk
 import ./state/finalists
 import ./state/key_change
+import ./state/last_search
 import ./state/playback
-import ./state/results
 import ./state/selection
 import ./views/audition_panel { AuditionPanel }
 import ./views/finalist_tray { FinalistTray }
@@ -31,7 +31,7 @@ fn run(shortcut: Shortcut) {
     :play => playback.toggle()
     :next => selection.step(1)
     :previous => selection.step(-1)
-    :star => finalists.toggle(selection.current_id else return)
+    :star => finalists.toggle(selection.open_id else return)
     :versions => focus_open_version()
     :chords => playback.set_has_chords(not playback.has_chords)
     :key_down => key_change.move(-1)
@@ -49,7 +49,7 @@ fn press(key: KeyEvent) {
 }
 
 view Page() {
-  <div class="app dark" class.behind={results.is_behind} on.keydown={press(event)}>
+  <div class="app dark" class.behind={last_search.is_out_of_date} on.keydown={press(event)}>
     <header class="desk">
       <h1>
         <Icon name={icons.audio_waveform}/><span>"Loops " <small>"for This Song"</small></span>

@@ -1,6 +1,6 @@
 // Moves the song to another key, and its picks with it.
 import ./desk
-import ./results
+import ./picks
 import ../music/charts { parse_chart }
 import ../music/transposing { KeyStep, transpose }
 
@@ -13,6 +13,6 @@ pub fn move(step: KeyStep) {
 
 fn move_chords(step: KeyStep) {
   moved = transpose(desk.chords_text, step)
-  results.carry_picks(parse_chart(desk.chords_text), parse_chart(moved), step)
+  picks.carry(parse_chart(desk.chords_text), parse_chart(moved), step)
   desk.type_chords(moved)
 }

@@ -4,7 +4,7 @@ import sound
 import widgets/toasts
 import ./desk
 import ./finalists
-import ./results
+import ./fresh
 import ./selection
 import ../audio/mixing { Mix }
 import ../audio/synthesis { Progress, Synth }
@@ -19,7 +19,7 @@ pub live tick = @progress?.tick
 // A browser allows sound only after a click or a key press, so this is made at the first Play.
 var context: AudioContext? = none
 
-live loops = if selection.current_id is some(id) and results.fresh_fit(id) is some(fit) {
+live loops = if selection.open_id is some(id) and fresh.fit_of(id) is some(fit) {
   [fit] + finalists.layers
 } else {
   finalists.layers
@@ -45,11 +45,11 @@ pub fn toggle() {
   if @is_playing { stop() } else { play() }
 }
 
-pub fn is_auditioning(id: Int) -> Bool { @is_playing and selection.current_id == id }
+pub fn is_auditioning(id: Int) -> Bool { @is_playing and selection.open_id == id }
 
 pub fn toggle_loop(id: Int) {
   if is_auditioning(id) { return stop() }
-  if results.fresh_fit(id) is none { return }
+  if fresh.fit_of(id) is none { return }
   selection.choose(id)
   play()
 }

@@ -9,12 +9,12 @@ import ./wording { origin_text, version_text }
 import ../audio/midi
 import ../fitting/fits { Fit }
 import ../music/songs { tempo_text }
-import ../state/results
+import ../state/fresh
 import ../state/selection
 
 pub view AuditionPanel() {
   <section class="audition" aria-label="Audition">
-    if selection.current is some(fit) {
+    if selection.last_searched_fit is some(fit) {
       <Heading fit={fit}/>
       <PianoRoll fit={fit}/>
       <VersionGrid fit={fit}/>
@@ -40,7 +40,7 @@ view Heading(fit: Fit) {
 }
 
 fn download(id: Int) {
-  fit = results.fresh_fit(id) else return
+  fit = fresh.fit_of(id) else return
   tempo = tempo_text(fit.brief.song.tempo)
   kind = if fit.version.is_recut { ", recut" } else { "" }
   name = "{fit.pattern.name}, {tempo} BPM, {fit.version.shift} st{kind}.mid"

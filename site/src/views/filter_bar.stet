@@ -3,7 +3,8 @@ import widgets/range_slider { Range }
 import ./switch { Switch }
 import ../fitting/narrowing { Filter, busiest }
 import ../music/patterns { Instrument }
-import ../state/results
+import ../state/last_search
+import ../state/library
 
 pub view FilterBar(edit filter: Filter) {
   <div class="filters">
@@ -20,12 +21,12 @@ pub view FilterBar(edit filter: Filter) {
       on.flip={@filter.is_clash_free = value}
     />
     <p class="count muted" role="status">
-      "{count_passing(@filter)} of {results.library.size} loops"
+      "{count_passing(@filter)} of {library.loops.size} loops"
     </p>
   </div>
 }
 
-fn count_passing(filter: Filter) -> Int { results.found.count(fit => filter.passes(fit)) }
+fn count_passing(filter: Filter) -> Int { last_search.fits.count(fit => filter.passes(fit)) }
 
 // Its number is how many results a press would show.
 view InstrumentButton(instrument: Instrument?, edit filter: Filter) {

@@ -3,8 +3,9 @@ import icons { Icon }
 import ./wording { clashes_text }
 import ../music/patterns { Pattern }
 import ../state/finalists
+import ../state/last_search
+import ../state/library
 import ../state/playback
-import ../state/results
 import ../state/selection
 
 pub view FinalistTray() {
@@ -16,15 +17,15 @@ pub view FinalistTray() {
       </li>
     }
     for index, id in finalists.ids key id {
-      <Finalist pattern={results.library[id].value} number={index + 1}/>
+      <Finalist pattern={library.loops[id].value} number={index + 1}/>
     }
   </ul>
 }
 
 view Finalist(pattern: Pattern, number: Int) {
-  live fit = results.listed_fit(pattern.id)
+  live fit = last_search.fit_of(pattern.id)
 
-  <li class="finalist" class.open={selection.current_id == pattern.id}>
+  <li class="finalist" class.open={selection.open_id == pattern.id}>
     <button
       class="plain hear"
       aria-label="Hear {pattern.name}"
@@ -38,7 +39,7 @@ view Finalist(pattern: Pattern, number: Int) {
         if @fit is some(fit) {
           "{fit.score.points()} · {clashes_text(fit.score.clashes)}"
           if fit.version.is_recut { " · Recut" }
-          if results.replaces_pick(fit) {
+          if last_search.replaces_pick(fit) {
             " · " <span class="not-picked">"Not the version you picked"</span>
           }
         } else {

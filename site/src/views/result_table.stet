@@ -5,7 +5,7 @@ import ./finalist_tray { StarButton }
 import ./transport { AuditionButton }
 import ./wording { clashes_text, origin_text, shifted_key, signed, stretch_text }
 import ../fitting/fits { Fit }
-import ../state/results
+import ../state/last_search
 import ../state/selection
 
 // What the table sorts by. A stretch or a shift sorts by its size, whichever way it goes.
@@ -39,12 +39,12 @@ pub view ResultTable(fits: [Fit], children: view()) {
   live rows = fits.map(fit => row_of(fit))
   live table =
     data_table.table(@rows, row => "{row.id}", columns, default_sort: "-points", is_paged: false)
-  live listed_ids = @table.matching_rows().map(row => row.id)
+  live ids_in_order = @table.matching_rows().map(row => row.id)
 
   task share_order {
-    restart on @listed_ids
+    restart on @ids_in_order
 
-    selection.set_listed(@listed_ids)
+    selection.set_table_ids(@ids_in_order)
   }
 
   if fits.is_empty() {
@@ -73,7 +73,7 @@ view Cell(fit: Fit, field: Str) {
       }
       "shift" => {
         <span class="shift">"{signed(fit.version.shift)} st"</span>
-        if results.listed_pick(fit.pattern.id) == fit.version {
+        if last_search.pick_of(fit.pattern.id) == fit.version {
           <small class="picked">"your pick"</small>
         } else {
           <small>{shifted_key(fit)}</small>
@@ -97,7 +97,7 @@ view LoopName(fit: Fit) {
       <div class="title">
         <button
           class="plain row-link"
-          aria-current={selection.current_id == pattern.id}
+          aria-current={selection.open_id == pattern.id}
           on.click={selection.choose(pattern.id)}
         >
           {pattern.name}

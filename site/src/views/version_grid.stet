@@ -2,7 +2,8 @@
 import ./wording { clashes_text, signed, stretch_text }
 import ../fitting/fits { Fit, try_every_version }
 import ../fitting/versions { Feel, Version, shifts, stretch_in_tenths }
-import ../state/results
+import ../state/last_search
+import ../state/picks
 import ../state/selection
 
 pub view VersionGrid(fit: Fit) {
@@ -10,16 +11,16 @@ pub view VersionGrid(fit: Fit) {
 
   fn pick(version: Version?) {
     selection.choose(fit.pattern.id)
-    results.pick(fit.pattern.id, version)
+    picks.set(fit.pattern.id, version)
   }
 
   <section class="versions" tabindex="-1">
     <header>
       <h3>"{@tried.size.with_noun("version", "versions")} tried"</h3>
-      if results.listed_pick(fit.pattern.id) is not none {
+      if last_search.pick_of(fit.pattern.id) is not none {
         <p>
           "Numbers are clashes. Striped ones aren’t allowed. "
-          if results.replaces_pick(fit) { "Nor is your pick. " } else { "This is your pick. " }
+          if last_search.replaces_pick(fit) { "Nor is your pick. " } else { "This is your pick. " }
           <button class="link" on.click={pick(none)}>"Back to the best"</button>
         </p>
       } else {
