@@ -1,8 +1,8 @@
 import ./recutting { pieces_of }
 import ./samples { brief_for, line_of }
 import ../library/catalog
+import ../music/naming { note_name }
 import ../music/patterns { WrittenNote }
-import ../music/pitches
 import ../music/songs { Tempo }
 
 fn best_version(pattern: Pattern, brief: Brief) -> Version? {
@@ -112,7 +112,7 @@ fn Fit.summary(self) -> Text {
 
 // Each note is its name and how many beats it lasts.
 fn Fit.melody(self) -> Text {
-  @part.notes.map(it => "{pitches.name_of(it.pitch)}:{(it.end - it.start) / 8}").join(" ")
+  @part.notes.map(it => "{note_name(it.pitch)}:{(it.end - it.start) / 8}").join(" ")
 }
 
 test "Velvet Tresillo has seven versions of each kind over D C G G" {

@@ -1,6 +1,6 @@
 import ./samples { line_of, song_of }
+import ../music/naming { note_name }
 import ../music/patterns { Pattern, WrittenNote }
-import ../music/pitches
 
 fn scored(pattern: Pattern, chords: Str, stretch_in_tenths: Int = 0, shift: Int = 0) -> Score {
   song = song_of(chords)
@@ -13,7 +13,7 @@ fn notes_over_c(instrument: Instrument, verdict: Verdict) -> Text {
   found = List
     .filled_by(12, i => 60 + i)
     .filter(it => judge(it, song.chart.beats[0], instrument) == verdict)
-  found.map(pitch => pitches.name_of(pitch)).join(" ")
+  found.map(pitch => note_name(pitch)).join(" ")
 }
 
 test "each of the twelve notes is judged against a chord" {

@@ -1,3 +1,5 @@
+import ../music/naming { note_name }
+
 fn played(style: Style) -> Text {
   // This is Am and F in one bar, and C and G in the next.
   harmony = Harmony {
@@ -7,7 +9,7 @@ fn played(style: Style) -> Text {
   }
 
   var rng = random.new(0)
-  compose(style, harmony, edit rng).map(note => pitches.name_of(note.pitch)).join(" ")
+  compose(style, harmony, edit rng).map(note => note_name(note.pitch)).join(" ")
 }
 
 test "a held note is struck again on each new chord" {

@@ -1,8 +1,16 @@
 // Reads chord symbols as they're written on a chart, such as "F#m7b5" or "C/E".
-import ./pitches { PitchClass, class_of }
+import ./pitches { PitchClass, Spelling, class_of }
 
-// `tones` has every note of the chord, including the bass note of a slash chord.
-pub data Chord { name: Text, root: PitchClass, bass: PitchClass, tones: List<PitchClass> }
+// `tones` has every note of the chord, including the bass note of a slash chord. A root or a bass
+// note that was written as a plain letter has no spelling.
+pub data Chord {
+  name: Text,
+  root: PitchClass,
+  bass: PitchClass,
+  tones: List<PitchClass>,
+  root_spelling: Spelling?,
+  bass_spelling: Spelling?,
+}
 
 pub fn Chord.has(self, pitch: Int) -> Bool { @tones.has(class_of(pitch)) }
 
@@ -12,20 +20,23 @@ pub fn parse_chord(symbol: Str) -> Chord? {
 
   plain = symbol.replace("♯", "#").replace("♭", "b").replace("6/9", "69")
   (upper, under_slash) = plain.cut('/')
-  (root, suffix) = try split_note(upper)
+  (root, root_spelling, suffix) = try split_note(upper)
   intervals = try parse_suffix(without_brackets(suffix))
   var chord = Chord {
     name: capitalized(upper),
     root,
     bass: root,
     tones: Set.of(intervals.map(interval => class_of(root + interval))).keys(),
+    root_spelling,
+    bass_spelling: root_spelling,
   }
 
   if under_slash is some(bass_name) {
-    (bass, rest) = try split_note(bass_name)
+    (bass, bass_spelling, rest) = try split_note(bass_name)
     if not rest.is_empty() { return none }
     chord.name += "/{capitalized(bass_name)}"
     chord.bass = bass
+    chord.bass_spelling = bass_spelling
     if not chord.has(bass) { chord.tones.push(bass) }
   }
 
@@ -42,15 +53,18 @@ fn without_brackets(suffix: Str) -> Text {
 // The text has to begin with a note's letter.
 fn capitalized(text: Str) -> Text { "{text[..1].upper_ascii()}{text[1..]}" }
 
-// Returns the note that the text begins with, and what follows it.
-pub fn split_note(text: Str) -> (PitchClass, Str)? {
+const signs = [("#", Spelling.sharps), ("♯", :sharps), ("b", :flats), ("♭", :flats)]
+
+// Returns the note that the text begins with, how it's spelled, and what follows it.
+pub fn split_note(text: Str) -> (PitchClass, Spelling?, Str)? {
   natural = try natural_note(try text.bytes.first())
   rest = text[1..]
-  for (sign, semitones) in [("#", 1), ("♯", 1), ("b", -1), ("♭", -1)] {
-    if rest.strip_prefix(sign) is some(suffix) { return (class_of(natural + semitones), suffix) }
+  for (sign, spelling) in signs {
+    suffix = rest.strip_prefix(sign) else continue
+    return (class_of(natural + if spelling == :sharps { 1 } else { -1 }), spelling, suffix)
   }
 
-  (natural, rest)
+  (natural, none, rest)
 }
 
 table natural_note(letter: u8) -> PitchClass? {

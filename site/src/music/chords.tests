@@ -1,5 +1,7 @@
+import ./naming { note_name }
+
 fn spelled(symbol: Str) -> Text? {
-  parse_chord(symbol).map(chord => chord.tones.map(tone => pitches.name_of(tone)).join(" "))
+  parse_chord(symbol).map(chord => chord.tones.map(tone => note_name(tone)).join(" "))
 }
 
 test "a symbol gives the notes that a player would read from it" {
@@ -73,7 +75,15 @@ test "every quality and alteration has its notes, however it's written" {
 }
 
 test "a slash chord has its bass note once" {
-  expect parse_chord("c/bb") == Chord { name: "C/Bb", root: 0, bass: 10, tones: [0, 4, 7, 10] }
+  expect parse_chord("c/bb") == Chord {
+    name: "C/Bb",
+    root: 0,
+    bass: 10,
+    tones: [0, 4, 7, 10],
+    root_spelling: none,
+    bass_spelling: :flats,
+  }
+
   expect spelled("C/E") == "C E G"
 }
 

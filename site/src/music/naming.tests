@@ -1,5 +1,15 @@
 import ./charts { parse_chart }
+import ./chords { split_note }
 import ./scales { likely_scale }
+
+// These two are for other tests, which have no song to go by.
+pub fn note_name(pitch: Int) -> Text {
+  shown_name(class_of(pitch), usual_spelling(class_of(pitch)))
+}
+
+pub fn key_name(key: Scale) -> Text { usual_key_name(key) }
+
+expect note_name(60) == "C" and note_name(70) == "B♭" and note_name(-1) == "B"
 
 fn naming_for(chords: Str) -> Naming {
   chart = parse_chart(chords)

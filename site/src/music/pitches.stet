@@ -3,12 +3,12 @@
 // A note without its octave, counted in semitones up from C.
 pub type PitchClass = Int where 0 <= it < 12
 
-const names: List<Text> = ["C", "C♯", "D", "E♭", "E", "F", "F♯", "G", "A♭", "A", "B♭", "B"]
+// Whether a black note is written as the sharp of the note below, or the flat of the one above.
+pub type Spelling = sharps | flats
 
 pub fn class_of(pitch: Int) -> PitchClass { pitch.floor_mod(12) }
 
-// This is the note's usual name. What's shown comes from a song's Naming.
-pub fn name_of(pitch: Int) -> Text { names[class_of(pitch)] }
+pub fn is_black(note: PitchClass) -> Bool { note is 1 | 3 | 6 | 8 | 10 }
 
 // Moves a pitch by whole octaves, into the octave that starts at `lowest`.
 pub fn in_octave_from(lowest: Int, pitch: Int) -> Int {
@@ -16,5 +16,3 @@ pub fn in_octave_from(lowest: Int, pitch: Int) -> Int {
 
   lowest + class_of(pitch - lowest)
 }
-
-expect name_of(60) == "C" and name_of(70) == "B♭" and name_of(-1) == "B"

@@ -12,17 +12,6 @@ pub table Mode | steps: List<Int> {
 
 pub data Scale { tonic: PitchClass, mode: Mode }
 
-// This is the key's usual name. What's shown comes from a song's Naming.
-pub fn Scale.name(self) -> Text { "{@tonic_name()} {@mode.name}" }
-
-pub fn Scale.tonic_name(self) -> Text {
-  match (@tonic, @mode) {
-    (1, :major) => "D♭"
-    (8, :minor) => "G♯"
-    else => pitches.name_of(@tonic)
-  }
-}
-
 pub fn Scale.has(self, pitch: Int) -> Bool { @mode.steps.has(class_of(pitch - @tonic)) }
 
 pub fn Scale.shifted(self, semitones: Int) -> Scale {

@@ -1,4 +1,6 @@
-fn key_of(text: Str) -> Text { likely_scale(charts.parse_chart(text)).name() }
+import ./naming { key_name }
+
+fn key_of(text: Str) -> Text { key_name(likely_scale(charts.parse_chart(text))) }
 
 test "the key is the one that a musician would name" {
   expect key_of("Am F C G") == "A minor"
@@ -25,5 +27,5 @@ test "the key moves with chords that are typed with other endings" {
 test "degrees run on into the next octave and the last" {
   scale = Scale { tonic: 9, mode: :minor }
   expect [-1, 0, 2, 7, 9].map(degree => scale.pitch_at(degree)) == [7, 9, 12, 21, 24]
-  expect scale.shifted(4).name() == "C♯ minor"
+  expect key_name(scale.shifted(4)) == "C♯ minor"
 }

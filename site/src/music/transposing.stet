@@ -1,8 +1,9 @@
 // Moves a line of chords to another key, and leaves the rest of it as it was typed.
 import ./charts { Chart, has_moved, parse_chart, word_spans }
 import ./chords { Chord, split_note }
-import ./pitches { PitchClass, class_of }
-import ./scales { Scale, likely_scale }
+import ./naming { spelling_of_moved_chords, typed_name }
+import ./pitches { PitchClass, Spelling, class_of }
+import ./scales { likely_scale }
 
 // One semitone down or up.
 pub type KeyStep = Int where it == -1 or it == 1
@@ -14,8 +15,8 @@ pub fn transpose(text: Str, step: KeyStep) -> Text {
   before = parse_chart(text)
 
   // The key doesn't depend on the spelling, so either one can be used to find it.
-  sharpened = rewrite(text, step, :sharps)
-  moved = rewrite(text, step, spelling_in(likely_scale(parse_chart(sharpened))))
+  key = likely_scale(parse_chart(rewrite(text, step, :sharps)))
+  moved = rewrite(text, step, spelling_of_moved_chords(key.mode, key.tonic))
   if not is_moved(before, parse_chart(moved), step) { panic("“{moved}” reads as other chords") }
   moved
 }
@@ -52,19 +53,6 @@ fn notes_of(chart: Chart, shift: Int) -> List<(PitchClass, PitchClass, List<Pitc
   )
 }
 
-table Spelling | names: List<Text> {
-  sharps       | ["C", "C#", "D", "D#", "E", "F", "F#", "G", "G#", "A", "A#", "B"]
-  flats        | ["C", "Db", "D", "Eb", "E", "F", "Gb", "G", "Ab", "A", "Bb", "B"]
-}
-
-fn spelling_in(key: Scale) -> Spelling {
-  match (key.mode, Spelling.flats.names[key.tonic][..]) {
-    (:major, "C" | "F" | "Bb" | "Eb" | "Ab") => :flats
-    (:minor, "D" | "G" | "C" | "F" | "Bb" | "Eb") => :flats
-    else => :sharps
-  }
-}
-
 fn rewrite(text: Str, step: KeyStep, spelling: Spelling) -> Text {
   var moved = "", at = 0
   for (start, end) in word_spans(text) {
@@ -87,11 +75,14 @@ fn move_word(word: Str, step: KeyStep, spelling: Spelling) -> Text {
 
 // Moves the note that the text begins with. A % or a lone slash has none.
 fn move_note(text: Str, step: KeyStep, spelling: Spelling) -> Text {
-  (note, ending) = split_note(text) else return text
-  moved = class_of(note + step)
-  name = spelling.names[moved]
+  (note, _, ending) = split_note(text) else return text
+  name = typed_name(class_of(note + step), spelling)
 
   // Without brackets, C#b5 would go up to Db5, which is a chord on D flat.
   plain = "{name}{ending}"
-  if split_note(plain) == some((moved, ending)) { plain } else { "{name}({ending})" }
+  if split_note(plain) is some((_, _, rest)) and rest == ending {
+    plain
+  } else {
+    "{name}({ending})"
+  }
 }

@@ -1,3 +1,5 @@
+import ./naming { note_name }
+
 fn pressed(text: Str, times: Int) -> Text {
   var moved: Text = text
   for _ in 0..times.abs() {
@@ -137,9 +139,9 @@ test "a line is moved as the model writes it" (symbols: Symbols) {
     return
   }
 
-  key = likely_scale(parse_chart(line_of(symbols, it => it.moved(step, false)))).name()
-  is_flat = "C F B♭ E♭ A♭".words().list().any(it => key == "{it} major")
-    or "D G C F B♭ E♭".words().list().any(it => key == "{it} minor")
+  key = likely_scale(parse_chart(line_of(symbols, it => it.moved(step, false))))
+  flat_keys = if key.mode == :major { "C F B♭ E♭ A♭" } else { "D G C F B♭ E♭" }
+  is_flat = flat_keys.words().list().any(it => it == note_name(key.tonic))
   expect transpose(typed, step) == line_of(symbols, it => it.moved(step, is_flat))
 }
 
