@@ -2,13 +2,28 @@
 import ./chords { Chord }
 import ./pitches { PitchClass }
 
-// Each beat's root, its bass note, and its notes from C up.
-pub type Sound = List<(PitchClass, PitchClass, List<PitchClass>)>
+pub type Sound = List<BeatSound>
+
+// The notes go from C up, so it doesn't matter in what order the chord's symbol gave them.
+pub data BeatSound { root: PitchClass, bass: PitchClass, notes: List<PitchClass> }
+
+// It's saved as a list of those three.
+pub BeatSound is StandIn {
+  As = (PitchClass, PitchClass, List<PitchClass>)
+  fn stand_in(self) -> Self.As { (@root, @bass, @notes) }
+  fn from_stand_in(take value: Self.As) -> BeatSound? {
+    BeatSound { root: value.0, bass: value.1, notes: value.2 }
+  }
+}
 
 const octave: List<PitchClass> = [0, 1, 2, 3, 4, 5, 6, 7, 8, 9, 10, 11]
 
 pub fn sound_of(beats: [Chord]) -> Sound {
-  beats.map(chord => (chord.root, chord.bass, notes_in(chord, octave)))
+  beats.map(chord => BeatSound {
+    root: chord.root,
+    bass: chord.bass,
+    notes: notes_in(chord, octave),
+  })
 }
 
 fn notes_in(chord: Chord, notes: [PitchClass]) -> List<PitchClass> {

@@ -2,7 +2,7 @@
 import ./charts { Chart, has_moved, parse_chart, word_spans }
 import ./chords { Chord, split_note }
 import ./naming { spelling_of_moved_chords, typed_name }
-import ./pitches { PitchClass, Spelling, class_of }
+import ./pitches { Spelling, class_of }
 import ./scales { likely_scale }
 
 // One semitone down or up.
@@ -39,18 +39,20 @@ pub proof fn key_follows_chords(before: Chart, after: Chart, step: KeyStep) {
 }
 
 fn is_moved(before: Chart, after: Chart, step: KeyStep) -> Bool {
-  notes_of(after, 0) == notes_of(before, step)
+  claim if result { has_moved(before, after, step) }
+
+  if after.beats.size != before.beats.size { return false }
+  for beat, was in before.beats {
+    if not is_chord_moved(was, after.beats[beat], step) { return false }
+  }
+
+  true
 }
 
-// Each beat's root, bass and tones, once they've been shifted.
-fn notes_of(chart: Chart, shift: Int) -> List<(PitchClass, PitchClass, List<PitchClass>)> {
-  chart.beats.map(
-    chord => (
-      class_of(chord.root + shift),
-      class_of(chord.bass + shift),
-      chord.tones.map(tone => class_of(tone + shift)),
-    )
-  )
+fn is_chord_moved(was: Chord, now: Chord, step: KeyStep) -> Bool {
+  now.root == class_of(was.root + step)
+    and now.bass == class_of(was.bass + step)
+    and now.tones == was.tones.map(tone => class_of(tone + step))
 }
 
 fn rewrite(text: Str, step: KeyStep, spelling: Spelling) -> Text {
