@@ -1,6 +1,7 @@
 import ./fits { Fit, try_every_version, try_version }
 import ./samples { brief_for, line_of }
 import ../library/catalog
+import ../music/charts { ChordLine }
 import ../music/transposing { transpose }
 
 // Loop 2 is the drums.
@@ -50,11 +51,11 @@ test "in all twelve keys, a carried pick sits on the chords as it did at first" 
   step: KeyStep = each(-1, 1)
   for id in 0..library.size by 37 {
     for fit in try_every_version(library[id], brief_for(first, stretch: 50, allows_recut: true)) {
-      var chords = first, picks = Map.of_pairs([(id, fit.version)])
+      var chords = ChordLine(first), picks = Map.of_pairs([(id, fit.version)])
       for _ in 0..12 {
         chords = transpose(chords, step)
         picks = carry(picks, Map(), step, library)
-        brief = brief_for(chords, stretch: 50, allows_recut: true)
+        brief = brief_for(chords.text, stretch: 50, allows_recut: true)
         moved = try_version(library[id], within_reach(picks[id]), brief)
         expect moved.map(it => how_it_sits(it)) == how_it_sits(fit)
       }

@@ -102,6 +102,13 @@ pub fn parse_chart(text: Str) -> Chart {
   Chart { beats }
 }
 
+// A line as it was typed, and the chart that it reads as. Whoever has one needn't read it again.
+pub type ChordLine { pub readonly text: Text, pub readonly chart: Chart }
+  claim parse_chart(@text) returns read_as and read_as == @chart
+
+// This fails if the text is refused as a chart.
+pub fn ChordLine.new(text: Str) -> ChordLine { ChordLine { text, chart: parse_chart(text) } }
+
 // Puts lines of bars on one line, with a bar line wherever a break doesn't have one beside it.
 pub fn join_lines(text: Str) -> Text {
   var joined = ""

@@ -6,22 +6,22 @@ import ./scales { Scale }
 pub type Bpm = Decimal(2)
 pub type Tempo = Bpm where 30 <= it <= 300
 
-pub fn parse_tempo(text: Str) -> Tempo? { Tempo.of(try Bpm.read(plain_number(text))) }
+pub type TempoError = too_fine | out_of_range
 
-fn plain_number(text: Str) -> Text { text.trim().replace(",", ".") }
+pub table TempoError.advice(self) -> Text {
+  :too_fine     => "Use at most two decimals."
+  :out_of_range => "Enter a tempo from 30 to 300."
+}
 
-// This is none if the tempo can be read.
-pub fn advice_on_tempo(text: Str) -> Text? {
-  if parse_tempo(text) is not none { return none }
-  if plain_number(text).to_float() is some(number) and 30.0 <= number <= 300.0 {
-    "Use at most two decimals."
-  } else {
-    "Enter a tempo from 30 to 300."
-  }
+pub fn parse_tempo(text: Str) -> Tempo {
+  plain = text.trim().replace(",", ".")
+  if Bpm.read(plain) is some(bpm) and Tempo.of(bpm) is some(tempo) { return tempo }
+  if plain.to_float() is some(number) and 30.0 <= number <= 300.0 { fail TempoError.too_fine }
+  fail TempoError.out_of_range
 }
 
 // Writes a tempo with no more decimals than it needs.
-pub fn tempo_text(tempo: Tempo) -> Text {
+pub fn format_tempo(tempo: Tempo) -> Text {
   text = "{tempo}"
   text.strip_suffix(".00") else text.strip_suffix("0") else text
 }

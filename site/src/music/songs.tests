@@ -1,4 +1,9 @@
-fn read_back(text: Str) -> Text? { parse_tempo(text).map(tempo => tempo_text(tempo)) }
+fn read_back(text: Str) -> Text { format_tempo(parse_tempo(text)) }
+
+fn advice_on_tempo(text: Str) -> Text? {
+  _ = parse_tempo(text) catch mistake { return mistake.advice() }
+  none
+}
 
 test "a tempo may have decimals, after a point or a comma" {
   typed = each("30", "100", "300", "92.5", "117.45")
@@ -8,7 +13,7 @@ test "a tempo may have decimals, after a point or a comma" {
 }
 
 test "other tempos are refused" {
-  expect parse_tempo(each("", "fast", "0", "-90", "29.99", "300.01", "1e99")) is none
+  expect parse_tempo(each("", "fast", "0", "-90", "29.99", "300.01", "1e99")) fails :out_of_range
 }
 
 type TenThousandths = Int where 0 <= it <= 4_000_000

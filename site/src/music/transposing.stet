@@ -1,5 +1,5 @@
 // Moves a line of chords to another key, and leaves the rest of it as it was typed.
-import ./charts { Chart, has_moved, parse_chart, word_spans }
+import ./charts { Chart, ChordLine, has_moved, word_spans }
 import ./chords { Chord, split_note }
 import ./naming { spelling_of_moved_chords, typed_name }
 import ./pitches { Spelling, class_of }
@@ -8,23 +8,20 @@ import ./scales { likely_scale }
 // One semitone down or up.
 pub type KeyStep = Int where it == -1 or it == 1
 
-// This fails if the line is refused as a chart.
-pub fn transpose(text: Str, step: KeyStep) -> Text {
-  claim if succeeds { has_moved(parse_chart(text), parse_chart(result), step) }
-
-  before = parse_chart(text)
+pub fn transpose(line: ChordLine, step: KeyStep) -> ChordLine {
+  claim has_moved(line.chart, result.chart, step)
 
   // The key doesn't depend on the spelling, so either one can be used to find it.
-  key = likely_scale(parse_chart(rewrite(text, step, :sharps)))
-  moved = rewrite(text, step, spelling_of_moved_chords(key.mode, key.tonic))
-  if not is_moved(before, parse_chart(moved), step) { panic("“{moved}” reads as other chords") }
+  key = likely_scale(move_line(line, step, :sharps).chart)
+  moved = move_line(line, step, spelling_of_moved_chords(key.mode, key.tonic))
+  if not is_moved(line.chart, moved.chart, step) { panic("“{moved.text}” reads as other chords") }
   moved
 }
 
 // A step there and back leaves every chord's notes as they were, however they're then spelled.
-pub proof fn chords_come_back(text: Str, step: KeyStep) {
-  claim if transpose(text, step) returns there {
-    if transpose(there, -step) returns back { has_moved(parse_chart(text), parse_chart(back), 0) }
+pub proof fn chords_come_back(line: ChordLine, step: KeyStep) {
+  claim if transpose(line, step) returns there {
+    if transpose(there, -step) returns back { has_moved(line.chart, back.chart, 0) }
   }
 }
 
@@ -53,6 +50,12 @@ fn is_chord_moved(was: Chord, now: Chord, step: KeyStep) -> Bool {
   now.root == class_of(was.root + step)
     and now.bass == class_of(was.bass + step)
     and now.tones == was.tones.map(tone => class_of(tone + step))
+}
+
+fn move_line(line: ChordLine, step: KeyStep, spelling: Spelling) -> ChordLine {
+  ChordLine(rewrite(line.text, step, spelling)) catch _ {
+    panic("“{line.text}” can’t be read once it’s moved")
+  }
 }
 
 fn rewrite(text: Str, step: KeyStep, spelling: Spelling) -> Text {

@@ -1,12 +1,13 @@
+import ./charts { parse_chart }
 import ./naming { note_name }
 
 fn pressed(text: Str, times: Int) -> Text {
-  var moved: Text = text
+  var moved = ChordLine(text)
   for _ in 0..times.abs() {
     moved = transpose(moved, if times > 0 { 1 } else { -1 })
   }
 
-  moved
+  moved.text
 }
 
 test pressed {
@@ -47,8 +48,8 @@ test "the new key decides between sharps and flats, in all 24 keys" {
   var major: Text = "C F G7 Am C/C#", minor: Text = "Cm Fm Gm Ab Ddim Cm/C#"
   var flat_keys = List<Text>()
   for _ in 0..12 {
-    major = transpose(major, 1)
-    minor = transpose(minor, 1)
+    major = pressed(major, 1)
+    minor = pressed(minor, 1)
     for line in [major, minor] {
       expect line.has('b') != line.has('#')
       if line.has('b') { flat_keys.push(line.cut(' ').0) }
@@ -60,9 +61,9 @@ test "the new key decides between sharps and flats, in all 24 keys" {
 }
 
 test "a line that's refused isn't moved" {
-  expect transpose("Am F H G", each(-1, 1)) fails :not_a_chord("H")
-  expect transpose("Cm7 b5", 1) fails :stray_flat("b5")
-  expect transpose("", 1) fails :empty
+  expect pressed("Am F H G", each(-1, 1)) fails :not_a_chord("H")
+  expect pressed("Cm7 b5", 1) fails :stray_flat("b5")
+  expect pressed("", 1) fails :empty
 }
 
 // A slow model, which builds a line from its parts and so never has to find them in it.
@@ -142,14 +143,14 @@ test "a line is moved as the model writes it" (symbols: Symbols) {
   key = likely_scale(parse_chart(line_of(symbols, it => it.moved(step, false))))
   flat_keys = if key.mode == :major { "C F B♭ E♭ A♭" } else { "D G C F B♭ E♭" }
   is_flat = flat_keys.words().list().any(it => it == note_name(key.tonic))
-  expect transpose(typed, step) == line_of(symbols, it => it.moved(step, is_flat))
+  expect pressed(typed, step) == line_of(symbols, it => it.moved(step, is_flat))
 }
 
 test "the likely key keeps step with any line, through all twelve keys" (symbols: Symbols) {
   var line = line_of(symbols, it => it.typed())
   first = likely_scale(parse_chart(line) catch _ { return })
   for semitones in 1..12 {
-    line = transpose(line, 1)
+    line = pressed(line, 1)
     expect likely_scale(parse_chart(line)) == first.shifted(semitones)
   }
 }
@@ -171,7 +172,7 @@ test "every chart of up to five scraps can be moved either way" {
     lines = lines.flat_map(line => scraps.map(scrap => "{line}{scrap}"))
     for line in lines {
       _ = parse_chart(line) catch _ { continue }
-      for step in [-1, 1] { _ = transpose(line, step) }
+      for step in [-1, 1] { _ = pressed(line, step) }
       charts += 1
     }
   }

@@ -1,10 +1,11 @@
 // The song and the limits, as the engineer has entered them.
 import json { Json }
 import storage
+import ./form_fields { Field, Reading }
 import ../fitting/fits { Brief }
 import ../fitting/versions { Limits }
-import ../music/charts { Chart, parse_chart }
-import ../music/songs { Song, Tempo, parse_tempo }
+import ../music/charts { Chart, ChordLine }
+import ../music/songs { Song, Tempo, format_tempo, parse_tempo }
 
 pub table Example | label: Str | tempo: Str | chords: Str {
   pop             | "Pop"      | "96"       | "Am F C G"
@@ -14,7 +15,8 @@ pub table Example | label: Str | tempo: Str | chords: Str {
   blues           | "Blues"    | "108"      | "E7 % % % A7 % E7 % B7 A7 E7 B7"
 }
 
-expect Example.all.all(it => parse_tempo(it.tempo) is not none and advice_on(it.chords) is none)
+expect Example.all.all(it => read_tempo(it.tempo) is :accepted(_))
+expect Example.all.all(it => read_chords(it.chords) is :accepted(_))
 
 // `tempo` and `chords` are the last that could be read when they were entered, and the fields may
 // have been left otherwise.
@@ -40,49 +42,51 @@ fn opening() -> Saved { @own.found else @last_changed.value }
 
 task keep_opening_desk { @own.set(opening()) }
 
-pub var tempo_text = opening().typed_tempo else opening().tempo
-pub var chords_text = opening().typed_chords else opening().chords
+pub var tempo_field: Field<Tempo> = form_fields.restore(
+  opening().typed_tempo else opening().tempo,
+  opening().tempo,
+  first_visit.tempo,
+  read_tempo,
+)
+
+pub var chords_field: Field<ChordLine> = form_fields.restore(
+  opening().typed_chords else opening().chords,
+  opening().chords,
+  first_visit.chords,
+  read_chords,
+)
+
 pub var limits = opening().limits
 
-// While a field can't be read, the song keeps what that field last said. What's saved may have been
-// written by hand, or by a page that read chords differently.
-pub var tempo: Tempo = parse_tempo(opening().tempo)
-  else parse_tempo(first_visit.tempo)
-  else panic("an example's tempo can be read")
-
-var last_chords = opening().chords
-
-// These are used while the last chords are a saved chart that's now refused.
-pub live fallback_chords: Text? = advice_on(@last_chords).map(_ => first_visit.chords)
-
-pub live chart: Chart = parse_chart(@fallback_chords else @last_chords) catch _ {
-  panic("these chords were checked")
-}
-
+pub live tempo: Tempo = @tempo_field.in_use
+pub live chart: Chart = @chords_field.in_use.chart
 pub live brief = Brief { song: Frozen.of(Song(@tempo, @chart)), limits: @limits }
 
-pub live tempo_advice = songs.advice_on_tempo(@tempo_text)
-pub live chords_advice = advice_on(@chords_text)
+fn read_tempo(text: Str) -> Reading<Tempo> {
+  :accepted(parse_tempo(text) catch mistake { return :refused(mistake.advice()) })
+}
 
-fn advice_on(text: Str) -> Text? {
-  _ = parse_chart(text) catch mistake { return mistake.advice() }
-  none
+fn read_chords(text: Str) -> Reading<ChordLine> {
+  :accepted(ChordLine(text) catch mistake { return :refused(mistake.advice()) })
 }
 
 pub fn type_tempo(text: Str) {
-  @tempo_text = text
-  @tempo = parse_tempo(text) else @tempo
+  @tempo_field.enter(text, read_tempo(text))
   save()
 }
 
 pub fn type_chords(text: Str) {
-  @chords_text = text
-  if advice_on(text) is none { @last_chords = text }
+  @chords_field.enter(text, read_chords(text))
+  save()
+}
+
+pub fn set_chords(line: ChordLine) {
+  @chords_field.enter(line.text, :accepted(line))
   save()
 }
 
 pub fn shows_example() -> Bool {
-  Example.all.any(it => it.tempo == @tempo_text and it.chords == @chords_text)
+  Example.all.any(it => it.tempo == @tempo_field.text and it.chords == @chords_field.text)
 }
 
 pub fn load(example: Example) {
@@ -98,12 +102,13 @@ pub fn set_limits(changed: Limits) {
 pub fn allow_recut(is_on: Bool) { set_limits(Limits { ..@limits, allows_recut: is_on }) }
 
 fn save() {
+  // Chords that were refused on opening stay saved, so that the hint still says so after a reload.
   saved = Saved {
-    tempo: songs.tempo_text(@tempo),
-    chords: @last_chords,
+    tempo: format_tempo(@tempo_field.in_use),
+    chords: @chords_field.refused_save else @chords_field.in_use.text,
     limits: @limits,
-    typed_tempo: @tempo_text,
-    typed_chords: @chords_text,
+    typed_tempo: @tempo_field.text,
+    typed_chords: @chords_field.text,
   }
 
   @own.set(saved)

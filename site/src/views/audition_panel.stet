@@ -8,7 +8,7 @@ import ./version_grid { VersionGrid }
 import ./wording { origin_text, version_text }
 import ../audio/midi
 import ../fitting/fits { Fit }
-import ../music/songs { tempo_text }
+import ../music/songs { format_tempo }
 import ../state/fresh
 import ../state/selection
 
@@ -41,7 +41,7 @@ view Heading(fit: Fit) {
 
 fn download(id: Int) {
   fit = fresh.fit_of(id) else return
-  tempo = tempo_text(fit.brief.song.tempo)
+  tempo = format_tempo(fit.brief.song.tempo)
   kind = if fit.version.is_recut { ", recut" } else { "" }
   name = "{fit.pattern.name}, {tempo} BPM, {fit.version.shift} st{kind}.mid"
   Files.download(File([Uint8Array(midi.encode(fit))], name, type: "audio/midi"))

@@ -5,7 +5,7 @@ import widgets/dialog
 import ./switch { Switch }
 import ../fitting/versions { Limits, max_shift, max_stretch }
 import ../music/charts { join_lines }
-import ../music/songs { tempo_text }
+import ../music/songs { format_tempo }
 import ../music/tapping { Tapper }
 import ../state/desk { Example }
 import ../state/key_change
@@ -26,8 +26,10 @@ view TempoField() {
   // A busy page gets to a click late, so the clock would be wrong by then.
   fn tap(click: PointerEvent) {
     time = Duration.from_ms(click.time_stamp.round().to_int() else panic("a click has a time"))
-    if @tapper.tap(time) is some(tempo) { desk.type_tempo(tempo_text(tempo)) }
+    if @tapper.tap(time) is some(tempo) { desk.type_tempo(format_tempo(tempo)) }
   }
+
+  field = desk.tempo_field
 
   <div class="control tempo">
     <div class="caption">
@@ -42,13 +44,13 @@ view TempoField() {
       inputmode="decimal"
       autocomplete="off"
       aria-describedby="tempo-hint"
-      aria-invalid={desk.tempo_advice is not none}
-      value={desk.tempo_text}
+      aria-invalid={field.advice() is not none}
+      value={field.text}
       on.input={desk.type_tempo(value)}
     />
-    <small id="tempo-hint" aria-live="polite" class.danger={desk.tempo_advice is not none}>
-      if desk.tempo_advice is some(advice) {
-        "{advice} Still using {tempo_text(desk.tempo)}."
+    <small id="tempo-hint" aria-live="polite" class.danger={field.advice() is not none}>
+      if field.advice() is some(advice) {
+        "{advice} Still using {format_tempo(field.in_use)}."
       } else {
         "BPM, in 4/4"
       }
@@ -77,7 +79,8 @@ fn keep_line_breaks(event: TextEvent) {
   joined = join_lines(event.text)
   if joined == event.text { return }
   (from, to) = event.selection else return
-  chart = "{desk.chords_text[..from]}{event.text}{desk.chords_text[to..]}"
+  typed = desk.chords_field.text
+  chart = "{typed[..from]}{event.text}{typed[to..]}"
   if not chart.has('|') { return }
 
   // The browser makes the edit, so that it places the caret and can undo it.
@@ -86,7 +89,8 @@ fn keep_line_breaks(event: TextEvent) {
 }
 
 view ChordsField() {
-  song = desk.brief.song
+  (field, song) = (desk.chords_field, desk.brief.song)
+  in_use: Str = if field.refused_save is none { "the last chords" } else { field.in_use.text }
 
   <div class="control chords">
     <div class="caption">
@@ -105,17 +109,17 @@ view ChordsField() {
       autocapitalize="off"
       spellcheck="false"
       aria-describedby="chords-hint"
-      aria-invalid={desk.chords_advice is not none}
-      value={desk.chords_text}
+      aria-invalid={field.advice() is not none}
+      value={field.text}
       on.input={desk.type_chords(value)}
       on.paste={keep_line_breaks(event)}
       on.beforeinput={keep_line_breaks(event)}
-      on.keydown.enter={if desk.chords_advice is none { playback.play() }}
+      on.keydown.enter={if desk.chords_field.advice() is none { playback.play() }}
     />
     <KeyButtons/>
-    <small id="chords-hint" aria-live="polite" class.danger={desk.chords_advice is not none}>
-      if desk.chords_advice is some(advice) {
-        "{advice} Still using {desk.fallback_chords else "the last chords"}."
+    <small id="chords-hint" aria-live="polite" class.danger={field.advice() is not none}>
+      if field.advice() is some(advice) {
+        "{advice} Still using {in_use}."
       } else {
         <b>
           "{song.chart.bars().with_noun("bar", "bars")}, likely in {song.naming.of_key(song.scale)}."
