@@ -1,7 +1,8 @@
 // Tries every version of a loop that the limits allow, and picks the best.
 import ./arranging { Part, arrange, is_shifted }
+import ./clashing { clashes_of, judge_strong_beats }
 import ./recutting { recut }
-import ./scoring { Score, clashes_of, judge_strong_beats, score_part }
+import ./scoring { Score, score_part }
 import ./splicing { is_cut_from }
 import ./versions { Limits, Version, every_version, keeps_to, stretch_in_tenths }
 import ../music/charts { Chart }

@@ -1,6 +1,6 @@
 // Makes a loop follow the song, by filling each piece of it from the loop's bar that suits it best.
 import ./arranging { Note, Part, arrange, in_ticks, length_in_bars, start_of, ticks_per_beat }
-import ./scoring {
+import ./clashing {
   chord_at, clashes_of, clashes_on, clashing_beats, has_clash, judge, ticks_per_strong_beat,
 }
 import ./splicing {

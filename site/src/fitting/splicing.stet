@@ -1,7 +1,7 @@
 // Plays a loop's bars in another order. Every cut is on a strong beat, so time is counted here in
 // halves of the song's bar.
 import ./arranging { Note, Part, in_ticks }
-import ./scoring { strong_beats_per_bar, ticks_per_strong_beat }
+import ./clashing { strong_beats_per_bar, ticks_per_strong_beat }
 import ./versions { Feel, Version }
 import ../music/patterns { Pattern, WrittenNote, steps_per_bar }
 

@@ -1,8 +1,8 @@
 // Draws a version of a loop over the song's chords, bar by bar.
 import ./roll_layout { Bar, Lane, Mark, StrongBeat, bars_of, lanes_of, playhead_in }
 import ../fitting/arranging { ticks_per_bar }
+import ../fitting/clashing { Verdict }
 import ../fitting/fits { Fit }
-import ../fitting/scoring { Verdict }
 import ../music/charts { beats_per_bar }
 import ../state/playback
 

@@ -1,10 +1,10 @@
 // Works out what the piano roll shows in each bar.
 import ../fitting/arranging { Note, Part, ticks_per_bar, ticks_per_beat }
-import ../fitting/fits { Fit }
-import ../fitting/recutting { begins_piece }
-import ../fitting/scoring {
+import ../fitting/clashing {
   Verdict, judge_at, judged_ticks, strong_beats_per_bar, ticks_per_strong_beat,
 }
+import ../fitting/fits { Fit }
+import ../fitting/recutting { begins_piece }
 import ../music/charts { Change, Chart, beats_per_bar }
 import ../music/naming { Naming }
 import ../music/patterns { Drum, Instrument, drum_at }
