@@ -1,6 +1,7 @@
 // Writes a scored version as a Standard MIDI File, to drop into the session.
-import ../fitting/arranging { Part, ticks_per_bar, ticks_per_beat }
+import ../fitting/arranging { Part }
 import ../fitting/fits { Fit }
+import ../fitting/timing { ticks_per_bar, ticks_per_beat }
 import ../music/songs { Tempo }
 
 const pulses_per_tick = 60

@@ -1,6 +1,7 @@
 // What an audition plays, which is some scored loops over the song's chords.
-import ../fitting/arranging { Note, Part, ticks_per_bar, ticks_per_beat }
+import ../fitting/arranging { Part }
 import ../fitting/fits { Fit }
+import ../fitting/timing { Note, ticks_per_bar, ticks_per_beat }
 import ../music/charts { Change }
 import ../music/chords { Chord }
 import ../music/patterns { Instrument }

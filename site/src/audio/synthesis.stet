@@ -1,7 +1,7 @@
 // Turns a mix into samples. It runs on the browser's audio thread, and keeps time by counting them.
 import ./mixing { Mix, Sounding }
 import ./voices { Voice }
-import ../fitting/arranging { ticks_per_beat }
+import ../fitting/timing { ticks_per_beat }
 import ../music/songs { Tempo }
 
 pub type Synth { mix: Mix, sample_rate: F64, tick: Size, samples_to_tick: F64, voices: List<Voice> }

@@ -1,5 +1,5 @@
 // These tests listen to one note at a time, at the rates that browsers use.
-import ../fitting/arranging { Note }
+import ../fitting/timing { Note }
 import ../music/patterns { Velocity }
 
 // Returns the first second of a note that's held.

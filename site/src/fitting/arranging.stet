@@ -1,14 +1,9 @@
 // Lays a version of a loop over the song's bars, as it was written. Only notes that come from here
 // or from splicing.stet are scored, drawn or played as a loop.
+import ./timing { Note, ticks_per_bar }
 import ./versions { Feel, Version }
-import ../music/charts { Chart, beats_per_bar }
-import ../music/patterns { Instrument, Pattern, Velocity, steps_per_bar }
-
-pub const ticks_per_beat = 8
-pub const ticks_per_bar = ticks_per_beat * beats_per_bar
-
-// A note in the song's time, which sounds from the tick `start` until just before `end`.
-pub data Note { start: Int, end: Int, pitch: Int, velocity: Velocity } where start < end
+import ../music/charts { Chart }
+import ../music/patterns { Instrument, Pattern, steps_per_bar }
 
 // What one instrument plays, in order. After `bars` of the song's bars it begins again. The song's
 // own chords have no `loop_id`. Only a recut has `sources`, which say for each half of a bar which

@@ -1,15 +1,12 @@
 // The clash rule, which judges the notes on each strong beat against the chord that's playing.
-import ./arranging { Note, Part, ticks_per_beat }
+import ./arranging { Part }
+import ./timing { Note, halves_per_bar, ticks_per_beat, ticks_per_half }
 import ../music/charts { Chart }
 import ../music/chords { Chord }
 import ../music/patterns { Instrument }
 import ../music/pitches { class_of }
 
 part proofs/clashing
-
-// The strong beats are the first and the third of each bar.
-pub const strong_beats_per_bar = 2
-pub const ticks_per_strong_beat = 2 * ticks_per_beat
 
 // How a note sits on a chord, from best to worst.
 pub table Verdict | label: Str {
@@ -50,76 +47,75 @@ pub fn judge_at(tick: Int, note: Note, instrument: Instrument, chart: Chart) -> 
   judge(note.pitch, chart.chord_on(tick / ticks_per_beat), instrument)
 }
 
-// Each strong beat is judged by the notes that sound at one tick. That's the beat itself, or if
-// it's silent, the first tick before the next strong beat at which something is struck. A rest has
-// none.
+// Each half is judged by the notes that sound at one tick. That's its strong beat, or if that's
+// silent, the first tick in the half at which something is struck. A rest has none.
 pub fn judged_ticks(part: Part) -> List<Int?> {
-  claim result.size == part.bars * strong_beats_per_bar
-  claim every beat in 0..result.size { is_first_sound(result[beat], part.notes, beat) }
+  claim result.size == part.bars * halves_per_bar
+  claim every half in 0..result.size { is_first_sound(result[half], part.notes, half) }
 
-  var ticks: List<Int?> = List.filled(part.bars * strong_beats_per_bar, none)
+  var ticks: List<Int?> = List.filled(part.bars * halves_per_bar, none)
   for index, note in part.notes {
-    invariant every beat in 0..ticks.size { is_first_sound(ticks[beat], part.notes[..index], beat) }
+    invariant every half in 0..ticks.size { is_first_sound(ticks[half], part.notes[..index], half) }
 
-    for beat in note.start / ticks_per_strong_beat..note.end.ceil_div(ticks_per_strong_beat) {
-      tick = max(note.start, beat * ticks_per_strong_beat)
-      ticks[beat] = min(tick, ticks[beat] else tick)
+    for half in note.first_half()..note.end_half() {
+      tick = max(note.start, half * ticks_per_half)
+      ticks[half] = min(tick, ticks[half] else tick)
     }
   }
 
   ticks
 }
 
-// Gives each strong beat the worst verdict of the notes that sound on it, even if they were struck
-// earlier, or else of those that stand in for it.
+// Gives each half's strong beat the worst verdict of the notes that sound on it, even if they were
+// struck earlier, or else of those that stand in for it.
 pub fn judge_strong_beats(part: Part, chart: Chart) -> List<Verdict> {
-  claim result.size == part.bars * strong_beats_per_bar
-  claim every beat in 0..result.size {
-    (result[beat] == :clash) == has_clash(part.notes, beat, part.instrument, chart)
+  claim result.size == part.bars * halves_per_bar
+  claim every half in 0..result.size {
+    (result[half] == :clash) == has_clash(part.notes, half, part.instrument, chart)
   }
 
-  claim every beat in 0..result.size {
-    is_heard = any note in part.notes { sounds_on(note, beat) or stands_in(note, part.notes, beat) }
-    (result[beat] == :rest) == (part.instrument == :drums or not is_heard)
+  claim every half in 0..result.size {
+    is_heard = any note in part.notes { sounds_on(note, half) or stands_in(note, part.notes, half) }
+    (result[half] == :rest) == (part.instrument == :drums or not is_heard)
   }
 
   // However a line times its notes, it can't get through half a bar on wrong ones alone.
-  claim every beat in 0..result.size {
-    if is_all_wrong(part, beat, chart) { result[beat] == :clash }
+  claim every half in 0..result.size {
+    if is_all_wrong(part, half, chart) { result[half] == :clash }
   }
 
   ticks = judged_ticks(part)
   var verdicts = List.filled(ticks.size, Verdict.rest)
   for index, note in part.notes {
-    invariant every beat in 0..ticks.size {
-      is_worst(verdicts[beat], part.notes[..index], ticks[beat], part.instrument, chart)
+    invariant every half in 0..ticks.size {
+      is_worst(verdicts[half], part.notes[..index], ticks[half], part.instrument, chart)
     }
 
-    for beat in note.start / ticks_per_strong_beat..note.end.ceil_div(ticks_per_strong_beat) {
+    for half in note.first_half()..note.end_half() {
       invariant every other in 0..ticks.size {
-        done = part.notes[..if other < beat { index + 1 } else { index }]
+        done = part.notes[..if other < half { index + 1 } else { index }]
         is_worst(verdicts[other], done, ticks[other], part.instrument, chart)
       }
 
-      tick = max(note.start, beat * ticks_per_strong_beat)
-      if ticks[beat] != tick { continue }
+      tick = max(note.start, half * ticks_per_half)
+      if ticks[half] != tick { continue }
       verdict = judge_at(tick, note, part.instrument, chart)
-      if Int(verdict) > Int(verdicts[beat]) { verdicts[beat] = verdict }
+      if Int(verdict) > Int(verdicts[half]) { verdicts[half] = verdict }
     }
   }
 
   verdicts
 }
 
-// Judges one strong beat by itself, for when a few notes are to be tried on it.
-pub fn clashes_on(strong_beat: Int, notes: [Note], instrument: Instrument, chart: Chart) -> Bool {
-  claim if strong_beat >= 0 { result == has_clash(notes, strong_beat, instrument, chart) }
+// Judges one half by itself, for when a few notes are to be tried on it.
+pub fn clashes_on(half: Int, notes: [Note], instrument: Instrument, chart: Chart) -> Bool {
+  claim if half >= 0 { result == has_clash(notes, half, instrument, chart) }
 
-  from = strong_beat * ticks_per_strong_beat
-  to = from + ticks_per_strong_beat
+  from = half * ticks_per_half
+  to = from + ticks_per_half
   var tick = to
   for index, note in notes {
-    invariant is_first_sound(if tick < to { some(tick) } else { none }, notes[..index], strong_beat)
+    invariant is_first_sound(if tick < to { some(tick) } else { none }, notes[..index], half)
     invariant from <= tick <= to
 
     if from < note.end { tick = min(tick, max(note.start, from)) }
@@ -138,39 +134,32 @@ pub spec fn clashes_of(part: Part, chart: Chart) -> Int {
 }
 
 pub spec fn clashing_beats(part: Part, chart: Chart) -> List<Bool> {
-  range_list(0, part.bars * strong_beats_per_bar)
-    .map(beat => beat >= 0 and has_clash(part.notes, beat, part.instrument, chart))
+  range_list(0, part.bars * halves_per_bar)
+    .map(half => half >= 0 and has_clash(part.notes, half, part.instrument, chart))
 }
 
-pub spec fn has_clash(
-  notes: [Note],
-  strong_beat: Int,
-  instrument: Instrument,
-  chart: Chart,
-) -> Bool {
+pub spec fn has_clash(notes: [Note], half: Int, instrument: Instrument, chart: Chart) -> Bool {
   any note in notes {
-    on_the_beat = chord_at(strong_beat * ticks_per_strong_beat, chart)
-    (sounds_on(note, strong_beat) and judge(note.pitch, on_the_beat, instrument) == :clash)
-      or (stands_in(note, notes, strong_beat)
+    on_the_beat = chord_at(half * ticks_per_half, chart)
+    (sounds_on(note, half) and judge(note.pitch, on_the_beat, instrument) == :clash)
+      or (stands_in(note, notes, half)
         and judge(note.pitch, chord_at(note.start, chart), instrument) == :clash)
   }
 }
 
-spec fn sounds_on(note: Note, strong_beat: Int) -> Bool {
-  note.start <= strong_beat * ticks_per_strong_beat < note.end
-}
+spec fn sounds_on(note: Note, half: Int) -> Bool { note.start <= half * ticks_per_half < note.end }
 
-// Nothing sounds on the beat, and nothing is struck sooner after it than this note.
-spec fn stands_in(note: Note, notes: [Note], strong_beat: Int) -> Bool {
-  tick = strong_beat * ticks_per_strong_beat
-  tick < note.start < tick + ticks_per_strong_beat and every other in notes {
-    not sounds_on(other, strong_beat) and not (tick < other.start < note.start)
+// Nothing sounds on the strong beat, and nothing is struck sooner after it than this note.
+spec fn stands_in(note: Note, notes: [Note], half: Int) -> Bool {
+  tick = half * ticks_per_half
+  tick < note.start < tick + ticks_per_half and every other in notes {
+    not sounds_on(other, half) and not (tick < other.start < note.start)
   }
 }
 
-// Something is played between this strong beat and the next, and all of it clashes all the while.
-spec fn is_all_wrong(part: Part, strong_beat: Int, chart: Chart) -> Bool {
-  (from, to) = (strong_beat * ticks_per_strong_beat, (strong_beat + 1) * ticks_per_strong_beat)
+// Something is played in this half, and all of it clashes all the while.
+spec fn is_all_wrong(part: Part, half: Int, chart: Chart) -> Bool {
+  (from, to) = (half * ticks_per_half, (half + 1) * ticks_per_half)
   is_played = any note in part.notes { note.start < to and from < note.end }
   is_played and every note in part.notes {
     every tick in max(from, note.start)..min(to, note.end) {

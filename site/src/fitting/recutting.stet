@@ -1,11 +1,12 @@
 // Makes a loop follow the song, by filling each piece of it from the loop's bar that suits it best.
-import ./arranging { Note, Part, arrange, in_ticks, length_in_bars, start_of, ticks_per_beat }
-import ./clashing {
-  chord_at, clashes_of, clashes_on, clashing_beats, has_clash, judge, ticks_per_strong_beat,
-}
+import ./arranging { Part, arrange, in_ticks, length_in_bars, start_of }
+import ./clashing { chord_at, clashes_of, clashes_on, clashing_beats, has_clash, judge }
 import ./splicing {
-  Excerpt, are_bars_of, bars_of, follows, halves_per_bar, is_cut_from, is_due, plays_bar,
+  Excerpt, are_bars_of, bars_of, follows, halves_per_loop_bar, is_cut_from, is_due, plays_bar,
   plays_its_bar, sounds, splice, tick_in_bar,
+}
+import ./timing {
+  Note, beats_per_half, halves_per_bar, ticks_per_bar, ticks_per_beat, ticks_per_half,
 }
 import ./versions { Feel, Version }
 import ../music/charts { Chart, beats_per_bar }
@@ -14,8 +15,6 @@ import ../music/patterns { Instrument, Pattern }
 import ../music/pitches { class_of }
 
 part proofs/recutting
-
-const beats_per_half = beats_per_bar / 2
 
 // The song from the half `from` until just before `to`, with no cut between. It begins `place`
 // halves into a bar of the loop, and has a chord for each beat.
@@ -26,7 +25,7 @@ data Judged { piece: Piece, best_bars: List<Int> }
 pub fn recut(pattern: Pattern, version: Version, chart: Chart) -> Part {
   claim result.loop_id == pattern.id and result.instrument == pattern.instrument
   claim result.bars == length_in_bars(pattern, version.feel, chart)
-    and result.sources.size == 2 * result.bars
+    and result.sources.size == halves_per_bar * result.bars
   claim is_cut_from(result.notes, pattern, version, result.sources)
     and follows(result.notes, pattern, version, result.sources)
   claim is_choice(result.sources, pattern, version.feel, chart)
@@ -34,7 +33,7 @@ pub fn recut(pattern: Pattern, version: Version, chart: Chart) -> Part {
 
   loop_bars = bars_of(pattern, version)
   var sources = List<Int>(), judged = List<Judged>()
-  for half in 0..2 * length_in_bars(pattern, version.feel, chart) {
+  for half in 0..halves_per_bar * length_in_bars(pattern, version.feel, chart) {
     invariant sources.size == half and is_choice(sources, pattern, version.feel, chart)
     invariant are_cleanest(sources, pattern, version, chart)
     invariant every earlier in judged { earlier.is_right(pattern, version, chart) }
@@ -44,7 +43,7 @@ pub fn recut(pattern: Pattern, version: Version, chart: Chart) -> Part {
       continue
     }
 
-    to = if begins_piece(half + 1, version.feel, chart) { half + 1 } else { half + 2 }
+    to = if begins_piece(half + 1, version.feel, chart) { half + 1 } else { half + halves_per_bar }
     piece = piece_between(half, to, version.feel, chart)
 
     // Songs repeat their chords, so most pieces needn't be judged again.
@@ -58,7 +57,7 @@ pub fn recut(pattern: Pattern, version: Version, chart: Chart) -> Part {
       like_pieces_agree(judged[index].piece, piece, pattern, version, chart)
     }
 
-    as_written = half / halves_per_bar(version.feel) % pattern.bars
+    as_written = half / halves_per_loop_bar(version.feel) % pattern.bars
     sources.push(if tied.has(as_written) { as_written } else { tied[0] })
   }
 
@@ -72,7 +71,7 @@ pub proof fn no_choice_clashes_less(
   chart: Chart,
   sources: [Int],
 ) {
-  require sources.size == 2 * length_in_bars(pattern, version.feel, chart)
+  require sources.size == halves_per_bar * length_in_bars(pattern, version.feel, chart)
   require is_choice(sources, pattern, version.feel, chart)
 
   claim if recut(pattern, version, chart) returns ours
@@ -97,7 +96,14 @@ pub proof fn never_clashes_more(pattern: Pattern, feel: Feel, shift: Int, chart:
   if recut(pattern, version, chart) returns ours
       and arrange(pattern, Version { feel, shift }, chart) returns written {
     written_is_a_choice(written, pattern, version, chart)
-    clashes_least(ours, written, in_order(2 * written.bars, pattern, feel), pattern, version, chart)
+    clashes_least(
+      ours,
+      written,
+      in_order(halves_per_bar * written.bars, pattern, feel),
+      pattern,
+      version,
+      chart,
+    )
   }
 }
 
@@ -107,13 +113,13 @@ pub fn begins_piece(half: Int, feel: Feel, chart: Chart) -> Bool {
   claim if half >= 0 { result == is_cut_at(half, feel, chart) }
 
   beat = half * beats_per_half
-  half % 2 == 0 or feel == :double or chart.chord_on(beat) != chart.chord_on(beat - 1)
+  half % halves_per_bar == 0 or feel == :double or chart.chord_on(beat) != chart.chord_on(beat - 1)
 }
 
 // The three kinds of cut, which are written apart from the code that makes them.
 spec fn is_cut_at(half: Int, feel: Feel, chart: Chart) -> Bool {
-  tick = half * ticks_per_strong_beat
-  half % 2 == 0
+  tick = half * ticks_per_half
+  tick % ticks_per_bar == 0
     or tick_in_bar(tick, feel) == 0
     or chord_at(tick, chart) != chord_at(tick - 1, chart)
 }
@@ -127,13 +133,13 @@ pub spec fn is_choice(sources: [Int], pattern: Pattern, feel: Feel, chart: Chart
 
 fn piece_between(from: Int, to: Int, feel: Feel, chart: Chart) -> Piece {
   proved require from >= 0
-    and to == if is_cut_at(from + 1, feel, chart) { from + 1 } else { from + 2 }
+    and to == if is_cut_at(from + 1, feel, chart) { from + 1 } else { from + halves_per_bar }
 
   claim result.from == from and result.is_whole(feel, chart)
 
   first = from * beats_per_half % chart.beats.size
   chords = chart.beats[first..first + (to - from) * beats_per_half]
-  Piece { from, to, place: from % halves_per_bar(feel), chords }
+  Piece { from, to, place: from % halves_per_loop_bar(feel), chords }
 }
 
 fn Piece.is_like(self, other: Piece) -> Bool { @place == other.place and @chords == other.chords }
@@ -202,7 +208,7 @@ fn with_least(bars: [Int], counts: [Int]) -> List<Int> {
 }
 
 fn count_clashes(piece: Piece, notes: [Note], instrument: Instrument, chart: Chart) -> Int {
-  proved require 0 <= piece.from < piece.to <= piece.from + 2
+  proved require 0 <= piece.from < piece.to <= piece.from + halves_per_bar
 
   claim result
     == one_if(has_clash(notes, piece.from, instrument, chart))
@@ -226,7 +232,7 @@ fn roots_missed(piece: Piece, notes: [Note], chart: Chart) -> Int {
   last = piece.to * beats_per_half - 1
   for beat in piece.from * beats_per_half..=last {
     chord = chart.chord_on(beat)
-    if notes.any(note => ticks_in(beat, note) > 0 and class_of(note.pitch) == chord.bass) {
+    if notes.any(note => note.ticks_in(beat) > 0 and class_of(note.pitch) == chord.bass) {
       has_root = true
     }
 
@@ -241,15 +247,10 @@ fn roots_missed(piece: Piece, notes: [Note], chart: Chart) -> Int {
 fn ticks_off_chord(notes: [Note], chart: Chart) -> Int {
   var ticks = 0
   for note in notes {
-    for beat in note.start / ticks_per_beat..note.end.ceil_div(ticks_per_beat) {
-      if not chart.chord_on(beat).has(note.pitch) { ticks += ticks_in(beat, note) }
+    for beat in note.first_beat()..note.end_beat() {
+      if not chart.chord_on(beat).has(note.pitch) { ticks += note.ticks_in(beat) }
     }
   }
 
   ticks
-}
-
-// This is 0 or less if the note doesn't sound during the beat.
-fn ticks_in(beat: Int, note: Note) -> Int {
-  min(note.end, (beat + 1) * ticks_per_beat) - max(note.start, beat * ticks_per_beat)
 }

@@ -1,5 +1,5 @@
 // Gives an arranged loop its fit, by taking points from 100.
-import ./arranging { Part, ticks_per_beat }
+import ./arranging { Part }
 import ./clashing { Verdict, clashes_of, clashing_beats, judge_strong_beats }
 import ./versions { Version }
 import ../music/charts { beats_per_bar }
@@ -78,8 +78,8 @@ fn straying(part: Part, song: Song) -> (Int, Int) {
 
   var total = 0, off_chord = 0, off_key = 0
   for note in part.notes {
-    for beat in note.start / ticks_per_beat..note.end.ceil_div(ticks_per_beat) {
-      ticks = min(note.end, (beat + 1) * ticks_per_beat) - max(note.start, beat * ticks_per_beat)
+    for beat in note.first_beat()..note.end_beat() {
+      ticks = note.ticks_in(beat)
       total += ticks
       if song.chart.chord_on(beat).has(note.pitch) { continue }
       off_chord += ticks
@@ -98,7 +98,7 @@ fn roots_missed(part: Part, song: Song) -> Int {
 
   var has_root = List.filled(part.bars * beats_per_bar, false)
   for note in part.notes {
-    for beat in note.start / ticks_per_beat..note.end.ceil_div(ticks_per_beat) {
+    for beat in note.first_beat()..note.end_beat() {
       if class_of(note.pitch) == song.chart.chord_on(beat).bass { has_root[beat] = true }
     }
   }

@@ -1,7 +1,7 @@
 // Plays a loop's bars in another order. Every cut is on a strong beat, so time is counted here in
 // halves of the song's bar.
-import ./arranging { Note, Part, in_ticks }
-import ./clashing { strong_beats_per_bar, ticks_per_strong_beat }
+import ./arranging { Part, in_ticks }
+import ./timing { Note, halves_per_bar, ticks_per_half }
 import ./versions { Feel, Version }
 import ../music/patterns { Pattern, WrittenNote, steps_per_bar }
 
@@ -12,7 +12,7 @@ part proofs/splicing
 pub data Excerpt { from: Int, to: Int, source: Int }
 
 // How long one of the loop's bars lasts.
-pub table halves_per_bar(feel: Feel) -> Int {
+pub table halves_per_loop_bar(feel: Feel) -> Int {
   :half   => 4
   :normal => 2
   :double => 1
@@ -21,7 +21,7 @@ pub table halves_per_bar(feel: Feel) -> Int {
 // `sources` has the loop's bar for each half of the song's.
 pub fn splice(pattern: Pattern, version: Version, sources: [Int]) -> Part {
   claim result.loop_id == pattern.id and result.instrument == pattern.instrument
-  claim result.sources == sources and result.bars == sources.size / 2
+  claim result.sources == sources and result.bars == sources.size / halves_per_bar
   claim is_cut_from(result.notes, pattern, version, sources)
 
   // Nothing is left out either, so each half sounds just as its bar of the loop does.
@@ -44,7 +44,7 @@ pub fn splice(pattern: Pattern, version: Version, sources: [Int]) -> Part {
   Part {
     loop_id: pattern.id,
     instrument: pattern.instrument,
-    bars: sources.size / strong_beats_per_bar,
+    bars: sources.size / halves_per_bar,
     notes,
     sources,
   }
@@ -54,11 +54,9 @@ pub fn splice(pattern: Pattern, version: Version, sources: [Int]) -> Part {
 // come from, and all have moved by the same number of semitones.
 pub spec fn is_cut_from(notes: [Note], pattern: Pattern, version: Version, sources: [Int]) -> Bool {
   every note in notes {
-    0 <= note.start
-      and note.end <= sources.size * ticks_per_strong_beat
-      and any written in pattern.notes {
-        is_part_of(note, written, version, sources[note.start / ticks_per_strong_beat])
-      }
+    0 <= note.start and note.end <= sources.size * ticks_per_half and any written in pattern.notes {
+      is_part_of(note, written, version, sources[note.start / ticks_per_half])
+    }
   }
 }
 
@@ -104,7 +102,7 @@ pub spec fn plays_bar(
   source: Int,
   half: Int,
 ) -> Bool {
-  every tick in half * ticks_per_strong_beat..(half + 1) * ticks_per_strong_beat {
+  every tick in half * ticks_per_half..(half + 1) * ticks_per_half {
     every pitch: Int {
       sounds(notes, pitch, tick) == is_due(pattern, version, source, pitch, tick)
     }
@@ -124,7 +122,7 @@ fn excerpts(sources: [Int], feel: Feel) -> List<Excerpt> {
     // The last excerpt reaches this half, so it can be extended over it.
     invariant if half > 0 { found.size > 0 and found[found.size - 1].to == half }
 
-    if half % halves_per_bar(feel) > 0 and source == sources[half - 1] {
+    if half % halves_per_loop_bar(feel) > 0 and source == sources[half - 1] {
       found[found.size - 1].to += 1
     } else {
       found.push(Excerpt { from: half, to: half + 1, source })
@@ -159,15 +157,15 @@ pub fn Excerpt.notes(self, loop_bars: [List<Note>], feel: Feel) -> List<Note> {
   claim 0 <= @source < loop_bars.size
   claim @is_played_by(result, loop_bars[@source], feel)
   claim every note in result {
-    @from * ticks_per_strong_beat <= note.start
-      and note.end <= @to * ticks_per_strong_beat
+    @from * ticks_per_half <= note.start
+      and note.end <= @to * ticks_per_half
       and is_taken_from(note, loop_bars[@source], feel)
   }
 
-  bar_line = (@from - @from % halves_per_bar(feel)) * ticks_per_strong_beat
+  bar_line = (@from - @from % halves_per_loop_bar(feel)) * ticks_per_half
   loop_bars[@source].filter_map(note => {
-    start = max(bar_line + note.start, @from * ticks_per_strong_beat)
-    end = min(bar_line + note.end, @to * ticks_per_strong_beat)
+    start = max(bar_line + note.start, @from * ticks_per_half)
+    end = min(bar_line + note.end, @to * ticks_per_half)
     if start < end { Note { ..note, start, end } } else { none }
   })
 }

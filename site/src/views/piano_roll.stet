@@ -1,8 +1,8 @@
 // Draws a version of a loop over the song's chords, bar by bar.
 import ./roll_layout { Bar, Lane, Mark, StrongBeat, bars_of, lanes_of, playhead_in }
-import ../fitting/arranging { ticks_per_bar }
 import ../fitting/clashing { Verdict }
 import ../fitting/fits { Fit }
+import ../fitting/timing { beats_per_half, ticks_per_bar }
 import ../music/charts { beats_per_bar }
 import ../state/playback
 
@@ -84,7 +84,7 @@ view BarCell(bar: Bar, bar_count: Int, lanes: [Lane], is_pitched: Bool) {
       for beat in 1..beats_per_bar {
         <rect
           class="beat"
-          class.strong={beat == 2}
+          class.strong={beat == beats_per_half}
           x="{percent(beat, beats_per_bar)}%"
           width="1"
           height="100%"

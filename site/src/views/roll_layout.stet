@@ -1,10 +1,9 @@
 // Works out what the piano roll shows in each bar.
-import ../fitting/arranging { Note, Part, ticks_per_bar, ticks_per_beat }
-import ../fitting/clashing {
-  Verdict, judge_at, judged_ticks, strong_beats_per_bar, ticks_per_strong_beat,
-}
+import ../fitting/arranging { Part }
+import ../fitting/clashing { Verdict, judge_at, judged_ticks }
 import ../fitting/fits { Fit }
 import ../fitting/recutting { begins_piece }
+import ../fitting/timing { Note, beats_per_half, halves_per_bar, ticks_per_bar }
 import ../music/charts { Change, Chart, beats_per_bar }
 import ../music/naming { Naming }
 import ../music/patterns { Drum, Instrument, drum_at }
@@ -34,8 +33,8 @@ pub fn bars_of(fit: Fit) -> List<Bar> {
     sources: sources_in(index, fit),
     marks: marks_in(index, fit, ticks),
     strong_beats: List.filled_by(
-      strong_beats_per_bar,
-      half => strong_beat(index, half, fit, ticks),
+      halves_per_bar,
+      in_bar => strong_beat(index * halves_per_bar + in_bar, fit, ticks),
     ),
   })
 }
@@ -43,7 +42,8 @@ pub fn bars_of(fit: Fit) -> List<Bar> {
 fn sources_in(bar: Int, fit: Fit) -> List<Int> {
   if not fit.version.is_recut { return [] }
 
-  [2 * bar, 2 * bar + 1]
+  List
+    .filled_by(halves_per_bar, in_bar => bar * halves_per_bar + in_bar)
     .filter(half => begins_piece(half, fit.version.feel, fit.brief.song.chart))
     .map(half => fit.part.sources[half] + 1)
 }
@@ -62,10 +62,10 @@ fn marks_in(bar: Int, fit: Fit, ticks: [Int?]) -> List<Mark> {
 fn shade(note: Note, instrument: Instrument, chart: Chart, ticks: [Int?]) -> Verdict {
   if instrument == :drums { return :rest }
 
-  is_in_chord = chart.chord_on(note.start / ticks_per_beat).has(note.pitch)
+  is_in_chord = chart.chord_on(note.first_beat()).has(note.pitch)
   var worst = if is_in_chord { Verdict.in_chord } else { Verdict.rest }
-  for beat in note.start / ticks_per_strong_beat..note.end.ceil_div(ticks_per_strong_beat) {
-    verdict = verdict_at(ticks[beat], note, instrument, chart) else continue
+  for half in note.first_half()..note.end_half() {
+    verdict = verdict_at(ticks[half], note, instrument, chart) else continue
     if Int(verdict) > Int(worst) { worst = verdict }
   }
 
@@ -78,14 +78,13 @@ fn verdict_at(judged_tick: Int?, note: Note, instrument: Instrument, chart: Char
   if note.start <= tick < note.end { judge_at(tick, note, instrument, chart) } else { none }
 }
 
-fn strong_beat(bar: Int, half: Int, fit: Fit, ticks: [Int?]) -> StrongBeat {
-  index = bar * strong_beats_per_bar + half
-  verdict = fit.score.strong_beats[index]
+fn strong_beat(half: Int, fit: Fit, ticks: [Int?]) -> StrongBeat {
+  verdict = fit.score.strong_beats[half]
   causes = fit.part.notes.filter(
-    note => verdict_at(ticks[index], note, fit.part.instrument, fit.brief.song.chart) == verdict
+    note => verdict_at(ticks[half], note, fit.part.instrument, fit.brief.song.chart) == verdict
   )
   StrongBeat {
-    number: 1 + 2 * half,
+    number: 1 + half % halves_per_bar * beats_per_half,
     verdict,
     notes: causes.map(note => fit.brief.song.naming.of_note(note.pitch)).join(" "),
   }

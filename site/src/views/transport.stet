@@ -1,7 +1,7 @@
 // The buttons that start and stop the sound.
 import icons { Icon }
 import ./switch { Switch }
-import ../fitting/arranging { ticks_per_beat }
+import ../fitting/timing { ticks_per_beat }
 import ../music/charts { beats_per_bar }
 import ../music/patterns { Pattern }
 import ../state/desk

@@ -3,11 +3,11 @@ part of recutting
 
 spec fn Piece.is_whole(self, feel: Feel, chart: Chart) -> Bool {
   @from >= 0
-    and @to - @from == 2 - one_if(is_cut_at(@from + 1, feel, chart))
-    and @place * ticks_per_strong_beat == tick_in_bar(@from * ticks_per_strong_beat, feel)
-    and @chords.size == 2 * (@to - @from)
+    and @to - @from == halves_per_bar - one_if(is_cut_at(@from + 1, feel, chart))
+    and @place * ticks_per_half == tick_in_bar(@from * ticks_per_half, feel)
+    and @chords.size == beats_per_half * (@to - @from)
     and every beat, chord in @chords {
-      chord == chord_at(@from * ticks_per_strong_beat + beat * ticks_per_beat, chart)
+      chord == chord_at(@from * ticks_per_half + beat * ticks_per_beat, chart)
     }
 }
 
@@ -35,7 +35,7 @@ proof fn like_pieces_agree(
     prove one.chords[0] == other.chords[0] and one.chords[1] == other.chords[1]
     like_halves_agree(source, one.from, other.from, pattern, version, chart)
     like_halves_agree(source, other.from, one.from, pattern, version, chart)
-    if one.to == one.from + 2 {
+    if one.to == one.from + halves_per_bar {
       prove one.chords[2] == other.chords[2] and one.chords[3] == other.chords[3]
       like_halves_agree(source, one.from + 1, other.from + 1, pattern, version, chart)
       like_halves_agree(source, other.from + 1, one.from + 1, pattern, version, chart)
@@ -51,21 +51,23 @@ proof fn like_halves_agree(
   version: Version,
   chart: Chart,
 ) {
+  spec (from, other_from) = (one * ticks_per_half, other * ticks_per_half)
+
   require one >= 0 and other >= 0
-  require tick_in_bar(one * 16, version.feel) == tick_in_bar(other * 16, version.feel)
-  require chord_at(one * 16, chart) == chord_at(other * 16, chart)
-  require chord_at(one * 16 + 8, chart) == chord_at(other * 16 + 8, chart)
+  require tick_in_bar(from, version.feel) == tick_in_bar(other_from, version.feel)
+  require chord_at(from, chart) == chord_at(other_from, chart)
+  require chord_at(from + ticks_per_beat, chart) == chord_at(other_from + ticks_per_beat, chart)
 
   claim if would_clash(source, one, pattern, version, chart) {
     would_clash(source, other, pattern, version, chart)
   }
 
-  spec later = (other - one) * 16
-  prove every tick in one * 16..one * 16 + 16 {
+  spec later = (other - one) * ticks_per_half
+  prove every tick in from..from + ticks_per_half {
     chord_at(tick, chart) == chord_at(tick + later, chart)
   }
 
-  prove every tick in one * 16..one * 16 + 16 {
+  prove every tick in from..from + ticks_per_half {
     every pitch: Int {
       is_due(pattern, version, source, pitch, tick)
         == is_due(pattern, version, source, pitch, tick + later)
@@ -119,8 +121,8 @@ spec fn would_clash(
 ) -> Bool {
   opaque
 
-  from = half * ticks_per_strong_beat
-  any tick in from..from + ticks_per_strong_beat {
+  from = half * ticks_per_half
+  any tick in from..from + ticks_per_half {
     (any pitch: Int {
       is_due(pattern, version, source, pitch, tick)
         and judge(pitch, chord_at(tick, chart), pattern.instrument) == :clash
@@ -158,7 +160,7 @@ spec fn clashes_first_at(
   (any pitch: Int {
     sounds(notes, pitch, tick) and judge(pitch, chord_at(tick, chart), instrument) == :clash
   })
-    and every earlier in half * ticks_per_strong_beat..tick {
+    and every earlier in half * ticks_per_half..tick {
       every pitch: Int { not sounds(notes, pitch, earlier) }
     }
 }
@@ -167,11 +169,10 @@ spec fn clashes_first_at(
 proof fn clashes_at_first_sound(notes: [Note], half: Int, instrument: Instrument, chart: Chart) {
   require half >= 0
 
-  spec from = half * ticks_per_strong_beat
-  claim has_clash(notes, half, instrument, chart)
-    == any tick in from..from + ticks_per_strong_beat {
-      clashes_first_at(tick, notes, half, instrument, chart)
-    }
+  spec from = half * ticks_per_half
+  claim has_clash(notes, half, instrument, chart) == any tick in from..from + ticks_per_half {
+    clashes_first_at(tick, notes, half, instrument, chart)
+  }
 
   prove every note in notes { sounds(notes, note.pitch, note.start) }
   prove every note in notes {
@@ -190,8 +191,8 @@ proof fn clashes_least(
 ) {
   require ours.instrument == pattern.instrument and other.instrument == pattern.instrument
   require ours.bars == other.bars
-    and ours.sources.size == 2 * ours.bars
-    and sources.size == 2 * ours.bars
+    and ours.sources.size == halves_per_bar * ours.bars
+    and sources.size == halves_per_bar * ours.bars
   require follows(ours.notes, pattern, version, ours.sources)
     and follows(other.notes, pattern, version, sources)
   require is_choice(ours.sources, pattern, version.feel, chart)
@@ -214,33 +215,35 @@ proof fn clashes_least(
   }
 
   prove every bar in 0..ours.bars { clashes_in_bar(these, bar) <= clashes_in_bar(those, bar) } by {
-    prove clashes_in_piece(ours.sources[2 * bar], 2 * bar, pattern, version, chart)
-      <= clashes_in_piece(sources[2 * bar], 2 * bar, pattern, version, chart)
-    prove if is_cut_at(2 * bar + 1, version.feel, chart) {
-      clashes_in_piece(ours.sources[2 * bar + 1], 2 * bar + 1, pattern, version, chart)
-        <= clashes_in_piece(sources[2 * bar + 1], 2 * bar + 1, pattern, version, chart)
+    spec first = halves_per_bar * bar
+    prove clashes_in_piece(ours.sources[first], first, pattern, version, chart)
+      <= clashes_in_piece(sources[first], first, pattern, version, chart)
+    prove if is_cut_at(first + 1, version.feel, chart) {
+      clashes_in_piece(ours.sources[first + 1], first + 1, pattern, version, chart)
+        <= clashes_in_piece(sources[first + 1], first + 1, pattern, version, chart)
     }
   }
 
   proof bars_add_up(these, those, ours.bars)
 }
 
-spec fn clashes_in_bar(beats: [Bool], bar: Int) -> Int {
-  one_if(beats[2 * bar]) + one_if(beats[2 * bar + 1])
+spec fn clashes_in_bar(halves: [Bool], bar: Int) -> Int {
+  one_if(halves[halves_per_bar * bar]) + one_if(halves[halves_per_bar * bar + 1])
 }
 
 proof fn bars_add_up(these: [Bool], those: [Bool], bars: Int) {
-  require 0 <= 2 * bars <= these.size and these.size == those.size
+  require 0 <= halves_per_bar * bars <= these.size and these.size == those.size
   require every bar in 0..bars { clashes_in_bar(these, bar) <= clashes_in_bar(those, bar) }
 
-  claim these[..2 * bars].count(it => it) <= those[..2 * bars].count(it => it)
+  claim these[..halves_per_bar * bars].count(it => it)
+    <= those[..halves_per_bar * bars].count(it => it)
 
   if bars > 0 { bars_add_up(these, those, bars - 1) }
 }
 
 // The loop's bar for each half, as it was written.
 spec fn in_order(halves: Int, pattern: Pattern, feel: Feel) -> List<Int> {
-  range_list(0, halves).map(half => bar_at(half * ticks_per_strong_beat, feel) % pattern.bars)
+  range_list(0, halves).map(half => bar_at(half * ticks_per_half, feel) % pattern.bars)
 }
 
 spec fn bar_at(tick: Int, feel: Feel) -> Int {
@@ -253,19 +256,21 @@ spec fn bar_at(tick: Int, feel: Feel) -> Int {
 
 // The loop as written sounds as a recut would in which no piece had moved.
 proof fn written_is_a_choice(written: Part, pattern: Pattern, version: Version, chart: Chart) {
-  require repeats(written.notes, pattern, version, written.bars * 32) and written.bars >= 0
+  require repeats(written.notes, pattern, version, written.bars * ticks_per_bar)
+    and written.bars >= 0
 
-  spec sources = in_order(2 * written.bars, pattern, version.feel)
-  claim sources.size == 2 * written.bars and is_choice(sources, pattern, version.feel, chart)
+  spec sources = in_order(halves_per_bar * written.bars, pattern, version.feel)
+  claim sources.size == halves_per_bar * written.bars
+    and is_choice(sources, pattern, version.feel, chart)
   claim follows(written.notes, pattern, version, sources)
 
-  prove every tick in 0..written.bars * 32 {
+  prove every tick in 0..written.bars * ticks_per_bar {
     every pitch: Int {
       sounds(written.notes, pitch, tick)
         == is_due(pattern, version, bar_at(tick, version.feel) % pattern.bars, pitch, tick)
     }
   } by {
-    sounds_in_order(written.notes, pattern, version, written.bars * 32, tick)
+    sounds_in_order(written.notes, pattern, version, written.bars * ticks_per_bar, tick)
   }
 }
 

@@ -43,13 +43,13 @@ spec fn divides(excerpts: [Excerpt], sources: [Int], feel: Feel) -> Bool {
 
 pub spec fn Excerpt.is_in_one_bar(self, feel: Feel) -> Bool {
   0 <= @from < @to
-    and tick_in_bar(@from * ticks_per_strong_beat, feel) + (@to - @from) * ticks_per_strong_beat
+    and tick_in_bar(@from * ticks_per_half, feel) + (@to - @from) * ticks_per_half
       <= in_ticks(steps_per_bar, feel)
 }
 
 // In this half, the notes sound as one of the loop's bars does.
 pub spec fn plays(notes: [Note], bar: [Note], feel: Feel, half: Int) -> Bool {
-  every tick in half * ticks_per_strong_beat..(half + 1) * ticks_per_strong_beat {
+  every tick in half * ticks_per_half..(half + 1) * ticks_per_half {
     every pitch: Int {
       sounds(notes, pitch, tick) == sounds(bar, pitch, tick_in_bar(tick, feel))
     }
@@ -87,18 +87,18 @@ spec fn is_taken_from(note: Note, bar: [Note], feel: Feel) -> Bool {
 
 // The note lies inside one bar of the loop, which is the source of every half that it sounds in.
 spec fn is_from_bar(note: Note, loop_bars: [List<Note>], feel: Feel, sources: [Int]) -> Bool {
-  0 <= note.start and note.end <= sources.size * ticks_per_strong_beat and {
-    source = sources[note.start / ticks_per_strong_beat]
+  0 <= note.start and note.end <= sources.size * ticks_per_half and {
+    source = sources[note.start / ticks_per_half]
     start = tick_in_bar(note.start, feel)
     0 <= source < loop_bars.size
       and start + note.end - note.start <= in_ticks(steps_per_bar, feel)
-      and (every tick in note.start..note.end { sources[tick / ticks_per_strong_beat] == source })
+      and (every tick in note.start..note.end { sources[tick / ticks_per_half] == source })
       and is_taken_from(note, loop_bars[source], feel)
   }
 }
 
 spec fn has_all_of(notes: [Note], bar: [Note], feel: Feel, excerpt: Excerpt) -> Bool {
-  every tick in excerpt.from * ticks_per_strong_beat..excerpt.to * ticks_per_strong_beat {
+  every tick in excerpt.from * ticks_per_half..excerpt.to * ticks_per_half {
     every pitch: Int {
       if sounds(bar, pitch, tick_in_bar(tick, feel)) { sounds(notes, pitch, tick) }
     }
