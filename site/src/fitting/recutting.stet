@@ -5,6 +5,7 @@ import ./splicing {
   Excerpt, are_bars_of, bars_of, follows, halves_per_loop_bar, is_cut_from, is_due, plays_bar,
   plays_its_bar, sounds, splice, tick_in_bar,
 }
+import ./straying { roots_missed, ticks_off_chord }
 import ./timing {
   Note, beats_per_half, halves_per_bar, ticks_per_bar, ticks_per_beat, ticks_per_half,
 }
@@ -12,7 +13,6 @@ import ./versions { Feel, Version }
 import ../music/charts { Chart, beats_per_bar }
 import ../music/chords { Chord }
 import ../music/patterns { Instrument, Pattern }
-import ../music/pitches { class_of }
 
 part proofs/recutting
 
@@ -180,11 +180,13 @@ fn best_bars(
 
   var tied = with_least(List.filled_by(pattern.bars, source => source), clashes)
   if tied.size > 1 and pattern.instrument == :bass {
-    tied = with_least(tied, tied.map(source => roots_missed(piece, notes[source], chart)))
+    (from, to) = (piece.from * beats_per_half, piece.to * beats_per_half)
+    tied = with_least(tied, tied.map(source => roots_missed(notes[source], from, to, chart)))
   }
 
   if tied.size > 1 {
-    tied = with_least(tied, tied.map(source => ticks_off_chord(notes[source], chart)))
+    off_chord = tied.map(source => notes[source].sum(note => ticks_off_chord(note, chart)))
+    tied = with_least(tied, off_chord)
   }
 
   tied
@@ -224,33 +226,4 @@ fn count_clashes(piece: Piece, notes: [Note], instrument: Instrument, chart: Cha
   }
 
   clashes
-}
-
-// As in the fit, a chord counts once however long it's held, and a slash chord's root is its bass.
-fn roots_missed(piece: Piece, notes: [Note], chart: Chart) -> Int {
-  var missed = 0, has_root = false
-  last = piece.to * beats_per_half - 1
-  for beat in piece.from * beats_per_half..=last {
-    chord = chart.chord_on(beat)
-    if notes.any(note => note.ticks_in(beat) > 0 and class_of(note.pitch) == chord.bass) {
-      has_root = true
-    }
-
-    if beat < last and chart.chord_on(beat + 1) == chord { continue }
-    if not has_root { missed += 1 }
-    has_root = false
-  }
-
-  missed
-}
-
-fn ticks_off_chord(notes: [Note], chart: Chart) -> Int {
-  var ticks = 0
-  for note in notes {
-    for beat in note.first_beat()..note.end_beat() {
-      if not chart.chord_on(beat).has(note.pitch) { ticks += note.ticks_in(beat) }
-    }
-  }
-
-  ticks
 }

@@ -1,9 +1,9 @@
 // Gives an arranged loop its fit, by taking points from 100.
 import ./arranging { Part }
 import ./clashing { Verdict, clashes_of, clashing_beats, judge_strong_beats }
+import ./straying { roots_missed, ticks_off_chord }
 import ./versions { Version }
 import ../music/charts { beats_per_bar }
-import ../music/pitches { class_of }
 import ../music/songs { Song }
 
 const recut_penalty = 3
@@ -41,8 +41,8 @@ pub fn score_part(part: Part, song: Song, stretch_in_tenths: Int, version: Versi
   strong_beats = judge_strong_beats(part, song.chart)
   prove strong_beats.map(verdict => verdict == :clash) == clashing_beats(part, song.chart)
   clashes = strong_beats.count(verdict => verdict == :clash)
-  (percent_off_chord, percent_off_key) = straying(part, song)
-  percent_roots_missed = roots_missed(part, song)
+  (percent_off_chord, percent_off_key) = straying_percentages(part, song)
+  percent_roots_missed = missed_root_percentage(part, song)
   penalties = Penalties {
     clashes: (100 * clashes).ceil_div(strong_beats.size),
     off_chord: off_chord_penalty(percent_off_chord, strong_beats),
@@ -72,42 +72,27 @@ fn off_chord_penalty(percent: Int, strong_beats: [Verdict]) -> Int {
 
 // Returns the percentage of the notes' time that's outside the chord, and the percentage that's
 // outside the song's key as well. Both are rounded up, so that 0 means none.
-fn straying(part: Part, song: Song) -> (Int, Int) {
+fn straying_percentages(part: Part, song: Song) -> (Int, Int) {
   // A loop with a silent bar could be recut to nothing.
   if part.instrument == :drums or part.notes.is_empty() { return (0, 0) }
 
   var total = 0, off_chord = 0, off_key = 0
   for note in part.notes {
-    for beat in note.first_beat()..note.end_beat() {
-      ticks = note.ticks_in(beat)
-      total += ticks
-      if song.chart.chord_on(beat).has(note.pitch) { continue }
-      off_chord += ticks
-      if not song.scale.has(note.pitch) { off_key += ticks }
-    }
+    ticks = ticks_off_chord(note, song.chart)
+    total += note.end - note.start
+    off_chord += ticks
+    if ticks > 0 and not song.scale.has(note.pitch) { off_key += ticks }
   }
 
   ((100 * off_chord).ceil_div(total), (100 * off_key).ceil_div(total))
 }
 
 // A bass line can avoid every clash and still not follow the song, as by sitting on one note. This
-// is the percentage of the chords under which it never plays the root, or a slash chord's bass
-// note.
-fn roots_missed(part: Part, song: Song) -> Int {
+// is the percentage of the chords whose root it misses.
+fn missed_root_percentage(part: Part, song: Song) -> Int {
   if part.instrument != :bass { return 0 }
 
-  var has_root = List.filled(part.bars * beats_per_bar, false)
-  for note in part.notes {
-    for beat in note.first_beat()..note.end_beat() {
-      if class_of(note.pitch) == song.chart.chord_on(beat).bass { has_root[beat] = true }
-    }
-  }
-
-  var chords = 0, missed = 0
-  for round in has_root.chunks(song.chart.beats.size) {
-    chords += song.changes.size
-    missed += song.changes.count(it => not round[it.beat..it.beat + it.beats].has(true))
-  }
-
-  (100 * missed).ceil_div(chords)
+  rounds = part.bars / song.chart.bars()
+  missed = roots_missed(part.notes, 0, part.bars * beats_per_bar, song.chart)
+  (100 * missed).ceil_div(rounds * song.changes.size)
 }
