@@ -2,8 +2,8 @@
 import ./arranging { Part, arrange, in_ticks, length_in_bars, start_of }
 import ./clashing { chord_at, clashes_of, clashes_on, clashing_beats, has_clash, judge }
 import ./splicing {
-  Excerpt, are_bars_of, bars_of, follows, halves_per_loop_bar, is_cut_from, is_due, plays_bar,
-  plays_its_bar, sounds, splice, tick_in_bar,
+  Excerpt, are_bars_of, follows, halves_per_loop_bar, is_cut_from, is_due, plays_bar,
+  plays_its_bar, sounds, splice, split_into_bars, tick_in_bar,
 }
 import ./straying { roots_missed, ticks_off_chord }
 import ./timing {
@@ -31,7 +31,7 @@ pub fn recut(pattern: Pattern, version: Version, chart: Chart) -> Part {
   claim is_choice(result.sources, pattern, version.feel, chart)
   claim are_cleanest(result.sources, pattern, version, chart)
 
-  loop_bars = bars_of(pattern, version)
+  loop_bars = split_into_bars(pattern, version)
   var sources = List<Int>(), judged = List<Judged>()
   for half in 0..halves_per_bar * length_in_bars(pattern, version.feel, chart) {
     invariant sources.size == half and is_choice(sources, pattern, version.feel, chart)

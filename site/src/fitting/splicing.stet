@@ -27,7 +27,7 @@ pub fn splice(pattern: Pattern, version: Version, sources: [Int]) -> Part {
   // Nothing is left out either, so each half sounds just as its bar of the loop does.
   claim follows(result.notes, pattern, version, sources)
 
-  loop_bars = bars_of(pattern, version)
+  loop_bars = split_into_bars(pattern, version)
   joined = excerpts(sources, version.feel)
   var notes = List<Note>()
   for excerpt in joined {
@@ -133,7 +133,7 @@ fn excerpts(sources: [Int], feel: Feel) -> List<Excerpt> {
 }
 
 // The shifted notes that sound in each of the loop's bars, in ticks from the start of that bar.
-pub fn bars_of(pattern: Pattern, version: Version) -> List<List<Note>> {
+pub fn split_into_bars(pattern: Pattern, version: Version) -> List<List<Note>> {
   claim are_bars_of(result, pattern, version)
 
   ticks = version.feel.ticks_per_step

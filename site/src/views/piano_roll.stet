@@ -1,5 +1,5 @@
 // Draws a version of a loop over the song's chords, bar by bar.
-import ./roll_layout { Bar, Lane, Mark, StrongBeat, bars_of, lanes_of, playhead_in }
+import ./roll_layout { Bar, Lane, Mark, StrongBeat, lanes_of, lay_out_bars, playhead_in }
 import ../fitting/clashing { Verdict }
 import ../fitting/fits { Fit }
 import ../fitting/timing { beats_per_half, ticks_per_bar }
@@ -19,7 +19,7 @@ pub view PianoRoll(fit: Fit) {
     class.in-pieces={fit.version.is_recut}
   >
     <div class="bars" style.--across={min(fit.part.bars, bars_per_line)}>
-      for bar in bars_of(fit) {
+      for bar in lay_out_bars(fit) {
         if bar.index % bars_per_line == 0 { <LaneLabels lanes={@lanes}/> }
         <BarCell bar={bar} bar_count={fit.part.bars} lanes={@lanes} is_pitched={@is_pitched}/>
       }

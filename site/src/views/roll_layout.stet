@@ -24,7 +24,7 @@ pub data Bar {
   strong_beats: List<StrongBeat>,
 }
 
-pub fn bars_of(fit: Fit) -> List<Bar> {
+pub fn lay_out_bars(fit: Fit) -> List<Bar> {
   changes = fit.brief.song.chart.changes(fit.part.bars)
   ticks = judged_ticks(fit.part)
   List.filled_by(fit.part.bars, index => Bar {
