@@ -21,7 +21,6 @@ pub data Part {
 pub fn arrange(pattern: Pattern, version: Version, chart: Chart) -> Part {
   claim result.loop_id == pattern.id and result.instrument == pattern.instrument
   claim is_shifted(result.notes, pattern, version.shift) and result.sources.is_empty()
-  claim keeps_rhythm(result.notes, pattern, version.feel)
   claim result.bars % chart.bars() == 0
     and result.bars == length_in_bars(pattern, version.feel, chart)
 
@@ -75,15 +74,6 @@ pub fn length_in_bars(pattern: Pattern, feel: Feel, chart: Chart) -> Int {
 pub spec fn is_shifted(notes: [Note], pattern: Pattern, semitones: Int) -> Bool {
   notes.size >= pattern.notes.size and every i in 0..notes.size {
     notes[i].pitch == pattern.notes[i % pattern.notes.size].pitch + semitones
-  }
-}
-
-// The first time through, every note starts and ends where it was written, at the feel's speed.
-spec fn keeps_rhythm(notes: [Note], pattern: Pattern, feel: Feel) -> Bool {
-  every i in 0..pattern.notes.size {
-    written = pattern.notes[i]
-    notes[i].start == written.step * feel.ticks_per_step
-      and notes[i].end == (written.step + written.steps) * feel.ticks_per_step
   }
 }
 

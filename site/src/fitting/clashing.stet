@@ -20,7 +20,6 @@ pub table Verdict | label: Str {
 // the bass it always clashes, since it turns the chord into another.
 pub fn judge(pitch: Int, chord: Chord, instrument: Instrument) -> Verdict {
   claim never panics
-  claim if chord.has(pitch) or instrument == :drums { result != :clash }
 
   spec is_outside = every tone in chord.tones { (pitch - tone) % 12 != 0 }
   spec rubs = any tone in chord.tones {

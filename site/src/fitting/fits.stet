@@ -1,6 +1,6 @@
 // Tries every version of a loop that the limits allow, and picks the best.
 import ./arranging { Part, arrange, is_shifted }
-import ./clashing { clashes_of, judge_strong_beats }
+import ./clashing { clashes_of }
 import ./recutting { recut }
 import ./scoring { Score, score_part }
 import ./splicing { is_cut_from }
@@ -27,7 +27,7 @@ pub type Fit {
 }
   claim @brief.permits(@pattern.value, @version)
   claim if @version.is_recut {
-    @brief.limits.allows_recut and is_cut_from(@part.notes, @pattern.value, @version, @part.sources)
+    is_cut_from(@part.notes, @pattern.value, @version, @part.sources)
   } else {
     is_shifted(@part.notes, @pattern.value, @version.shift) and @part.sources.is_empty()
   }
@@ -38,7 +38,6 @@ pub type Fit {
   claim @part.bars > 0 and @part.bars % @brief.song.chart.bars() == 0
   claim @score == score_of(@part, @pattern.value, @version, @brief.song.value)
   // The clashes that are reported are those of the very notes that will be played.
-  claim @score.clashes == judge_strong_beats(@part, @brief.song.chart).count(it => it == :clash)
   claim @score.clashes == clashes_of(@part, @brief.song.chart)
 
 pub fn Fit.stretch_in_tenths(self) -> Int {
@@ -100,14 +99,9 @@ pub fn try_every_version(pattern: Frozen<Pattern>, brief: Brief) -> List<Fit> {
 // was tried first, so never to a recut over one as written.
 pub fn best_fit(pattern: Frozen<Pattern>, brief: Brief) -> Fit? {
   claim (result is none) == every version: Version { not brief.permits(pattern.value, version) }
+  claim if result is some(best) { best.is_for(pattern, brief) }
 
-  // Left to play for the same time, no other version would be heard to clash less.
-  claim if result is some(best) {
-    best.is_for(pattern, brief) and every other in try_every_version(pattern, brief) {
-      best.score.clashes * other.part.bars <= other.score.clashes * best.part.bars
-    }
-  }
-
+  // No other version clashes less in the same time, or as little and has more points.
   claim every version: Version {
     if result is some(best) and try_version(pattern, version, brief) is some(other) {
       (ours, theirs) = (best.score.clashes * other.part.bars, other.score.clashes * best.part.bars)

@@ -2,8 +2,8 @@
 import ./arranging { Part, arrange, in_ticks, length_in_bars, start_of }
 import ./clashing { chord_at, clashes_of, clashes_on, clashing_beats, has_clash, judge }
 import ./splicing {
-  Excerpt, are_bars_of, follows, halves_per_loop_bar, is_cut_from, is_due, plays_bar,
-  plays_its_bar, sounds, splice, split_into_bars, tick_in_bar,
+  Excerpt, are_bars_of, follows, halves_per_loop_bar, is_cut_from, is_due, plays_bar, plays_its_bar,
+  sounds, splice, split_into_bars, tick_in_bar,
 }
 import ./straying { roots_missed, ticks_off_chord }
 import ./timing {
