@@ -61,8 +61,8 @@ test "a tie goes to the bar that would have played there, or else to the earlies
   expect chosen(line_of([36, 48], steps: 16), "C C C C C", feel: :half) == [1, 1, 2, 2, 1]
 }
 
-// A slow model, which is written from the ticket and listens a tick at a time. A beat has 8 ticks,
-// and the loop's bar has `bar_ticks`.
+// A slow model, which is written from README.md's rules and listens a tick at a time. A beat has 8
+// ticks, and the loop's bar has `bar_ticks`.
 data Model { pattern: Pattern, shift: Int, chart: Chart, bar_ticks: Int }
 
 fn Model.chord_at(self, tick: Int) -> read Chord { @chart.beats[tick / 8 % @chart.beats.size] }

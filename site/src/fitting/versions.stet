@@ -51,7 +51,7 @@ pub fn Limits.allow(self, pattern: Pattern, tempo: Tempo, version: Version) -> B
     and (tempo.units - natural).abs() * 100 <= @stretch * natural
 }
 
-// The brief's rule, which is written apart from the code that keeps it.
+// SPEC.md's rule about the limits, which is written apart from the code that keeps it.
 pub spec fn keeps_to(limits: Limits, pattern: Pattern, tempo: Tempo, version: Version) -> Bool {
   // These are in hundredths of a beat a minute, as `tempo.units` is.
   slowest = pattern.tempo * (100 - limits.stretch)

@@ -3,7 +3,7 @@ import ./chords { Chord, parse_chord }
 
 pub const beats_per_bar = 4
 
-// Every loop is scored again at each keystroke, so a chart is one section of a song.
+// A search takes longer with every bar, so a chart is one section of a song.
 pub const max_bars = 32
 
 // `beats` has the chord that sounds on each beat, in whole bars of 4/4.
