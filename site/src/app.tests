@@ -1,9 +1,27 @@
 import random
 import test_tabs { BrowserTab, css, open_tab, wait }
 import ./music/scales { Mode }
-import ./page_steps { heard, open_row, paste_chords }
+import ./page_steps { heard, open_figures, open_row, paste_chords }
 
 with test_tabs
+
+test "README.md's example goes from a song to a downloaded bass line" {
+  set_time_limit(120s)
+  tab = open_tab("/")
+  expect tab.texts(css(".song output")) == ["±8%", "±3 st"]
+  tab.type("Tempo", "100")
+  tab.type("Chords", "D C G G")
+  expect tab.texts(css("h2")) == ["Slate Octaves"] and open_figures(tab).starts_with("61, ")
+  tab.click("Turn on recutting")
+  expect tab.texts(css("h2")) == ["Velvet Tresillo"]
+  expect open_figures(tab) == "Recut, 96, No clashes, 0 st"
+  tab.click("Play")
+  expect heard(tab) == "D2 D3 A3 D4 F♯4"
+  tab.click("Star this loop")
+  expect tab.texts(css(".hear b")) == ["Velvet Tresillo"]
+  tab.click("Download MIDI")
+  expect tab.downloads().map(file => file.name) == ["Velvet Tresillo, 100 BPM, 0 st, recut.mid"]
+}
 
 test "the song, the limits, the picks and the finalists outlast a reload" {
   set_time_limit(120s)
