@@ -2,12 +2,13 @@
 import ./pitches { PitchClass, Spelling, class_of }
 
 // `tones` has every note of the chord, including the bass note of a slash chord. A root or a bass
-// note that was written as a plain letter has no spelling.
+// note that was written as a plain letter has no spelling. A search compares chords often, so
+// the numbers come before the name.
 pub data Chord {
-  name: Text,
   root: PitchClass,
   bass: PitchClass,
   tones: List<PitchClass>,
+  name: Text,
   root_spelling: Spelling?,
   bass_spelling: Spelling?,
 }
