@@ -18,13 +18,13 @@ Stet's pages are experimental, and this one has been tried only in Chromium. Sou
 
 This example starts from a first visit, when the list shows bass lines and the limits are ±8% and ±3 semitones (st).
 
-1. Type `100` under Tempo and `D C G G` under Chords. Slate Octaves leads the list, with a *fit* of 61 out of 100. Every bass line has a *clash*, which is a wrong note on the first or third beat of a bar.
-2. Press "Turn on recutting". A *recut* plays a loop's bars in another order, to follow your chords. Velvet Tresillo now leads, with a fit of 96 and no clashes.
-3. Press Play to hear it over the chords. The panel beside the list draws it bar by bar in a piano roll, above a grid of every version that was tried.
+1. Type `100` under Tempo and `D C G G` under Chords. Slate Octaves leads the list, with a *fit* of 61 out of 100. Every bass line has a *clash*, which is a wrong note on a *strong beat*, the first or third of a bar.
+2. Press "Turn on recutting". A *recut* cuts a loop into pieces, and plays them in an order that follows your chords. Velvet Tresillo now leads, with a fit of 96 and no clashes.
+3. Press Play to hear it over the chords. It's the *open* loop, so the panel beside the list draws it bar by bar in a piano roll. The grid below that shows every way of playing it that was tried.
 4. Press the star in the panel. That makes the loop a *finalist*, on the short list at the bottom of the page.
 5. Press MIDI. The browser downloads `Velvet Tresillo, 100 BPM, 0 st, recut.mid`.
 
-You can narrow the list by instrument and busyness. The keys 1 to 9 switch between finalists without losing the beat, and a finalist that you *layer* keeps playing under the others. Press `v` to go to the open version in the grid, and `?` for the other keys.
+You can narrow the list by instrument and busyness. The keys 1 to 9 switch between finalists without losing the beat, and a finalist that you *layer* keeps playing under the others. Press `v` to go to the open loop's place in the grid, and `?` for the other keys.
 
 The rest of this file uses a few more words.
 
@@ -86,7 +86,7 @@ The tests compare the search, recuts, chords and key changes with slow models, o
 
 ### Clashes and fit
 
-- The first and third beats are strong. One clashes if a note sounds on it that's outside the chord, and a semitone from one of the chord's notes. In the bass, any note outside the chord clashes. A held note counts, and a beat counts once.
+- A strong beat clashes if a note sounds on it that's outside the chord, and a semitone from one of the chord's notes. In the bass, any note outside the chord clashes. A held note counts, and a beat counts once.
 - If no note sounds on a strong beat, whatever the loop strikes first before the next one stands in for it, and is judged against the chord that's playing then. The beat is a rest only if nothing stands in.
 - Fit is 100, less points for clashes, time off the chord or the likely key, roots that a bass misses, stretch, shift and recutting. It's never under 0. The weights are a matter of taste, and are in `fitting/scoring.stet`.
 - The likely key affects the fit, but never the clashes. It's the major or minor key that has the most of the chords' notes, leaving out flat sevenths. A tie goes to the key whose home chord opens the chart, and then to the one whose home chord is heard the longest. After that it prefers a key whose tonic is the first chord's root, then major to minor, and then the tonic that's the fewest semitones above that root.
